@@ -1,0 +1,36 @@
+test parse_value {
+  "0"                    => 0
+  "-12.5"                => -12_500_000
+  "0.000001"             => 1
+  "1.5e3"                => 1_500_000_000
+  "1000000000000"        => max_value
+  "1000000000000.000001" => none
+  "0.0000001"            => none
+  "NaN"                  => none
+  ""                     => none
+}
+
+test parse_time {
+  "0"                              => 0
+  "1750507200.25"                  => 1_750_507_200_250
+  "2025-06-21T12:00:00Z"           => 1_750_507_200_000
+  "2025-06-21T14:00:00.25+02:00"   => 1_750_507_200_250
+  "9999-12-31T23:59:59.999Z"       => max_time
+  "1969-12-31T23:59:59Z"           => none
+  "2025-06-21T12:00:00.0001Z"      => none
+  "2025-06-21T12:00:00.000000001Z" => none
+  "2025-06-21T12:00:00"            => none
+  "1750507200000"                  => none
+  "-1"                             => none
+}
+
+expect value_text(-500_000) == "-0.5"
+expect value_text(120_000_000) == "120"
+expect seconds_text(1) == "0.001"
+expect time_text(1_750_507_200_000) == "2025-06-21T12:00:00Z"
+
+test "what is printed reads back" (at: Time, value: Value) {
+  expect parse_time(time_text(at)) == at
+  expect parse_time(seconds_text(at)) == at
+  expect parse_value(value_text(value)) == value
+}
