@@ -1,0 +1,33 @@
+// The recent part of one signal: the lines that aren't sealed yet, and the door after them.
+import ./door { Door, Settings }
+import ./lines { Line, Point }
+import ./units { Time }
+
+pub type Track {
+  pub readonly settings: Settings,
+  pub readonly finished: List<Line> = [],
+  pub readonly door: Door? = none,  // None until the first reading.
+}
+
+pub fn Track.new(settings: Settings) -> Track { Track { settings } }
+
+pub fn Track.latest(self) -> Point? { @door?.line.to }
+
+pub fn Track.is_new(self, time: Time) -> Bool {
+  if @latest() is some(latest) { time > latest.time } else { true }
+}
+
+pub fn Track.add(edit self, reading: Point) {
+  require @is_new(reading.time)
+
+  if edit @door is some(door) {
+    if door.add(reading, @settings) is some(line) { @finished.push(line) }
+  } else {
+    @door = Door.new(reading)
+  }
+}
+
+// The finished lines, and then the open one.
+pub fn Track.lines(self) -> List<Line> {
+  if @door is some(door) { @finished + [door.line] } else { copy @finished }
+}
