@@ -23,7 +23,14 @@ pub data Period { from: Time, to: Time } where from <= to
 
 pub const all_time = Period { from: 0, to: max_time }
 
+pub fn Period.length(self) -> Millis { @to - @from }
+
 pub fn Period.overlaps(self, other: Period) -> Bool { @from <= other.to and other.from <= @to }
+
+pub fn Period.within(self, other: Period) -> Period? {
+  if not @overlaps(other) { return none }
+  Period { from: max(@from, other.from), to: min(@to, other.to) }
+}
 
 type Millionths = Decimal(6)
 type Thousandths = Decimal(3)

@@ -1,0 +1,109 @@
+// The energy over a period, as a range that the original readings' energy is sure to be in.
+import ./lines { Line, Point }
+import ./units { Period, Tolerance }
+
+// Areas are in millionths times milliseconds, and doubled, so that a trapezoid's is a whole number.
+const doubled_area_per_hour = 2 * 3_600_000
+
+// Adds up one signal's lines.
+pub type Meter {
+  period: Period,
+  tolerance: Tolerance,
+  least: i128 = 0,
+  most: i128 = 0,
+  covered: Int = 0,
+}
+
+// The estimate and its bound are in millionths of a unit-hour, and the times in milliseconds.
+pub data Energy { estimate: i128 = 0, error_bound: i128 = 0, covered: i128 = 0, missing: i128 = 0 }
+
+pub fn Meter.new(period: Period, tolerance: Tolerance) -> Meter { Meter { period, tolerance } }
+
+pub fn Meter.add(edit self, line: Line) {
+  part = line.period().within(@period) else return
+  (least, most) = doubled_area_range(line, part, @tolerance)
+  @least += least
+  @most += most
+  @covered += part.length()
+}
+
+pub fn Meter.energy(self) -> Energy {
+  // Rounding to millionths of a unit-hour only ever widens the range, and by very little.
+  claim 0
+    <= @least - (result.estimate - result.error_bound) * doubled_area_per_hour
+    < 2 * doubled_area_per_hour
+  claim 0
+    <= (result.estimate + result.error_bound) * doubled_area_per_hour - @most
+    < doubled_area_per_hour
+
+  least = @least.floor_div(doubled_area_per_hour)
+  most = ceil_div(@most, doubled_area_per_hour)
+  estimate = (least + most).floor_div(2)
+  missing = @period.length() - @covered
+  Energy { estimate, error_bound: most - estimate, covered: @covered, missing }
+}
+
+pub fn Energy.plus(self, other: Energy) -> Energy {
+  Energy {
+    estimate: @estimate + other.estimate,
+    error_bound: @error_bound + other.error_bound,
+    covered: @covered + other.covered,
+    missing: @missing + other.missing,
+  }
+}
+
+// The areas under a part of the line, when it's lowered and when it's raised by the tolerance.
+fn doubled_area_range(line: Line, part: Period, tolerance: Tolerance) -> (i128, i128) {
+  require line.covers(part.from), line.covers(part.to)
+
+  // Both are rounded outward, by no more than a millionth of height.
+  claim scaled_area(line, part, -tolerance - 1)
+    <= result.0 * line.scale()
+    <= scaled_area(line, part, -tolerance)
+  claim scaled_area(line, part, tolerance)
+    <= result.1 * line.scale()
+    <= scaled_area(line, part, tolerance + 1)
+
+  (first, scale) = line.height_at(part.from)
+  (last, _) = line.height_at(part.to)
+  low = (first + last).floor_div(scale) - 2 * tolerance
+  high = ceil_div(first + last, scale) + 2 * tolerance
+  spec heights = first + last
+  spec length = part.to - part.from
+  proof mul_monotonic(heights - 2 * (tolerance + 1) * scale, low * scale, length)
+  proof mul_monotonic(low * scale, heights - 2 * tolerance * scale, length)
+  proof mul_monotonic(heights + 2 * tolerance * scale, high * scale, length)
+  proof mul_monotonic(high * scale, heights + 2 * (tolerance + 1) * scale, length)
+  (low * part.length(), high * part.length())
+}
+
+// The exact area under a part of the raised line, doubled and multiplied by the line's scale.
+spec fn scaled_area(line: Line, part: Period, raised_by: Int) -> Int {
+  heights = line.scaled_height(part.from) + line.scaled_height(part.to)
+  (heights + 2 * raised_by * line.scale()) * (part.to - part.from)
+}
+
+fn ceil_div(n: i128, divisor: Int) -> i128 { -(-n).floor_div(divisor) }
+
+// Why that range is enough: if a line is near two readings, then at every time between them it's
+// within the tolerance of the straight line that joins them.
+pub proof fn near_between_readings(line: Line, joining: Line, time: Int, tolerance: Tolerance) {
+  require line.passes_near(joining.from, tolerance), line.passes_near(joining.to, tolerance)
+  require joining.from.time <= time <= joining.to.time
+  claim (joining.scaled_height(time) - tolerance * joining.scale()) * line.scale()
+    <= line.scaled_height(time) * joining.scale()
+    <= (joining.scaled_height(time) + tolerance * joining.scale()) * line.scale()
+
+  // Each height is a weighted mean of those at the two readings.
+  (first, last) = (joining.from, joining.to)
+  (before, after) = (time - first.time, last.time - time)
+  (at_first, at_last) = (line.scaled_height(first.time), line.scaled_height(last.time))
+  if first.time < last.time {
+    prove line.scaled_height(time) * joining.scale() == at_first * after + at_last * before
+    prove joining.scaled_height(time) == first.value * after + last.value * before
+    mul_monotonic((first.value - tolerance) * line.scale(), at_first, after)
+    mul_monotonic((last.value - tolerance) * line.scale(), at_last, before)
+    mul_monotonic(at_first, (first.value + tolerance) * line.scale(), after)
+    mul_monotonic(at_last, (last.value + tolerance) * line.scale(), before)
+  }
+}
