@@ -4,6 +4,7 @@
 // the hinge allows a range of slopes, those that pass within its tolerance, and the door is the
 // range that they all allow. The line moves on to a new reading only if its slope would then be
 // inside the door. Slopes are fractions, compared by cross-multiplying, so nothing is rounded.
+import bytes { Bytes }
 import ./lines { Line, Point }
 import ./units { Millis, Tolerance, max_value }
 
@@ -22,6 +23,8 @@ pub type Door {
   slopes: Slopes?,  // None while the hinge is the only reading.
 }
   claim if @slopes is some(slopes) { is_inside(@line, slopes) } else { @line.from == @line.to }
+
+pub Door is Bytes
 
 pub fn Door.new(first: Point) -> Door {
   Door { line: Line { from: first, to: first }, slopes: none }

@@ -1,6 +1,8 @@
 // The recent part of one signal: the lines that aren't sealed yet, and the door after them.
+import bytes { Bytes }
 import ./door { Door, Settings }
 import ./lines { Line, Point }
+import ./packing
 import ./units { Time }
 
 pub type Track {
@@ -8,6 +10,21 @@ pub type Track {
   pub readonly finished: List<Line> = [],
   pub readonly door: Door? = none,  // None until the first reading.
 }
+
+pub data PackedTrack { settings: Settings, finished: List<u8>, door: Door? }
+
+pub Track is StandIn {
+  fn stand_in(self) -> PackedTrack {
+    PackedTrack { settings: @settings, finished: packing.pack(@finished), door: @door }
+  }
+
+  fn from_stand_in(take packed: PackedTrack) -> Track? {
+    finished = try packing.unpack(packed.finished)
+    Track { settings: packed.settings, finished, door: packed.door }
+  }
+}
+
+pub Track is Bytes
 
 pub fn Track.new(settings: Settings) -> Track { Track { settings } }
 

@@ -1,0 +1,71 @@
+import ./door { Settings }
+import ./lines { Point }
+import ./model { Walk, model_lines }
+import ./state { Signal }
+import ./track { Track }
+
+fn fresh(settings: Settings) -> State {
+  State { generation: 1, signals: [Signal { name: "a", track: Track.new(settings) }] }
+}
+
+fn add_batch(edit log: List<u8>, points: [Point], generation: Size = 1) {
+  log.extend(batch(points.map(point => Reading { signal: 0, point }), generation, log.size))
+}
+
+fn latest_time(log: [u8]) -> Int? { (try (try replay(log)).state.signals[0].track.latest()).time }
+
+// A log with the readings at times 1 and 2 in a batch each, and where each part ends.
+fn sample() -> (List<u8>, Size, Size) {
+  var log = snapshot(fresh(Settings { tolerance: 1, max_gap: 5 }))
+  snapshot_end = log.size
+  add_batch(edit log, [Point { time: 1, value: 7 }])
+  first_end = log.size
+  add_batch(edit log, [Point { time: 2, value: 8 }])
+  (log, snapshot_end, first_end)
+}
+
+test "wherever the snapshot falls, the replay keeps the same points" (walk: Walk, cut: u8) {
+  readings = walk.readings()
+  at = Int(cut) % (readings.size + 1)
+  var state = fresh(walk.settings())
+  for point in readings[..at] { expect state.add(Reading { signal: 0, point }) }
+  var log = snapshot(state)
+  for some_points in readings[at..].chunks(3) { add_batch(edit log, some_points) }
+
+  replayed = replay(log) else panic("the log is intact")
+  expect replayed.state.signals[0].track.lines() == model_lines(readings, walk.settings())
+  expect replayed.torn_bytes == 0
+}
+
+test "a torn last batch is left out" {
+  (log, _, first_end) = sample()
+  expect latest_time(log) == 2
+  for size in first_end..log.size {
+    expect latest_time(log[..size]) == 1
+    expect replay(log[..size])?.torn_bytes == size - first_end
+    expect latest_time(log[..size] + List.filled(log.size - size, u8(0xee))) == 1
+  }
+}
+
+test "a wrong byte anywhere before the last batch is damage" {
+  (log, snapshot_end, first_end) = sample()
+  for at in 0..first_end {
+    var damaged = copy log
+    damaged[at] ^= 0x10
+    expect replay(damaged) is none
+  }
+
+  for size in 0..snapshot_end { expect replay(log[..size]) is none }
+}
+
+test "a batch that's left over from an older log isn't replayed" {
+  var log = sample().0
+  add_batch(edit log, [Point { time: 3, value: 9 }], generation: 2)
+  expect latest_time(log) == 2
+}
+
+test "a batch whose reading isn't new is damage" {
+  var log = sample().0
+  add_batch(edit log, [Point { time: 2, value: 9 }])
+  expect replay(log) is none
+}
