@@ -1,0 +1,42 @@
+// An archive's folder, as it stood when it was opened. Reading takes no lock: the log is only ever
+// added to or replaced whole.
+import io
+import ./log
+import ./state { Signal, SignalId, State }
+
+pub const log_name = "readings.log"
+
+pub type Problem = no_archive | busy | damaged(file: Text) | unknown_signal(Text) | redefined(Text)
+
+pub type Archive {
+  pub readonly folder: Path,
+  pub readonly state: State,
+  pub readonly torn_bytes: Size = 0,
+  ids: Map<Text, SignalId>,
+}
+
+pub fn Archive.empty(folder: Path) -> Archive { Archive { folder, state: State {}, ids: Map() } }
+
+pub fn Archive.open(folder: Path) -> Archive {
+  file = io.open("{folder}/{log_name}") catch io.Error { reason: :missing, .. } {
+    fail Problem.no_archive
+  }
+
+  // This ignores whatever a writer adds meanwhile, where `read_all` would start again.
+  contents = file.read_exact(0, file.size()) else fail Problem.damaged(log_name)
+  log.Replayed { state, torn_bytes } = log.replay(contents) else fail Problem.damaged(log_name)
+  var ids = Map<Text, SignalId>()
+  for id, signal in state.signals { ids[signal.name] = id }
+  Archive { folder, state, torn_bytes, ids }
+}
+
+pub fn Archive.find(self, name: Str) -> SignalId? { @ids.get(name) }
+
+pub fn Archive.add_signal(edit self, take signal: Signal) {
+  require @find(signal.name) is none
+
+  @ids[signal.name] = @state.signals.size
+  @state.signals.push(signal)
+}
+
+pub fn Archive.next_generation(edit self) { @state.generation += 1 }

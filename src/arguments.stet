@@ -1,0 +1,38 @@
+// The command line. The comments on these types are its --help.
+import cli
+import ./door { Settings }
+import ./state { Name }
+import ./units { Value, max_time, parse_value, value_text }
+
+// Stores sensor signals as straight lines within a tolerance, and answers questions from them.
+pub data Arguments { archive: cli.File, command: Command }
+pub Arguments is cli.Cli { archive as "ARCHIVE", command as "COMMAND" }
+
+pub type Command =
+  | define(signals: Names, Define)  // add signals, and create the archive if it's new
+  | signals                         // list the signals, with the latest reading of each
+
+pub type Names = List<Name> where it.size > 0
+
+pub data Define {
+  tolerance: Amount,     // how far a reading may be from the stored line
+  max_gap: MaxGap = 5s,  // a longer silence is an outage
+} where tolerance.value >= 0, "--tolerance can't be negative"
+
+pub Define is cli.Cli { tolerance as "--tolerance VALUE" }
+
+pub fn Define.settings(self) -> Settings {
+  Settings { tolerance: @tolerance.value, max_gap: @max_gap.ms() }
+}
+
+pub type MaxGap = Duration
+  where 1 <= it.ms() <= max_time and it.micros() % 1000 == 0,
+    "must be a positive whole number of milliseconds, and under 8,000 years"
+
+pub data Amount { value: Value }
+
+pub Amount is Shown, FromText {
+  misfit = "must be a number of at most 6 places, within a trillion of 0"
+  fn text(self) -> Text { value_text(@value) }
+  fn read(text: Str) -> Amount? { Amount { value: try parse_value(text) } }
+}
