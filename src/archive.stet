@@ -2,7 +2,7 @@
 // added to or replaced whole.
 import io
 import ./log
-import ./state { Signal, SignalId, State }
+import ./state { Reading, Signal, SignalId, State }
 
 pub const log_name = "readings.log"
 
@@ -38,5 +38,7 @@ pub fn Archive.add_signal(edit self, take signal: Signal) {
   @ids[signal.name] = @state.signals.size
   @state.signals.push(signal)
 }
+
+pub fn Archive.add(edit self, reading: Reading) -> Bool { @state.add(reading) }
 
 pub fn Archive.next_generation(edit self) { @state.generation += 1 }

@@ -3,14 +3,16 @@ import cli
 import ./door { Settings }
 import ./state { Name }
 import ./units { Value, max_time, parse_value, value_text }
+import ./writer { Limits }
 
 // Stores sensor signals as straight lines within a tolerance, and answers questions from them.
 pub data Arguments { archive: cli.File, command: Command }
 pub Arguments is cli.Cli { archive as "ARCHIVE", command as "COMMAND" }
 
 pub type Command =
-  | define(signals: Names, Define)  // add signals, and create the archive if it's new
-  | signals                         // list the signals, with the latest reading of each
+  | define(signals: Names, Define)   // add signals, and create the archive if it's new
+  | ingest(file: cli.File?, Ingest)  // store signal,time,value lines from a file or standard input
+  | signals                          // list the signals, with the latest reading of each
 
 pub type Names = List<Name> where it.size > 0
 
@@ -28,6 +30,13 @@ pub fn Define.settings(self) -> Settings {
 pub type MaxGap = Duration
   where 1 <= it.ms() <= max_time and it.micros() % 1000 == 0,
     "must be a positive whole number of milliseconds, and under 8,000 years"
+
+pub data Ingest {
+  ack: Bool,                              // say how many lines are safe on disk, after each batch
+  log_bytes: Size = Limits {}.log_bytes,  // drop the raw readings once they take this much
+}
+
+pub fn Ingest.limits(self) -> Limits { Limits { log_bytes: @log_bytes } }
 
 pub data Amount { value: Value }
 

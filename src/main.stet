@@ -3,9 +3,12 @@ import cli
 import io
 import ./archive { Archive, Problem }
 import ./arguments { Arguments, Command }
+import ./feed { Feed }
+import ./ingest
 import ./queries
 import ./writer { Writer }
 
+const bad_readings: u8 = 1
 const bad_request: u8 = 2
 const storage_failed: u8 = 3
 
@@ -14,6 +17,12 @@ fn run(folder: Path, command: Command) -> u8 {
     :define(names, options) => {
       var writer = Writer.open_or_create(folder)
       writer.define(names, options.settings())
+    }
+    :ingest(file, options) => {
+      var writer = Writer.open(folder, options.limits())
+      tally = ingest.run(edit writer, Feed.open(file?.path()), options.ack)
+      Console.print("{tally.stored} stored, {tally.refused} refused")
+      if tally.refused > 0 { return bad_readings }
     }
     :signals => queries.print_signals(Archive.open(folder))
   }

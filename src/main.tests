@@ -1,6 +1,7 @@
 // These tests run the real main on a simulated machine.
 import server/scenarios {
-  CommandResult, check_all_or_nothing, check_concurrent, read_file_bytes, run_command, write_file,
+  CommandResult, check_all_or_nothing, check_concurrent, read_file_bytes, run_command,
+  start_command, becomes_true, power_loss, write_file,
 }
 
 // What a command on the archive "farm" prints. It has to succeed.
@@ -90,5 +91,46 @@ test "two commands at once act as if one ran after the other" with scenarios {
   (first, second) = (each(Concurrent.all), each(Concurrent.all))
   with_farm(() => {
     check_concurrent(first.arguments, second.arguments, reads: ["farm signals"], busy: ["busy"])
+  })
+}
+
+test "readings come from a file or a pipe, as a spreadsheet may write them" with scenarios {
+  with_farm(() => {
+    write_file("in.csv", "\u{feff}signal,time,value\r\na, 1970-01-01T00:00:01Z, 2.5\r\n\r\n")
+    expect output("ingest in.csv") == "1 stored, 0 refused\n"
+    expect output("ingest", "b,7,1\nb,8.25,-3\n") == "2 stored, 0 refused\n"
+    expect output("ingest") == "0 stored, 0 refused\n"
+    expect rows("signals") == ["a,1,5,1970-01-01T00:00:01Z,2.5", "b,1,5,1970-01-01T00:00:08.25Z,-3"]
+  })
+}
+
+test "each bad line is reported, and the others are stored" with scenarios {
+  with_farm(() => {
+    outcome = run_command("farm ingest", input: "a,1\nc,1,1\na,noon,1\na,1,NaN\na,2,7\na,3,12")
+    expect (outcome.exit_code, outcome.stdout) == (1, "1 stored, 5 refused\n")
+    expect outcome.stderr == """
+      historian: line 1: expected signal,time,value
+      historian: line 2: no signal has that name
+      historian: line 3: the time must be RFC 3339 or seconds since 1970, in whole milliseconds, from 1970 to 9999
+      historian: line 4: the value must be a number of at most 6 places, within a trillion of 0
+      historian: line 6: the line has no newline, so it may have been cut short
+
+      """
+    expect rows("signals")[0] == "a,1,5,1970-01-01T00:00:02Z,7"
+  })
+}
+
+test "what's acknowledged can be read at once, and survives a power failure" with scenarios {
+  with_farm(() => {
+    process = start_command("farm ingest --ack --log-bytes {each(1, 1000)}")
+    for line, piece in ["a,1,1\na,2,", "2\n", "a,3,3\n", "a,4,4\n"] {
+      process.type_text(piece)
+      expect becomes_true(1s, () => process.stdout().ends_with("saved through line {line + 1}\n"))
+      expect rows("signals")[0].ends_with("Z,{line + 1}")
+    }
+
+    expect run_command("farm ingest") == failure(3, "the archive is busy with another writer")
+    power_loss()
+    expect rows("signals")[0] == "a,1,5,1970-01-01T00:00:04Z,4"
   })
 }

@@ -3,15 +3,31 @@ import io
 import ./archive { Archive, Problem, log_name }
 import ./door { Settings }
 import ./log
-import ./state { Name, Signal }
+import ./state { Name, Reading, Signal }
 import ./track { Track }
 
-pub type Writer { pub readonly archive: Archive, lock: io.Lock }
+// These decide which file the data is in, and never which points are kept.
+pub data Limits {
+  log_bytes: Size = 8 << 20,  // The log is replaced once its raw readings take this much.
+}
 
-pub fn Writer.open(folder: Path) -> Writer {
+type OpenLog { file: io.File, snapshot_size: Size, size: Size }
+
+pub type Writer {
+  pub readonly archive: Archive,
+  lock: io.Lock,
+  limits: Limits = Limits {},
+  unsaved: List<Reading> = [],
+
+  // Only a log that this writer wrote is added to. Another may end in a torn batch, or in one that
+  // reads back although its sync failed.
+  open_log: OpenLog? = none,
+}
+
+pub fn Writer.open(folder: Path, limits: Limits = Limits {}) -> Writer {
   if not io.exists("{folder}/{log_name}") { fail Problem.no_archive }
   lock = take_lock(folder)
-  Writer { archive: Archive.open(folder), lock }
+  Writer { archive: Archive.open(folder), lock, limits }
 }
 
 // A new archive isn't on the disk until its first checkpoint.
@@ -44,8 +60,41 @@ pub fn Writer.define(edit self, names: [Name], settings: Settings) {
   @checkpoint()
 }
 
-// Replaces the log with one that has only a snapshot.
+// Returns false, and changes nothing, unless the reading is its signal's newest. It isn't saved
+// until the next commit.
+pub fn Writer.add(edit self, reading: Reading) -> Bool {
+  if not @archive.add(reading) { return false }
+  @unsaved.push(reading)
+  true
+}
+
+// Makes every reading so far durable.
+pub fn Writer.commit(edit self) {
+  claim if succeeds and not (old @unsaved).is_empty() {
+    io.File.sync returned _ or io.save returned _
+  }
+
+  // A failure below drops the file, so the next commit starts a new log.
+  var open = @open_log.take() else return @checkpoint()
+  if open.size - open.snapshot_size >= @limits.log_bytes { return @checkpoint() }
+  if not @unsaved.is_empty() {
+    batch = log.batch(replace(edit @unsaved, []), @archive.state.generation, open.size)
+    open.file.write_at(open.size, batch)
+    open.file.sync()
+    open.size += batch.size
+  }
+
+  @open_log = open
+}
+
+// Replaces the log with one that has only a snapshot, which is the end of its raw readings.
 pub fn Writer.checkpoint(edit self) {
+  @open_log = none
   @archive.next_generation()
-  io.save("{@archive.folder}/{log_name}", log.snapshot(@archive.state))
+  path: Path = "{@archive.folder}/{log_name}"
+  snapshot = log.snapshot(@archive.state)
+  io.save(path, snapshot)
+  @unsaved.clear()
+  file = io.open_to_write(path, create: false, durable: false)
+  @open_log = OpenLog { file, snapshot_size: snapshot.size, size: snapshot.size }
 }
