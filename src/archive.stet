@@ -1,12 +1,21 @@
 // An archive's folder, as it stood when it was opened. Reading takes no lock: the log is only ever
-// added to or replaced whole.
+// added to or replaced whole, and a sealed file that it names never changes.
 import io
+import ./lines { Line }
 import ./log
+import ./sealed
 import ./state { Reading, Signal, SignalId, State }
+import ./units { Period }
 
 pub const log_name = "readings.log"
 
-pub type Problem = no_archive | busy | damaged(file: Text) | unknown_signal(Text) | redefined(Text)
+pub type Problem =
+  | no_archive
+  | lost_log
+  | busy
+  | damaged(file: Text)
+  | unknown_signal(Text)
+  | redefined(Text)
 
 pub type Archive {
   pub readonly folder: Path,
@@ -32,6 +41,32 @@ pub fn Archive.open(folder: Path) -> Archive {
 
 pub fn Archive.find(self, name: Str) -> SignalId? { @ids.get(name) }
 
+pub fn Archive.id_of(self, name: Str) -> SignalId {
+  @find(name) else fail Problem.unknown_signal(name)
+}
+
+// Visits, in order of time, the signal's lines that overlap the period. The open line is the last.
+pub fn Archive.each_line(self, id: SignalId, period: Period, visit: fn(Line)) {
+  for index, file in @state.sealed {
+    if not file.period.overlaps(period) { continue }
+    for line in @sealed_lines(index, id) {
+      if line.period().overlaps(period) { visit(line) }
+    }
+  }
+
+  for line in @state.signals[id].track.lines() {
+    if line.period().overlaps(period) { visit(line) }
+  }
+}
+
+// The signal's lines in the file at this index of `state.sealed`.
+pub fn Archive.sealed_lines(self, index: Size, id: SignalId) -> List<Line> {
+  if id >= @state.sealed[index].signals { return [] }
+  name = sealed.file_name(index + 1)
+  file = io.open("{@folder}/{name}")
+  sealed.read(file, index + 1, id) else fail Problem.damaged(name)
+}
+
 pub fn Archive.add_signal(edit self, take signal: Signal) {
   require @find(signal.name) is none
 
@@ -40,5 +75,7 @@ pub fn Archive.add_signal(edit self, take signal: Signal) {
 }
 
 pub fn Archive.add(edit self, reading: Reading) -> Bool { @state.add(reading) }
+
+pub fn Archive.mark_sealed(edit self) { @state.mark_sealed() }
 
 pub fn Archive.next_generation(edit self) { @state.generation += 1 }

@@ -2,7 +2,7 @@
 import cli
 import ./door { Settings }
 import ./state { Name }
-import ./units { Value, max_time, parse_value, value_text }
+import ./units { Period, Time, Value, max_time, parse_time, parse_value, time_text, value_text }
 import ./writer { Limits }
 
 // Stores sensor signals as straight lines within a tolerance, and answers questions from them.
@@ -12,6 +12,8 @@ pub Arguments is cli.Cli { archive as "ARCHIVE", command as "COMMAND" }
 pub type Command =
   | define(signals: Names, Define)   // add signals, and create the archive if it's new
   | ingest(file: cli.File?, Ingest)  // store signal,time,value lines from a file or standard input
+  | seal                             // move every finished line into a sealed file now
+  | points(signal: Text, During)     // list the kept points and the gaps
   | signals                          // list the signals, with the latest reading of each
 
 pub type Names = List<Name> where it.size > 0
@@ -32,11 +34,31 @@ pub type MaxGap = Duration
     "must be a positive whole number of milliseconds, and under 8,000 years"
 
 pub data Ingest {
-  ack: Bool,                              // say how many lines are safe on disk, after each batch
-  log_bytes: Size = Limits {}.log_bytes,  // drop the raw readings once they take this much
+  ack: Bool,                                // say how many lines are safe on disk, after each batch
+  log_bytes: Size = Limits {}.log_bytes,    // drop the raw readings once they take this much
+  seal_lines: Size = Limits {}.seal_lines,  // then seal a file, if this many lines are finished
 }
 
-pub fn Ingest.limits(self) -> Limits { Limits { log_bytes: @log_bytes } }
+pub fn Ingest.limits(self) -> Limits { Limits { log_bytes: @log_bytes, seal_lines: @seal_lines } }
+
+pub data During {
+  from: Instant?,  // RFC 3339 or seconds since 1970; by default, the first reading
+  to: Instant?,    // by default, the latest reading
+} where (from?.time else 0) <= (to?.time else max_time), "--from is after --to"
+
+pub During is cli.Cli { from as "--from TIME", to as "--to TIME" }
+
+pub fn During.period(self) -> Period {
+  Period { from: @from?.time else 0, to: @to?.time else max_time }
+}
+
+pub data Instant { time: Time }
+
+pub Instant is Shown, FromText {
+  misfit = "must be RFC 3339 or seconds since 1970, in whole milliseconds, from 1970 to 9999"
+  fn text(self) -> Text { time_text(@time) }
+  fn read(text: Str) -> Instant? { Instant { time: try parse_time(text) } }
+}
 
 pub data Amount { value: Value }
 

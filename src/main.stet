@@ -24,6 +24,11 @@ fn run(folder: Path, command: Command) -> u8 {
       Console.print("{tally.stored} stored, {tally.refused} refused")
       if tally.refused > 0 { return bad_readings }
     }
+    :seal => {
+      var writer = Writer.open(folder)
+      writer.seal()
+    }
+    :points(name, during) => queries.print_points(Archive.open(folder), name, during.period())
     :signals => queries.print_signals(Archive.open(folder))
   }
 
@@ -36,6 +41,7 @@ fn report(problem: Problem) -> u8 {
       io.report(bad_request, "historian: there's no archive there; define a signal to create one")
     :unknown_signal(name) => io.report(bad_request, "historian: no signal is named {name}")
     :redefined(name) => io.report(bad_request, "historian: {name} already has other settings")
+    :lost_log => io.report(storage_failed, "historian: the archive has sealed files, but no log")
     :busy => io.report(storage_failed, "historian: the archive is busy with another writer")
     :damaged(file) => io.report(storage_failed, "historian: {file} is damaged")
   }

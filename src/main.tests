@@ -1,8 +1,10 @@
 // These tests run the real main on a simulated machine.
 import server/scenarios {
   CommandResult, check_all_or_nothing, check_concurrent, read_file_bytes, run_command,
-  start_command, becomes_true, power_loss, write_file,
+  start_command, becomes_true, power_loss, write_file, remove_file,
 }
+import ./model { Walk, model_lines }
+import ./units { seconds_text, time_text, value_text }
 
 // What a command on the archive "farm" prints. It has to succeed.
 fn output(arguments: Str, input: Str = "") -> Text {
@@ -132,5 +134,110 @@ test "what's acknowledged can be read at once, and survives a power failure" wit
     expect run_command("farm ingest") == failure(3, "the archive is busy with another writer")
     power_loss()
     expect rows("signals")[0] == "a,1,5,1970-01-01T00:00:04Z,4"
+  })
+}
+
+// The signal a rises to 30 and falls to 10, is out for 10 seconds, and then holds steady.
+const peak = "a,0,0\na,1,10.5\na,2,20\na,3,30\na,4,20\na,5,10\na,15,4\na,16,4.5\na,17,4\n"
+
+const peak_points = """
+  time,value,note
+  1970-01-01T00:00:00Z,0,
+  1970-01-01T00:00:03Z,30,
+  1970-01-01T00:00:05Z,10,
+  ,,gap
+  1970-01-01T00:00:15Z,4,
+  1970-01-01T00:00:17Z,4,latest
+
+  """
+
+test "only the turning points are kept, and sealing doesn't change them" with scenarios {
+  with_farm(() => {
+    _ = output("ingest", peak)
+    expect output("points a") == peak_points and read_file_bytes("farm/000001.lines") is none
+    _ = output("seal")
+    expect output("points a") == peak_points and read_file_bytes("farm/000001.lines") is not none
+    _ = output("seal")
+    expect read_file_bytes("farm/000002.lines") is none
+
+    expect rows("points a --from 1 --to 2")
+      == ["1970-01-01T00:00:00Z,0,", "1970-01-01T00:00:03Z,30,"]
+    expect rows("points a --from 6 --to 14").is_empty()
+    _ = output("define later --tolerance 1")
+    expect rows("points b").is_empty() and rows("points later").is_empty()
+    expect run_command("farm points c") == failure(2, "no signal is named c")
+    expect run_command("farm points a --from 2 --to 1").exit_code == 2
+  })
+}
+
+type ShortWalk = Walk where it.steps.size <= 40
+
+test "the kept points match the model, however the readings are split among runs" (
+  walk: ShortWalk,
+  per_run: u8,
+  seals: Bool,
+) with scenarios {
+  var expected = List<Text>()
+  found = model_lines(walk.readings(), walk.settings())
+  for at, line in found {
+    is_joined = at > 0 and found[at - 1].to == line.from
+    if at > 0 and not is_joined { expected.push(",,gap") }
+    if not is_joined {
+      expected.push("{time_text(line.from.time)},{value_text(line.from.value)},")
+    }
+
+    note = if at == found.size - 1 { "latest" } else { "" }
+    if line.from != line.to {
+      expected.push("{time_text(line.to.time)},{value_text(line.to.value)},{note}")
+    }
+  }
+
+  with_farm(() => {
+    _ = output("define c --tolerance {value_text(walk.tolerance)} --max-gap {walk.max_gap}ms")
+    for readings in walk.readings().chunks(Int(per_run) % 10 + 1) {
+      input = readings.map(at => "c,{seconds_text(at.time)},{value_text(at.value)}\n").join("")
+      _ = output(if seals { "ingest --seal-lines 2" } else { "ingest" }, input)
+    }
+
+    expect rows("points c") == expected
+  })
+}
+
+test "damage to a sealed file is reported, or changes no answer" with scenarios {
+  with_farm(() => {
+    _ = output("ingest --seal-lines 1", peak)
+    intact = read_file_bytes("farm/000001.lines") else panic("it was sealed")
+    var reported = 0
+    for at in 0..intact.size {
+      var flipped = copy intact
+      flipped[at] ^= 0x10
+      for damaged in [flipped, copy intact[..at]] {
+        write_file("farm/000001.lines", damaged)
+        outcome = run_command("farm points a")
+        if outcome == CommandResult { stdout: peak_points } { continue }
+        expect (outcome.exit_code, outcome.stderr) == (3, "historian: 000001.lines is damaged\n")
+        reported += 1
+      }
+    }
+
+    expect reported > 0
+    remove_file("farm/000001.lines")
+    expect run_command("farm points a").exit_code == 3
+  })
+}
+
+test "sealed files that have lost their log aren't written over" with scenarios {
+  with_farm(() => {
+    _ = output("ingest --seal-lines 1", peak)
+    remove_file("farm/readings.log")
+    expect run_command("farm define a --tolerance 1")
+      == failure(3, "the archive has sealed files, but no log")
+  })
+}
+
+test "whatever fails during a seal, the points stay the same" with scenarios {
+  with_farm(() => {
+    _ = output("ingest", peak)
+    check_all_or_nothing("farm seal", reads: ["farm points a"])
   })
 }

@@ -2,6 +2,7 @@
 import bytes { Bytes }
 import ./lines { Point }
 import ./track { Track }
+import ./units { Period, max_time }
 
 const name_characters =
   ascii_set_where(c => c.is_letter() or c.is_digit() or c is '.' | '_' | '-' | '/' | ':')
@@ -19,9 +20,15 @@ pub data Signal { name: Name, track: Track }
 pub data Reading { signal: SignalId, point: Point }
 pub Reading is Bytes
 
+pub data SealedFile {
+  period: Period,  // All of its lines are within this.
+  signals: Size,   // How many signals there were when it was sealed.
+}
+
 pub data State {
   generation: Size = 0,  // How many logs have been written.
   signals: List<Signal> = [],
+  sealed: List<SealedFile> = [],  // File number n is at n - 1.
 }
 
 pub State is Bytes { is_saved = true }
@@ -34,4 +41,23 @@ pub fn State.add(edit self, reading: Reading) -> Bool {
   if not signal.track.is_new(reading.point.time) { return false }
   signal.track.add(reading.point)
   true
+}
+
+pub fn State.unsealed_count(self) -> Int { @signals.sum(signal => signal.track.finished.size) }
+
+// Records that every finished line is now in the next sealed file.
+pub fn State.mark_sealed(edit self) {
+  require @unsealed_count() > 0
+
+  var from = max_time, to = 0
+  for edit signal in @signals {
+    for line in signal.track.finished {
+      from = min(from, line.from.time)
+      to = max(to, line.to.time)
+    }
+
+    signal.track.drop_finished()
+  }
+
+  @sealed.push(SealedFile { period: Period { from, to }, signals: @signals.size })
 }

@@ -44,6 +44,9 @@ pub fn Track.add(edit self, reading: Point) {
   }
 }
 
+// For once the finished lines are in a sealed file. The door carries on as it was.
+pub fn Track.drop_finished(edit self) { @finished = [] }
+
 // The finished lines, and then the open one.
 pub fn Track.lines(self) -> List<Line> {
   if @door is some(door) { @finished + [door.line] } else { copy @finished }

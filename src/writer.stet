@@ -3,12 +3,14 @@ import io
 import ./archive { Archive, Problem, log_name }
 import ./door { Settings }
 import ./log
+import ./sealed
 import ./state { Name, Reading, Signal }
 import ./track { Track }
 
 // These decide which file the data is in, and never which points are kept.
 pub data Limits {
-  log_bytes: Size = 8 << 20,  // The log is replaced once its raw readings take this much.
+  log_bytes: Size = 8 << 20,   // The log is replaced once its raw readings take this much.
+  seal_lines: Size = 500_000,  // This many finished lines are then sealed into a file.
 }
 
 type OpenLog { file: io.File, snapshot_size: Size, size: Size }
@@ -35,6 +37,9 @@ pub fn Writer.open_or_create(folder: Path) -> Writer {
   io.make_folders(folder)
   lock = take_lock(folder)
   if io.exists("{folder}/{log_name}") { return Writer { archive: Archive.open(folder), lock } }
+
+  // A new archive would write over these.
+  if io.list_names(folder).any(name => name.ends_with(sealed.extension)) { fail Problem.lost_log }
   Writer { archive: Archive.empty(folder), lock }
 }
 
@@ -89,6 +94,31 @@ pub fn Writer.commit(edit self) {
 
 // Replaces the log with one that has only a snapshot, which is the end of its raw readings.
 pub fn Writer.checkpoint(edit self) {
+  if @archive.state.unsealed_count() >= @limits.seal_lines { @write_sealed_file() }
+  @replace_log()
+}
+
+// Like a checkpoint, but seals the finished lines however few they are. Open lines stay open.
+pub fn Writer.seal(edit self) {
+  @write_sealed_file()
+  @replace_log()
+}
+
+// The file counts only once a log names it. After a crash before that, its lines are still in the
+// old log, and the next seal replaces it.
+fn Writer.write_sealed_file(edit self) {
+  claim before Archive.mark_sealed(_) { io.save returned _ }
+
+  if @archive.state.unsealed_count() == 0 { return }
+  number = @archive.state.sealed.size + 1
+  io.save(
+    "{@archive.folder}/{sealed.file_name(number)}",
+    sealed.encode(@archive.state.signals, number),
+  )
+  @archive.mark_sealed()
+}
+
+fn Writer.replace_log(edit self) {
   @open_log = none
   @archive.next_generation()
   path: Path = "{@archive.folder}/{log_name}"
