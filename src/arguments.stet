@@ -10,13 +10,17 @@ pub data Arguments { archive: cli.File, command: Command }
 pub Arguments is cli.Cli { archive as "ARCHIVE", command as "COMMAND" }
 
 pub type Command =
-  | define(signals: Names, Define)   // add signals, and create the archive if it's new
+  | define(signals: Names, Define)  // add signals, and create the archive if it's new
   | ingest(file: cli.File?, Ingest)  // store signal,time,value lines from a file or standard input
-  | seal                             // move every finished line into a sealed file now
-  | points(signal: Text, During)     // list the kept points and the gaps
-  | signals                          // list the signals, with the latest reading of each
+  | seal  // move every finished line into a sealed file now
+  | points(signal: Text, During)  // list the kept points and the gaps
+  | value(signal: Text, times: Instants)  // give the value at each time
+  | energy(signals: List<Text>, During)  // give the energy and its error bound; by default, of all
+  | above(signal: Text, limit: Amount, During)  // list the stretches spent above a limit
+  | signals  // list the signals, with the latest reading of each
 
 pub type Names = List<Name> where it.size > 0
+pub type Instants = List<Instant> where it.size > 0
 
 pub data Define {
   tolerance: Amount,     // how far a reading may be from the stored line
@@ -42,8 +46,8 @@ pub data Ingest {
 pub fn Ingest.limits(self) -> Limits { Limits { log_bytes: @log_bytes, seal_lines: @seal_lines } }
 
 pub data During {
-  from: Instant?,  // RFC 3339 or seconds since 1970; by default, the first reading
-  to: Instant?,    // by default, the latest reading
+  from: Instant?,  // RFC 3339 or seconds since 1970; by default, the archive's first
+  to: Instant?,    // by default, the archive's latest
 } where (from?.time else 0) <= (to?.time else max_time), "--from is after --to"
 
 pub During is cli.Cli { from as "--from TIME", to as "--to TIME" }

@@ -29,6 +29,14 @@ fn run(folder: Path, command: Command) -> u8 {
       writer.seal()
     }
     :points(name, during) => queries.print_points(Archive.open(folder), name, during.period())
+    :value(name, times) =>
+      queries.print_values(Archive.open(folder), name, times.map(at => at.time))
+    :energy(names, during) => {
+      queries.print_energy(Archive.open(folder), names, during.from?.time, during.to?.time)
+    }
+    :above(name, limit, during) => {
+      queries.print_stretches(Archive.open(folder), name, limit.value, during.period())
+    }
     :signals => queries.print_signals(Archive.open(folder))
   }
 

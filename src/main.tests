@@ -241,3 +241,63 @@ test "whatever fails during a seal, the points stay the same" with scenarios {
     check_all_or_nothing("farm seal", reads: ["farm points a"])
   })
 }
+
+// Runs a test on the peak, with its lines unsealed, in one sealed file, and in a file each.
+fn with_peak(scene: fn()) {
+  with_farm(() => {
+    match each(0..3) {
+      0 => _ = output("ingest", peak)
+      1 => _ = output("ingest --seal-lines 1", peak)
+      else => for line in peak.lines() { _ = output("ingest --seal-lines 1", "{line}\n") }
+    }
+
+    scene()
+  })
+}
+
+test "there's a value at any time but in a gap" with scenarios {
+  with_peak(() => {
+    values = rows("value a 4.999 1.5 3 5 5.001 14.999 15 17 17.001 0 4")
+      .map(row => "{row.cut(',').1 else ""}")
+    expect values == ["10.01", "15", "30", "10", "gap", "gap", "4", "4", "gap", "0", "20"]
+    expect output("value b 1970-01-01T01:00:00+01:00") == "time,value\n1970-01-01T00:00:00Z,gap\n"
+  })
+}
+
+test "energy comes with its bound, and with the time that it leaves out" with scenarios {
+  with_peak(() => {
+    // 93 unit-seconds, give or take 7.
+    expect output("energy a") == """
+      signal,energy,error_bound,covered_seconds,missing_seconds
+      a,0.025833,0.001945,7,10
+
+      """
+    expect rows("energy a a --from 1.2 --to 3") == ["a,0.0105,0.0005,1.8,0"]
+    expect rows("energy a --from 100") == ["a,0,0,0,0"]
+    _ = output("ingest", "b,20,3600\nb,23.6,3600\n")
+    expect rows("energy")
+      == ["a,0.025833,0.001945,7,16.6", "b,3.6,0.001,3.6,20", "(total),3.625833,0.002945,10.6,36.6"]
+    expect run_command("farm energy a c") == failure(2, "no signal is named c")
+  })
+}
+
+test "an archive with no readings has no energy" with scenarios {
+  with_farm(() => {
+    expect rows("energy a {each("", "--to 5", "--from 5")}") == ["a,0,0,0,0"]
+    expect rows("energy a --from 5 --to 7") == ["a,0,0,0,2"]
+  })
+}
+
+test "stretches above a limit run across files, but not across gaps" with scenarios {
+  with_peak(() => {
+    expect output("above a 15") == """
+      from,to,seconds
+      1970-01-01T00:00:01.501Z,1970-01-01T00:00:04.499Z,2.998
+
+      """
+    expect rows("above a -1 --from 4 --to 16") == [
+      "1970-01-01T00:00:04Z,1970-01-01T00:00:05Z,1", "1970-01-01T00:00:15Z,1970-01-01T00:00:16Z,1",
+    ]
+    expect rows("above a 30").is_empty()
+  })
+}

@@ -1,7 +1,10 @@
 // The commands that only read. Each prints CSV.
 import ./archive { Archive }
+import ./energy { Energy, Meter }
+import ./finder { Finder }
 import ./lines { Point }
-import ./units { Period, seconds_text, time_text, value_text }
+import ./stretches { Stretches }
+import ./units { Period, Time, Value, seconds_text, time_text, value_text }
 
 pub fn print_signals(archive: Archive) {
   Console.print("signal,tolerance,max_gap_seconds,latest_time,latest_value")
@@ -33,6 +36,51 @@ pub fn print_points(archive: Archive, name: Str, period: Period) {
 
     end = line.to
   })
+}
+
+pub fn print_values(archive: Archive, name: Str, times: [Time]) {
+  id = archive.id_of(name)
+  var finder = Finder.new()
+  Console.print("time,value")
+  for time in times {
+    value = finder.line_at(archive, id, time).map(line => value_text(line.value_at(time)))
+    Console.print("{time_text(time)},{value else "gap"}")
+  }
+}
+
+// Prints a row for each signal, or for all of them if none is named, and then their total.
+pub fn print_energy(archive: Archive, names: [Text], from: Time?, to: Time?) {
+  all = archive.state.signals
+  var ids = if names.is_empty() { List.filled_by(all.size, id => Size(id)) } else { [] }
+  for name in names { ids.push_unique(archive.id_of(name)) }
+  period = archive.state.period_between(from, to)
+
+  Console.print("signal,energy,error_bound,covered_seconds,missing_seconds")
+  var total = Energy {}
+  for id in ids {
+    var meter = Meter.new(period, all[id].track.settings.tolerance)
+    archive.each_line(id, period, line => meter.add(line))
+    Console.print(energy_row(all[id].name, meter.energy()))
+    total = total.plus(meter.energy())
+  }
+
+  if ids.size != 1 { Console.print(energy_row("(total)", total)) }
+}
+
+fn energy_row(name: Str, energy: Energy) -> Text {
+  amounts = "{value_text(energy.estimate)},{value_text(energy.error_bound)}"
+  "{name},{amounts},{seconds_text(energy.covered)},{seconds_text(energy.missing)}"
+}
+
+pub fn print_stretches(archive: Archive, name: Str, limit: Value, period: Period) {
+  var stretches = Stretches.new(period, limit)
+  archive.each_line(archive.id_of(name), period, line => stretches.add(line))
+  Console.print("from,to,seconds")
+  for stretch in stretches.found {
+    Console.print(
+      "{time_text(stretch.from)},{time_text(stretch.to)},{seconds_text(stretch.length())}"
+    )
+  }
 }
 
 fn point_text(point: Point) -> Text { "{time_text(point.time)},{value_text(point.value)}" }

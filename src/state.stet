@@ -2,7 +2,7 @@
 import bytes { Bytes }
 import ./lines { Point }
 import ./track { Track }
-import ./units { Period, max_time }
+import ./units { Period, Time, max_time }
 
 const name_characters =
   ascii_set_where(c => c.is_letter() or c.is_digit() or c is '.' | '_' | '-' | '/' | ':')
@@ -41,6 +41,20 @@ pub fn State.add(edit self, reading: Reading) -> Bool {
   if not signal.track.is_new(reading.point.time) { return false }
   signal.track.add(reading.point)
   true
+}
+
+// The period with these ends, which default to the first and the latest reading of any signal.
+pub fn State.period_between(self, from: Time?, to: Time?) -> Period {
+  var periods = @sealed.map(file => file.period)
+  for signal in @signals {
+    if signal.track.finished.first() is some(line) { periods.push(line.period()) }
+    if signal.track.door is some(door) { periods.push(door.line.period()) }
+  }
+
+  first = periods.map(period => period.from).min() else max_time
+  latest = periods.map(period => period.to).max() else 0
+  start = from else min(first, to else max_time)
+  Period { from: start, to: to else max(latest, start) }
 }
 
 pub fn State.unsealed_count(self) -> Int { @signals.sum(signal => signal.track.finished.size) }
