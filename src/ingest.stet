@@ -1,21 +1,36 @@
 // The command that stores readings.
 import io
+import ./archive { Archive }
 import ./feed { Feed }
+import ./finder { Finder }
 import ./state { Reading }
 import ./writer { Writer }
 
-pub data Tally { stored: Int = 0, refused: Int = 0 }
+pub data Tally { stored: Int = 0, already_held: Int = 0, refused: Int = 0 }
 
 // Carries on past a line that it refuses, since one faulty inverter mustn't stop the others.
-pub fn run(edit writer: Writer, take feed: Feed, acknowledges: Bool) -> Tally {
+pub fn run(edit writer: Writer, take feed: Feed, max_ahead: Duration, acknowledges: Bool) -> Tally {
   claim before acknowledge(_) { last Writer.commit returned _ }
 
-  var tally = Tally {}
+  var tally = Tally {}, finder = Finder.new()
   while feed.next_rows(writer.archive) is some(rows) {
+    horizon = Clock.now() + max_ahead
     for row in rows {
       match row.content {
-        :reading(reading) => offer(edit writer, reading, row.line_number, edit tally)
-        :flawed(flaw) => refuse(row.line_number, flaw.message, edit tally)
+        :flawed(flaw) => tally.refuse(row.line_number, flaw.message)
+
+        // One reading from a broken clock would make all of its signal's later ones late.
+        :reading(reading) if reading.point.time > horizon.ms() => {
+          tally.refuse(row.line_number, "the time is further in the future than --max-ahead allows")
+        }
+
+        :reading(reading) => if writer.add(reading) {
+          tally.stored += 1
+        } else if is_held(writer.archive, edit finder, reading) {
+          tally.already_held += 1
+        } else {
+          tally.refuse(row.line_number, "the reading is late, and the stored line doesn't hold it")
+        }
       }
     }
 
@@ -27,16 +42,18 @@ pub fn run(edit writer: Writer, take feed: Feed, acknowledges: Bool) -> Tally {
   tally
 }
 
-fn offer(edit writer: Writer, reading: Reading, line_number: Int, edit tally: Tally) {
-  if writer.add(reading) {
-    tally.stored += 1
-  } else {
-    refuse(line_number, "the signal already has a later reading", edit tally)
-  }
+// Whether the stored line is within the tolerance of this reading, and always will be. That's so of
+// every reading that was stored, so a sender that isn't sure can send them again.
+fn is_held(archive: Archive, edit finder: Finder, reading: Reading) -> Bool {
+  track = archive.state.signals[reading.signal].track
+  (point, tolerance) = (reading.point, track.settings.tolerance)
+  if track.door is some(door) and door.holds(point, tolerance) { return true }
+  line = finder.finished_line_at(archive, reading.signal, point.time) else return false
+  line.is_near(point, tolerance)
 }
 
-fn refuse(line_number: Int, reason: LogLine, edit tally: Tally) {
-  tally.refused += 1
+fn Tally.refuse(edit self, line_number: Int, reason: LogLine) {
+  @refused += 1
   Log.line("historian: line {line_number}: {reason}")
 }
 

@@ -99,9 +99,9 @@ test "two commands at once act as if one ran after the other" with scenarios {
 test "readings come from a file or a pipe, as a spreadsheet may write them" with scenarios {
   with_farm(() => {
     write_file("in.csv", "\u{feff}signal,time,value\r\na, 1970-01-01T00:00:01Z, 2.5\r\n\r\n")
-    expect output("ingest in.csv") == "1 stored, 0 refused\n"
-    expect output("ingest", "b,7,1\nb,8.25,-3\n") == "2 stored, 0 refused\n"
-    expect output("ingest") == "0 stored, 0 refused\n"
+    expect output("ingest in.csv") == "1 stored, 0 already held, 0 refused\n"
+    expect output("ingest", "b,7,1\nb,8.25,-3\n") == "2 stored, 0 already held, 0 refused\n"
+    expect output("ingest") == "0 stored, 0 already held, 0 refused\n"
     expect rows("signals") == ["a,1,5,1970-01-01T00:00:01Z,2.5", "b,1,5,1970-01-01T00:00:08.25Z,-3"]
   })
 }
@@ -109,7 +109,7 @@ test "readings come from a file or a pipe, as a spreadsheet may write them" with
 test "each bad line is reported, and the others are stored" with scenarios {
   with_farm(() => {
     outcome = run_command("farm ingest", input: "a,1\nc,1,1\na,noon,1\na,1,NaN\na,2,7\na,3,12")
-    expect (outcome.exit_code, outcome.stdout) == (1, "1 stored, 5 refused\n")
+    expect (outcome.exit_code, outcome.stdout) == (1, "1 stored, 0 already held, 5 refused\n")
     expect outcome.stderr == """
       historian: line 1: expected signal,time,value
       historian: line 2: no signal has that name
@@ -299,5 +299,58 @@ test "stretches above a limit run across files, but not across gaps" with scenar
       "1970-01-01T00:00:04Z,1970-01-01T00:00:05Z,1", "1970-01-01T00:00:15Z,1970-01-01T00:00:16Z,1",
     ]
     expect rows("above a 30").is_empty()
+  })
+}
+
+test "readings that are sent again change nothing" with scenarios {
+  with_peak(() => {
+    backward = peak.lines().reversed().map(line => "{line}\n").join("")
+    expect output("ingest", peak + backward) == "0 stored, 18 already held, 0 refused\n"
+    expect output("points a") == peak_points
+  })
+}
+
+test "a resent reading is found in a file that the same run has just sealed" with scenarios {
+  with_farm(() => {
+    _ = output("ingest", "a,10,0\n")
+    process = start_command("farm ingest --ack --log-bytes 0 --seal-lines 1")
+    for at, line in ["a,5,0", "a,11,0", "a,12,9", "a,10,0"] {
+      process.type_text("{line}\n")
+      expect becomes_true(1s, () => process.stdout().ends_with("line {at + 1}\n"))
+    }
+
+    process.close_input()
+    expect process.wait_for_exit(1s) == 1
+    expect process.stdout().ends_with("2 stored, 1 already held, 1 refused\n")
+  })
+}
+
+test "a late reading is refused unless the stored line holds it" with scenarios {
+  with_peak(() => {
+    expect output("ingest", "a,1.5,16\n") == "0 stored, 1 already held, 0 refused\n"
+
+    // It's too far from the line, in the gap, or a second value for the latest time. The last one
+    // is near the open line now, but the door could still swing away from it.
+    late = each("a,1.5,16.000001", "a,10,7", "a,17,6", "a,16,3")
+    expect run_command("farm ingest", input: "{late}\n") == CommandResult {
+      exit_code: 1,
+      stdout: "0 stored, 0 already held, 1 refused\n",
+      stderr: "historian: line 1: the reading is late, and the stored line doesn't hold it\n",
+    }
+
+    expect output("points a") == peak_points
+  })
+}
+
+test "a reading from a broken clock doesn't shut out the later ones" with scenarios {
+  with_farm(() => {
+    future = "a,2099-01-01T00:00:00Z,1\n"
+    expect run_command("farm ingest", input: "a,1,1\n{future}a,2,1\n") == CommandResult {
+      exit_code: 1,
+      stdout: "2 stored, 0 already held, 1 refused\n",
+      stderr: "historian: line 2: the time is further in the future than --max-ahead allows\n",
+    }
+
+    expect output("ingest --max-ahead 1000000h", future) == "1 stored, 0 already held, 0 refused\n"
   })
 }
