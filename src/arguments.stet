@@ -17,6 +17,7 @@ pub type Command =
   | value(signal: Text, times: Instants)  // give the value at each time
   | energy(signals: List<Text>, During)  // give the energy and its error bound; by default, of all
   | above(signal: Text, limit: Amount, During)  // list the stretches spent above a limit
+  | verify(file: cli.File?)  // check readings against the stored lines
   | signals  // list the signals, with the latest reading of each
 
 pub type Names = List<Name> where it.size > 0

@@ -6,6 +6,7 @@ import ./arguments { Arguments, Command }
 import ./feed { Feed }
 import ./ingest
 import ./queries
+import ./verify
 import ./writer { Writer }
 
 const bad_readings: u8 = 1
@@ -42,6 +43,11 @@ fn run(folder: Path, command: Command) -> u8 {
     }
     :above(name, limit, during) => {
       queries.print_stretches(Archive.open(folder), name, limit.value, during.period())
+    }
+    :verify(file) => {
+      tally = verify.run(Archive.open(folder), Feed.open(file?.path()))
+      Console.print("{tally.passed} within tolerance, {tally.failed} not")
+      if tally.failed > 0 { return bad_readings }
     }
     :signals => queries.print_signals(Archive.open(folder))
   }

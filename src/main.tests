@@ -354,3 +354,20 @@ test "a reading from a broken clock doesn't shut out the later ones" with scenar
     expect output("ingest --max-ahead 1000000h", future) == "1 stored, 0 already held, 0 refused\n"
   })
 }
+
+test "verify passes the original readings, and nothing a millionth too far" with scenarios {
+  with_peak(() => {
+    expect output("verify", peak + "a,16,3\n") == "10 within tolerance, 0 not\n"
+    expect run_command("farm verify", input: "a,1,11.000001\na,10,7\nb,1,1\nx\n") == CommandResult {
+      exit_code: 1,
+      stdout: "0 within tolerance, 4 not\n",
+      stderr: """
+        historian: line 1: the stored line is outside the tolerance
+        historian: line 2: no line is stored at that time
+        historian: line 3: no line is stored at that time
+        historian: line 4: expected signal,time,value
+
+        """,
+    }
+  })
+}

@@ -1,0 +1,39 @@
+// The command that checks original readings against the stored lines, in exact arithmetic.
+import ./archive { Archive }
+import ./feed { Feed }
+import ./finder { Finder }
+import ./state { Reading }
+
+pub data Tally { passed: Int = 0, failed: Int = 0 }
+
+pub fn run(archive: Archive, take feed: Feed) -> Tally {
+  var tally = Tally {}, finder = Finder.new()
+  while feed.next_rows(archive) is some(rows) {
+    for row in rows {
+      fault: LogLine? = match row.content {
+        :flawed(flaw) => flaw.message
+        :reading(reading) => fault_of(archive, edit finder, reading)
+      }
+
+      if fault is some(reason) {
+        tally.failed += 1
+        Log.line("historian: line {row.line_number}: {reason}")
+      } else {
+        tally.passed += 1
+      }
+    }
+  }
+
+  tally
+}
+
+fn fault_of(archive: Archive, edit finder: Finder, reading: Reading) -> LogLine? {
+  line = finder.line_at(archive, reading.signal, reading.point.time)
+    else return "no line is stored at that time"
+  tolerance = archive.state.signals[reading.signal].track.settings.tolerance
+  if line.is_near(reading.point, tolerance) {
+    none
+  } else {
+    "the stored line is outside the tolerance"
+  }
+}
