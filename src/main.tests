@@ -1,7 +1,7 @@
 // These tests run the real main on a simulated machine.
 import server/scenarios {
   CommandResult, check_all_or_nothing, check_concurrent, read_file_bytes, run_command,
-  start_command, becomes_true, power_loss, write_file, remove_file,
+  start_command, becomes_true, power_loss, wait, write_file, remove_file,
 }
 import ./model { Walk, model_lines }
 import ./units { seconds_text, time_text, value_text }
@@ -80,19 +80,6 @@ test "whatever fails, all of the signals are defined or none" with scenarios {
   with_farm(() => {
     folder = each("farm", "new")
     check_all_or_nothing("{folder} define c d --tolerance 2", reads: ["{folder} signals"])
-  })
-}
-
-table Concurrent | arguments: Str {
-  define_c       | "farm define c --tolerance 2"
-  define_d       | "farm define c d --tolerance 3"
-  signals        | "farm signals"
-}
-
-test "two commands at once act as if one ran after the other" with scenarios {
-  (first, second) = (each(Concurrent.all), each(Concurrent.all))
-  with_farm(() => {
-    check_concurrent(first.arguments, second.arguments, reads: ["farm signals"], busy: ["busy"])
   })
 }
 
@@ -369,5 +356,93 @@ test "verify passes the original readings, and nothing a millionth too far" with
 
         """,
     }
+  })
+}
+
+// Each batch has a line for a and one for b.
+fn batches() -> List<Text> {
+  List.filled_by(9, at => "{peak.lines()[at]}\nb,{at},{at * at % 7}\n")
+}
+
+// Sends the batches one at a time, with limits that make the run add to its log, replace it and
+// seal. Returns how many batches were acknowledged.
+fn stream(some_batches: [Text]) -> Int {
+  process = start_command("farm ingest --ack --log-bytes 60 --seal-lines 2")
+  for batch in some_batches {
+    process.type_text(batch)
+    wait(100ms)
+  }
+
+  process.close_input()
+  _ = process.wait_for_exit(1m)
+  last_line =
+    process.stdout().lines().filter_map(line => line.strip_prefix("saved through line ")).last()
+  (last_line?.to_int() else 0) / 2
+}
+
+test "whatever fails, a restart keeps the same points as an uninterrupted run" with scenarios {
+  set_time_limit(120s)
+  with_farm(() => {
+    all = batches()
+    _ = run_command("calm define a b --tolerance 1")
+    _ = run_command("calm ingest", input: all.join(""))
+
+    saved = simulate(() => stream(all))
+    power_loss()
+    expect output("verify", all[..saved].join("")) == "{2 * saved} within tolerance, 0 not\n"
+
+    // The sender carries on from the last acknowledgement.
+    expect run_command("farm ingest", input: all[saved..].join("")).exit_code == 0
+    power_loss()
+    expect output("points a") == peak_points
+    expect output("points b") == run_command("calm points b").stdout
+  })
+}
+
+test "whatever fails during an ingest or its recovery, running it again finishes it"
+    with scenarios {
+  with_farm(() => {
+    // A killed run leaves raw readings in the log.
+    process = start_command("farm ingest")
+    for batch in batches()[..4] {
+      process.type_text(batch)
+      wait(100ms)
+    }
+
+    process.signal(:kill)
+    check_all_or_nothing("farm ingest --seal-lines 1", input: batches().join(""), reads: [
+      "farm points a", "farm points b",
+    ])
+  })
+}
+
+test "a torn batch is reported and dropped" with scenarios {
+  with_farm(() => {
+    _ = output("ingest", peak)
+    log = read_file_bytes("farm/readings.log") else panic("there's a log")
+    write_file("farm/readings.log", log + "torn".bytes)
+    expect output("points a") == peak_points
+    expect run_command("farm ingest").stderr
+      == "historian: dropped an unfinished batch from the end of the log\n"
+    expect output("ingest") == "0 stored, 0 already held, 0 refused\n"
+  })
+}
+
+table Concurrent | arguments: Str {
+  define_c       | "farm define c --tolerance 2"
+  define_d       | "farm define c d --tolerance 3"
+  ingest         | "farm ingest more.csv --seal-lines 1"
+  seal           | "farm seal"
+  energy         | "farm energy"
+}
+
+test "two commands at once act as if one ran after the other" with scenarios {
+  set_time_limit(120s)
+  (first, second) = (each(Concurrent.all), each(Concurrent.all))
+  with_farm(() => {
+    _ = output("ingest", batches()[..6].join(""))
+    write_file("more.csv", batches()[6..].join(""))
+    reads: List<Text> = ["farm signals", "farm points a"]
+    check_concurrent(first.arguments, second.arguments, reads: reads, busy: ["busy"])
   })
 }
