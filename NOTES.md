@@ -18,3 +18,26 @@
 5. The energy of the original readings is within the error bound of the energy that's reported.
 6. The stretches above a limit are exactly the times when the stored line is above it.
 7. A damaged file is reported, and never turned into a wrong answer.
+
+## Other rules
+- Damage to the last batch of a killed run's log, or a log that has lost its end, looks like a write
+  that never finished. That batch is dropped, and the next `ingest` says so if part of it is left.
+  This is the exception to rules 4 and 7. A run that ends normally leaves no batches.
+- A signal has to be defined before its readings come. Its name has only letters, digits and
+  `. _ - / :`. Its tolerance and `max-gap` never change, and while an `ingest` is running,
+  `define` fails as busy.
+- `ingest` reports each line that it refuses, and carries on. It skips blank lines and the header
+  `signal,time,value`.
+- A time or a value with too many places is refused, and never rounded.
+- A last line with no newline is refused, since a sender that died may have cut its number short.
+- A reading that isn't its signal's newest never changes a line. It counts as already held if the
+  stored line is sure to stay within its tolerance, and otherwise it's refused.
+- A reading more than `--max-ahead` (24h) past the machine's clock is refused, since it would make
+  all of its signal's later readings late. Sent again once the clock has caught up, it's accepted.
+- The point marked `latest` isn't kept yet, so answers since the last kept point may still move
+  within the tolerance. `seal` doesn't end that line.
+- `points` lists both ends of each line that overlaps the period, even an end that's outside it.
+- `value` says `gap` before a signal's first reading and after its latest, too.
+- Being exactly at a limit isn't being above it, and an outage ends a stretch.
+- A question may see readings that are written but not acknowledged yet. One that meets a damaged
+  file stops there, so its output is incomplete unless it exits with 0.
