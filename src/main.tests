@@ -67,7 +67,7 @@ test "a bad name or setting is refused" with scenarios {
 
 test "a missing archive is reported, and a damaged one is left as it is" with scenarios {
   with_farm(() => {
-    expect run_command("typo signals")
+    expect run_command("typo {each("signals", "ingest", "seal")}")
       == failure(2, "there's no archive there; define a signal to create one")
     write_file("farm/readings.log", "rubbish")
     expect run_command("farm signals") == failure(3, "readings.log is damaged")
@@ -106,6 +106,13 @@ test "each bad line is reported, and the others are stored" with scenarios {
 
       """
     expect rows("signals")[0] == "a,1,5,1970-01-01T00:00:02Z,7"
+  })
+}
+
+test "a line that isn't UTF-8 is refused" with scenarios {
+  with_farm(() => {
+    expect run_command("farm ingest", input: concat(["a,1,", [u8(0xff)], "\n"])).stderr
+      == "historian: line 1: expected signal,time,value\n"
   })
 }
 
