@@ -68,12 +68,16 @@ fn doubled_area_range(line: Line, part: Period, tolerance: Tolerance) -> (i128, 
   (last, _) = line.height_at(part.to)
   low = (first + last).floor_div(scale) - 2 * tolerance
   high = ceil_div(first + last, scale) + 2 * tolerance
+
   spec heights = first + last
   spec length = part.to - part.from
+
+  // Each of the claims' four bounds holds of the heights, and so of the areas.
   proof mul_monotonic(heights - 2 * (tolerance + 1) * scale, low * scale, length)
   proof mul_monotonic(low * scale, heights - 2 * tolerance * scale, length)
   proof mul_monotonic(heights + 2 * tolerance * scale, high * scale, length)
   proof mul_monotonic(high * scale, heights + 2 * (tolerance + 1) * scale, length)
+
   (low * part.length(), high * part.length())
 }
 
@@ -101,8 +105,12 @@ pub proof fn near_between_readings(line: Line, joining: Line, time: Int, toleran
   if first.time < last.time {
     prove line.scaled_height(time) * joining.scale() == at_first * after + at_last * before
     prove joining.scaled_height(time) == first.value * after + last.value * before
+
+    // The line isn't too low at either reading, so it isn't between them.
     mul_monotonic((first.value - tolerance) * line.scale(), at_first, after)
     mul_monotonic((last.value - tolerance) * line.scale(), at_last, before)
+
+    // Nor is it too high.
     mul_monotonic(at_first, (first.value + tolerance) * line.scale(), after)
     mul_monotonic(at_last, (last.value + tolerance) * line.scale(), before)
   }
