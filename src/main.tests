@@ -1,6 +1,6 @@
 // These tests run the real main on a simulated machine.
 import server/scenarios {
-  CommandResult, check_all_or_nothing, check_concurrent, read_file_bytes, run_command,
+  CommandResult, HostProcess, check_all_or_nothing, check_concurrent, read_file_bytes, run_command,
   start_command, becomes_true, power_loss, wait, write_file, remove_file,
 }
 import ./model { Walk, model_lines }
@@ -220,6 +220,24 @@ test "damage to a sealed file is reported, or changes no answer" with scenarios 
   })
 }
 
+fn contents_of(path: Str) -> List<u8> { read_file_bytes(path) else panic("the file is there") }
+
+test "sealed files that have changed places are reported" with scenarios {
+  with_farm(() => {
+    for part in peak.lines().chunks(5) {
+      _ = output("ingest --seal-lines 1", part.join("\n") + "\n")
+    }
+
+    (first, second) = (contents_of("farm/000001.lines"), contents_of("farm/000002.lines"))
+    write_file("farm/000001.lines", second)
+    write_file("farm/000002.lines", first)
+    for (time, file) in [(1, "000001.lines"), (4, "000002.lines")] {
+      outcome = run_command("farm value a {time}")
+      expect (outcome.exit_code, outcome.stderr) == (3, "historian: {file} is damaged\n")
+    }
+  })
+}
+
 test "sealed files that have lost their log aren't written over" with scenarios {
   with_farm(() => {
     _ = output("ingest --seal-lines 1", peak)
@@ -420,6 +438,52 @@ test "whatever fails during an ingest or its recovery, running it again finishes
     check_all_or_nothing("farm ingest --seal-lines 1", input: batches().join(""), reads: [
       "farm points a", "farm points b",
     ])
+  })
+}
+
+// Starts an ingest that's left running, and waits for each of these lines to be acknowledged.
+fn acknowledged(lines: [Text], arguments: Str = "farm ingest") -> HostProcess {
+  process = start_command("{arguments} --ack")
+  for at, line in lines {
+    process.type_text("{line}\n")
+    expect becomes_true(1s, () => process.stdout().ends_with("line {at + 1}\n"))
+  }
+
+  process
+}
+
+// A power failure can leave the blocks of a file that was replaced at the end of a new one.
+test "a batch from the log before is never taken for one of this log's" with scenarios {
+  with_farm(() => {
+    for _ in 0..each(0..3) { _ = output("seal") }
+    process = acknowledged([""])
+    without_batch = contents_of("farm/readings.log")
+    process.type_text("a,1,1\n")
+    expect becomes_true(1s, () => process.stdout().ends_with("line 2\n"))
+    process.signal(:kill)
+    older = contents_of("farm/readings.log")
+
+    // The next log's snapshot is then the same size, so the batch fits where it was.
+    write_file("farm/readings.log", without_batch)
+    _ = output("seal")
+    newer = contents_of("farm/readings.log")
+    write_file("farm/readings.log", newer + older[newer.size..])
+    expect rows("signals")[0] == "a,1,5,,"
+  })
+}
+
+// This is the peak, from a run that was killed after it had sealed a file.
+const format_1 = embed "samples/format_1/"
+
+test "an archive that was saved earlier can be read and added to" with scenarios {
+  scenarios.run(main, autostart: false, () => {
+    for (name, contents) in format_1 { write_file("farm/{name}", contents) }
+
+    expect output("points a") == peak_points
+    expect output("ingest --seal-lines 1", peak + "b,1,7\n")
+      == "1 stored, 9 already held, 0 refused\n"
+    expect output("points a") == peak_points
+    expect rows("points b") == ["1970-01-01T00:00:00Z,7,", "1970-01-01T00:00:01Z,7,latest"]
   })
 }
 
