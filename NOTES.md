@@ -23,6 +23,9 @@
 - Damage to the last batch of a killed run's log, or a log that has lost its end, looks like a write
   that never finished. That batch is dropped, and the next `ingest` says so if part of it is left.
   This is the exception to rules 4 and 7. A run that ends normally leaves no batches.
+- A sealed file that isn't the one that the log names, as after a mixed-up restore, is damaged.
+  Files that were sealed before the log kept fingerprints are only known by their numbers, so two of
+  those with the same number can't be told apart.
 - A signal has to be defined before its readings come. Its name has only letters, digits and
   `. _ - / :`. Its tolerance and `max-gap` never change, and while an `ingest` is running,
   `define` fails as busy.

@@ -64,7 +64,10 @@ pub fn Archive.sealed_lines(self, index: Size, id: SignalId) -> List<Line> {
   if id >= @state.sealed[index].signals { return [] }
   name = sealed.file_name(index + 1)
   file = io.open("{@folder}/{name}")
-  sealed.read(file, index + 1, id) else fail Problem.damaged(name)
+
+  // Before there were fingerprints, a file's frames were marked with its number.
+  fingerprint = @state.sealed[index].fingerprint else (index + 1)
+  sealed.read(file, fingerprint, id) else fail Problem.damaged(name)
 }
 
 pub fn Archive.add_signal(edit self, take signal: Signal) {
@@ -76,6 +79,6 @@ pub fn Archive.add_signal(edit self, take signal: Signal) {
 
 pub fn Archive.add(edit self, reading: Reading) -> Bool { @state.add(reading) }
 
-pub fn Archive.mark_sealed(edit self) { @state.mark_sealed() }
+pub fn Archive.mark_sealed(edit self, fingerprint: Int) { @state.mark_sealed(fingerprint) }
 
 pub fn Archive.next_generation(edit self) { @state.generation += 1 }

@@ -5,7 +5,8 @@ import crc
 pub const header_size = 16
 
 // Where a frame belongs. It isn't stored, so a frame that turns up anywhere else is invalid, as
-// when a power failure leaves the blocks of an older file in a new one.
+// when a power failure leaves the blocks of an older file in a new one. `file` is a log's
+// generation, or a sealed file's fingerprint.
 pub data Place { file: Int, position: Int }
 
 pub fn wrap(payload: [u8], place: Place) -> List<u8> {

@@ -7,7 +7,7 @@ import ./state { Reading, State }
 
 const signature = "solar historian log 1\n"
 
-// No sealed file or log has the number 0.
+// No log has the generation 0.
 const snapshot_place = Place { file: 0, position: 0 }
 
 data Batch { readings: List<Reading> }

@@ -238,6 +238,24 @@ test "sealed files that have changed places are reported" with scenarios {
   })
 }
 
+test "a sealed file from another archive is reported, even if that began as a copy" with scenarios {
+  with_farm(() => {
+    if each(true, false) {
+      write_file("west/readings.log", contents_of("farm/readings.log"))
+    } else {
+      _ = run_command("west define a b --tolerance 1")
+    }
+
+    _ = output("ingest --seal-lines 1", "a,0,0\na,1,100\na,2,0\na,3,100\n")
+    _ = run_command("west ingest --seal-lines 1", input: "a,0,0\na,1,900\na,2,0\na,3,900\n")
+    write_file("farm/000001.lines", contents_of("west/000001.lines"))
+
+    command = each("value a 1", "points a", "energy", "above a 500", "verify", "ingest")
+    outcome = run_command("farm {command}", input: "a,1,900\n")
+    expect (outcome.exit_code, outcome.stderr) == (3, "historian: 000001.lines is damaged\n")
+  })
+}
+
 test "sealed files that have lost their log aren't written over" with scenarios {
   with_farm(() => {
     _ = output("ingest --seal-lines 1", peak)

@@ -23,6 +23,8 @@ pub Reading is Bytes
 pub data SealedFile {
   period: Period,  // All of its lines are within this.
   signals: Size,   // How many signals there were when it was sealed.
+  // A checksum of its lines. Files that the first version sealed have none.
+  fingerprint: Int? = none,
 }
 
 pub data State {
@@ -60,7 +62,7 @@ pub fn State.period_between(self, from: Time?, to: Time?) -> Period {
 pub fn State.unsealed_count(self) -> Int { @signals.sum(signal => signal.track.finished.size) }
 
 // Records that every finished line is now in the next sealed file.
-pub fn State.mark_sealed(edit self) {
+pub fn State.mark_sealed(edit self, fingerprint: Int) {
   require @unsealed_count() > 0
 
   var from = max_time, to = 0
@@ -73,5 +75,5 @@ pub fn State.mark_sealed(edit self) {
     signal.track.drop_finished()
   }
 
-  @sealed.push(SealedFile { period: Period { from, to }, signals: @signals.size })
+  @sealed.push(SealedFile { period: Period { from, to }, signals: @signals.size, fingerprint })
 }

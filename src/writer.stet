@@ -107,15 +107,13 @@ pub fn Writer.seal(edit self) {
 // The file counts only once a log names it. After a crash before that, its lines are still in the
 // old log, and the next seal replaces it.
 fn Writer.write_sealed_file(edit self) {
-  claim before Archive.mark_sealed(_) { io.save returned _ }
+  claim before Archive.mark_sealed(_, _) { io.save returned _ }
 
   if @archive.state.unsealed_count() == 0 { return }
   number = @archive.state.sealed.size + 1
-  io.save(
-    "{@archive.folder}/{sealed.file_name(number)}",
-    sealed.encode(@archive.state.signals, number),
-  )
-  @archive.mark_sealed()
+  file = sealed.encode(@archive.state.signals)
+  io.save("{@archive.folder}/{sealed.file_name(number)}", file.contents)
+  @archive.mark_sealed(file.fingerprint)
 }
 
 fn Writer.replace_log(edit self) {
