@@ -9,6 +9,9 @@
   and that line can miss earlier readings by up to twice the tolerance. Here a line also ends when
   the new reading is itself outside the door. That keeps more points of a signal whose noise is
   near its tolerance, but the tolerance holds, and every kept point is a real reading.
+- **Should there be a way to carry on from a damaged log?** Every command refuses one and leaves it
+  as it is, so it has to be restored from a backup, even if only its last batches are lost. A command
+  that kept what's intact would have to give up readings that were acknowledged.
 
 ## Rules that must always hold
 1. Every reading that was accepted lies within its signal's tolerance of the stored line, exactly.
@@ -20,9 +23,11 @@
 7. A damaged file is reported, and never turned into a wrong answer.
 
 ## Other rules
-- Damage to the last batch of a killed run's log, or a log that has lost its end, looks like a write
-  that never finished. That batch is dropped, and the next `ingest` says so if part of it is left.
-  This is the exception to rules 4 and 7. A run that ends normally leaves no batches.
+- A log that has lost an acknowledged batch is damaged, and every command says so. Only after a
+  power failure, or in a log from before there were marks, can a loss at its end look like a write
+  that never finished. After a power failure that's at most the last batch. It's dropped, and the
+  next `ingest` says so if part of it is left. This is the exception to rules 4 and 7. A run that
+  ends normally leaves no batches.
 - A sealed file that isn't the one that the log names, as after a mixed-up restore, is damaged.
   Files that were sealed before the log kept fingerprints are only known by their numbers, so two of
   those with the same number can't be told apart.

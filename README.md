@@ -71,7 +71,12 @@ energy took 0.07 s.
 `readings.log` has a snapshot, with every signal's door and its unsealed lines, and then the raw
 readings since. It's replaced by a new snapshot when those reach 8 MiB, and when a run ends. If
 500,000 lines are finished by then, they're first sealed into `000001.lines`, `000002.lines` and so
-on, which never change. To back up a live archive, copy the log first and then the sealed files.
+on, which never change. The log also records how much of itself has been synced, and a fingerprint
+of each sealed file.
+
+To back up a live archive, copy the log first and then the sealed files. Check the copy with
+`signals`: a tool that settles on the log's size before it reads, as tar does, can miss a batch that
+has just been acknowledged, and that copy counts as damaged.
 
 ## What's proved
 

@@ -1,5 +1,5 @@
-// An archive's folder, as it stood when it was opened. Reading takes no lock: the log is only ever
-// added to or replaced whole, and a sealed file that it names never changes.
+// An archive's folder, as it stood when it was opened. Reading takes no lock: apart from its marks,
+// the log is only ever added to or replaced whole, and a sealed file that it names never changes.
 import io
 import ./lines { Line }
 import ./log
@@ -31,12 +31,18 @@ pub fn Archive.open(folder: Path) -> Archive {
     fail Problem.no_archive
   }
 
-  // This ignores whatever a writer adds meanwhile, where `read_all` would start again.
-  contents = file.read_exact(0, file.size()) else fail Problem.damaged(log_name)
+  contents = read_log(file) else fail Problem.damaged(log_name)
   log.Replayed { state, torn_bytes } = log.replay(contents) else fail Problem.damaged(log_name)
   var ids = Map<Text, SignalId>()
   for id, signal in state.signals { ids[signal.name] = id }
   Archive { folder, state, torn_bytes, ids }
+}
+
+// This ignores whatever a writer adds meanwhile, where `read_all` would start again. It reads the
+// marks before it settles on a size, so they never speak of a batch that it leaves out.
+fn read_log(file: io.File) -> List<u8>? {
+  head = try file.read_exact(0, log.head_size)
+  head + try file.read_exact(head.size, try Size.of(file.size() - head.size))
 }
 
 pub fn Archive.find(self, name: Str) -> SignalId? { @ids.get(name) }

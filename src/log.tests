@@ -47,15 +47,39 @@ test "a torn last batch is left out" {
   }
 }
 
-test "a wrong byte anywhere before the last batch is damage" {
+test "a wrong byte before the last batch is damage, but one mark can do without the other" {
   (log, snapshot_end, first_end) = sample()
   for at in 0..first_end {
     var damaged = copy log
     damaged[at] ^= 0x10
-    expect replay(damaged) is none
+    if signature.size <= at < head_size {
+      expect latest_time(damaged) == 2
+    } else {
+      expect replay(damaged) is none
+    }
   }
 
   for size in 0..snapshot_end { expect replay(log[..size]) is none }
+}
+
+fn overwrite(edit log: List<u8>, at: Size, part: [u8]) {
+  for index, byte in part { log[at + index] = byte }
+}
+
+test "a log that has lost any of what either mark says was synced is damaged" {
+  var log = sample().0
+  overwrite(edit log, mark_position(each(0, 1)), mark(log.size))
+  expect latest_time(log) == 2
+  for size in 0..log.size {
+    expect replay(log[..size]) is none
+    expect replay(log[..size] + List.filled(log.size - size, u8(0xee))) is none
+  }
+}
+
+test "a log that has lost both marks is damaged" {
+  var log = sample().0
+  overwrite(edit log, signature.size, [u8(0); 2 * mark_size])
+  expect replay(log) is none
 }
 
 test "a batch that's left over from an older log isn't replayed" {

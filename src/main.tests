@@ -3,7 +3,10 @@ import server/scenarios {
   CommandResult, HostProcess, check_all_or_nothing, check_concurrent, read_file_bytes, run_command,
   start_command, becomes_true, power_loss, wait, write_file, remove_file,
 }
+import ./lines { Point }
+import ./log
 import ./model { Walk, model_lines }
+import ./state { Reading }
 import ./units { seconds_text, time_text, value_text }
 
 // What a command on the archive "farm" prints. It has to succeed.
@@ -490,12 +493,61 @@ test "a batch from the log before is never taken for one of this log's" with sce
   })
 }
 
-// This is the peak, from a run that was killed after it had sealed a file.
+test "a killed run's log that has lost acknowledged batches is reported, and left as it is"
+    with scenarios {
+  with_farm(() => {
+    acknowledged(List.filled_by(200, time => "a,{time},{time * time % 17}")).signal(:kill)
+    intact = contents_of("farm/readings.log")
+    kept = intact[..each(4096, intact.size - 1)]
+    damaged = kept + List.filled(each(0, intact.size - kept.size), u8(0))
+    write_file("farm/readings.log", damaged)
+    for command in ["signals", "value a 199", "seal", "define c --tolerance 1", "ingest"] {
+      expect run_command("farm {command}") == failure(3, "readings.log is damaged")
+    }
+
+    expect contents_of("farm/readings.log") == damaged
+  })
+}
+
+test "with either mark torn, the other still covers all but the last batch" with scenarios {
+  with_farm(() => {
+    acknowledged(["", "a,1,1", "a,2,2", "a,3,3", "a,4,4"]).signal(:kill)
+    var contents = contents_of("farm/readings.log")
+    contents[log.mark_position(each(0, 1))] ^= 1
+    write_file("farm/readings.log", contents)
+    expect rows("signals")[0].ends_with("Z,4")
+
+    last = log.batch([Reading { signal: 0, point: Point { time: 4000, value: 4_000_000 } }], 1, 0)
+    write_file("farm/readings.log", contents[..contents.size - last.size - 1])
+    expect run_command("farm signals") == failure(3, "readings.log is damaged")
+  })
+}
+
+test "a question that's asked while batches are being added never finds damage" with scenarios {
+  with_farm(() => {
+    writer = acknowledged(["a,1,1"])
+    reader = simulate(only: [], () => {
+      process = start_command("farm value a 1")
+      for time in 2..6 {
+        writer.type_text("a,{time},1\n")
+        wait(100ms)
+      }
+
+      _ = process.wait_for_exit(1m)
+      process
+    })
+
+    expect (reader.stdout(), reader.stderr()) == ("time,value\n1970-01-01T00:00:01Z,1\n", "")
+  })
+}
+
+// Each of these is the peak, from a run that was killed after it had sealed a file.
 const format_1 = embed "samples/format_1/"
+const format_2 = embed "samples/format_2/"
 
 test "an archive that was saved earlier can be read and added to" with scenarios {
   scenarios.run(main, autostart: false, () => {
-    for (name, contents) in format_1 { write_file("farm/{name}", contents) }
+    for (name, contents) in each(format_1, format_2) { write_file("farm/{name}", contents) }
 
     expect output("points a") == peak_points
     expect output("ingest --seal-lines 1", peak + "b,1,7\n")
@@ -508,8 +560,7 @@ test "an archive that was saved earlier can be read and added to" with scenarios
 test "a torn batch is reported and dropped" with scenarios {
   with_farm(() => {
     _ = output("ingest", peak)
-    log = read_file_bytes("farm/readings.log") else panic("there's a log")
-    write_file("farm/readings.log", log + "torn".bytes)
+    write_file("farm/readings.log", contents_of("farm/readings.log") + "torn".bytes)
     expect output("points a") == peak_points
     expect run_command("farm ingest").stderr
       == "historian: dropped an unfinished batch from the end of the log\n"

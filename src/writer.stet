@@ -13,7 +13,7 @@ pub data Limits {
   seal_lines: Size = 500_000,  // This many finished lines are then sealed into a file.
 }
 
-type OpenLog { file: io.File, snapshot_size: Size, size: Size }
+type OpenLog { file: io.File, snapshot_size: Size, size: Size, batches: Size = 0 }
 
 pub type Writer {
   pub readonly archive: Archive,
@@ -87,6 +87,10 @@ pub fn Writer.commit(edit self) {
     open.file.write_at(open.size, batch)
     open.file.sync()
     open.size += batch.size
+
+    // A kill can't lose the mark, so it's left for the next batch's sync.
+    open.file.write_at(log.mark_position(open.batches), log.mark(open.size))
+    open.batches += 1
   }
 
   @open_log = open
