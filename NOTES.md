@@ -26,7 +26,7 @@
 - A log that has lost an acknowledged batch is damaged, and every command says so. Only after a
   power failure, or in a log from before there were marks, can a loss at its end look like a write
   that never finished. After a power failure that's at most the last batch. It's dropped, and the
-  next `ingest` says so if part of it is left. This is the exception to rules 4 and 7. A run that
+  next command that writes says so if part of it is left. This is the exception to rules 4 and 7. A run that
   ends normally leaves no batches.
 - A sealed file that isn't the one that the log names, as after a mixed-up restore, is damaged.
   Files that were sealed before the log kept fingerprints are only known by their numbers, so two of

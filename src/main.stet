@@ -21,10 +21,6 @@ fn run(folder: Path, command: Command) -> u8 {
     }
     :ingest(file, options) => {
       var writer = Writer.open(folder, options.limits())
-      if writer.archive.torn_bytes > 0 {
-        Log.line("historian: dropped an unfinished batch from the end of the log")
-      }
-
       tally = ingest.run(edit writer, Feed.open(file?.path()), options.max_ahead, options.ack)
       Console.print(
         "{tally.stored} stored, {tally.already_held} already held, {tally.refused} refused"

@@ -557,12 +557,12 @@ test "an archive that was saved earlier can be read and added to" with scenarios
   })
 }
 
-test "a torn batch is reported and dropped" with scenarios {
+test "a torn batch is reported by whichever command drops it" with scenarios {
   with_farm(() => {
     _ = output("ingest", peak)
     write_file("farm/readings.log", contents_of("farm/readings.log") + "torn".bytes)
     expect output("points a") == peak_points
-    expect run_command("farm ingest").stderr
+    expect run_command("farm {each("ingest", "seal", "define c --tolerance 1")}").stderr
       == "historian: dropped an unfinished batch from the end of the log\n"
     expect output("ingest") == "0 stored, 0 already held, 0 refused\n"
   })

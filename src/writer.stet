@@ -29,18 +29,30 @@ pub type Writer {
 pub fn Writer.open(folder: Path, limits: Limits = Limits {}) -> Writer {
   if not io.exists("{folder}/{log_name}") { fail Problem.no_archive }
   lock = take_lock(folder)
-  Writer { archive: Archive.open(folder), lock, limits }
+  Writer { archive: recover(folder), lock, limits }
 }
 
 // A new archive isn't on the disk until its first checkpoint.
 pub fn Writer.open_or_create(folder: Path) -> Writer {
   io.make_folders(folder)
   lock = take_lock(folder)
-  if io.exists("{folder}/{log_name}") { return Writer { archive: Archive.open(folder), lock } }
+  if io.exists("{folder}/{log_name}") { return Writer { archive: recover(folder), lock } }
 
   // A new archive would write over these.
   if io.list_names(folder).any(name => name.ends_with(sealed.extension)) { fail Problem.lost_log }
   Writer { archive: Archive.empty(folder), lock }
+}
+
+// A writer's first save replaces the log, and with it any trace of a torn batch.
+fn recover(folder: Path) -> Archive {
+  claim if succeeds and result.torn_bytes > 0 { Log.line called }
+
+  archive = Archive.open(folder)
+  if archive.torn_bytes > 0 {
+    Log.line("historian: dropped an unfinished batch from the end of the log")
+  }
+
+  archive
 }
 
 fn take_lock(folder: Path) -> io.Lock {
