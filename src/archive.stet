@@ -24,7 +24,10 @@ pub type Archive {
   ids: Map<Text, SignalId>,
 }
 
-pub fn Archive.empty(folder: Path) -> Archive { Archive { folder, state: State {}, ids: Map() } }
+// Archives on one disk can get each other's freed blocks, so they mustn't share generations.
+pub fn Archive.empty(folder: Path) -> Archive {
+  Archive { folder, state: State { generation: Random.below(1 << 48) }, ids: Map() }
+}
 
 pub fn Archive.open(folder: Path) -> Archive {
   file = io.open("{folder}/{log_name}") catch io.Error { reason: :missing, .. } {

@@ -493,6 +493,17 @@ test "a batch from the log before is never taken for one of this log's" with sce
   })
 }
 
+test "a batch from another archive's log is never taken for one of this log's" with scenarios {
+  with_farm(() => {
+    _ = run_command("west define a b --tolerance 1")
+    acknowledged(["", "a,1,900"], "west ingest").signal(:kill)
+    acknowledged([""]).signal(:kill)
+    (ours, theirs) = (contents_of("farm/readings.log"), contents_of("west/readings.log"))
+    write_file("farm/readings.log", ours + theirs[ours.size..])
+    expect rows("signals")[0] == "a,1,5,,"
+  })
+}
+
 test "a killed run's log that has lost acknowledged batches is reported, and left as it is"
     with scenarios {
   with_farm(() => {

@@ -28,7 +28,7 @@ pub data SealedFile {
 }
 
 pub data State {
-  generation: Size = 0,  // How many logs have been written.
+  generation: Size = 0,  // One more for each log that's written.
   signals: List<Signal> = [],
   sealed: List<SealedFile> = [],  // File number n is at n - 1.
 }
