@@ -7,11 +7,37 @@ import ./units { Time, Value }
 
 const origin = Point { time: 0, value: 0 }
 
+pub spec fn bytes_of(found: [Line]) -> List<u8> { bytes_after(found, origin) }
+
+// The bytes for these lines, after one that ended at `end`.
+spec fn bytes_after(found: [Line], end: Point) -> List<u8> {
+  line = found.first() else return []
+  line_bytes(line, end) + bytes_after(found[1..], line.to)
+}
+
+spec fn line_bytes(line: Line, end: Point) -> List<u8> {
+  (length, rise) = (line.to.time - line.from.time, line.to.value - line.from.value)
+  if line.from == end { return leb128.encoding(2 * length) + change_bytes(rise) }
+  leb128.encoding(2 * length + 1)
+    + change_bytes(line.from.time - end.time)
+    + change_bytes(line.from.value - end.value)
+    + change_bytes(rise)
+}
+
+spec fn change_bytes(change: Int) -> List<u8> {
+  require Int.min_value() <= change <= Int.max_value()
+
+  leb128.encoding(Int(leb128.zigzag(change)))
+}
+
 pub fn pack(found: [Line]) -> List<u8> {
-  tested claim unpack(result) is some(unpacked) and unpacked == found
+  claim result == bytes_of(found)
+  claim unpack(result) is some(unpacked) and unpacked == found
 
   var out = List<u8>(), end = origin
-  for line in found {
+  for index, line in found {
+    invariant out + bytes_after(found[index..], end) == bytes_of(found)
+
     has_gap = line.from != end
     leb128.put(edit out, u64(2 * line.period().length() + Int(has_gap)))
     if has_gap {
@@ -29,26 +55,79 @@ pub fn pack(found: [Line]) -> List<u8> {
 // Returns none for bytes that aren't packed lines.
 pub fn unpack(packed: [u8]) -> List<Line>? {
   claim never panics
+  claim terminates
+  claim every original: List<Line> {
+    if packed == bytes_of(original) { result == original }
+  }
 
   var found = List<Line>(), end = origin, at = 0
   while at < packed.size {
-    head = try leb128.read(packed, edit at)
-    var from = end
-    if head % 2 == 1 {
-      wait = try read_change(packed, edit at)
-      from = try moved(end, wait, try read_change(packed, edit at))
+    invariant 0 <= at <= packed.size and found.size <= at
+    invariant every original: List<Line> {
+      if packed == bytes_of(original) {
+        found.is_prefix_of(original) and packed[at..] == bytes_after(original[found.size..], end)
+      }
     }
 
-    end = try moved(from, Int(head / 2), try read_change(packed, edit at))
-    if not (from.time < end.time or from == end) { return none }
-    found.push(Line { from, to: end })
+    line = try read_line(packed, edit at, end)
+    found.push(line)
+    end = line.to
   }
 
   found
 }
 
+fn read_line(packed: [u8], edit at: Int, end: Point) -> Line? {
+  require 0 <= at <= packed.size
+  claim if result is not none { old at < at <= packed.size }
+  claim every line: Line {
+    if packed[old at..].starts_with(line_bytes(line, end)) {
+      result == line and at == old at + line_bytes(line, end).size
+    }
+  }
+
+  head = try read_number(packed, edit at)
+  var from = end
+  if head % 2 == 1 {
+    wait = try read_change(packed, edit at)
+    from = try moved(end, wait, try read_change(packed, edit at))
+  }
+
+  to = try moved(from, Int(head / 2), try read_change(packed, edit at))
+  if from.time < to.time or from == to { Line { from, to } } else { none }
+}
+
 fn read_change(packed: [u8], edit at: Int) -> Int? {
-  leb128.from_zigzag(try leb128.read(packed, edit at))
+  require 0 <= at <= packed.size
+  claim old at <= at <= packed.size
+  claim every change: Int {
+    if packed[old at..].starts_with(change_bytes(change)) {
+      result == change and at == old at + change_bytes(change).size
+    }
+  }
+
+  leb128.from_zigzag(try read_number(packed, edit at))
+}
+
+fn read_number(packed: [u8], edit at: Int) -> u64? {
+  require 0 <= at <= packed.size
+  claim old at <= at <= packed.size and (result is none or old at < at)
+  claim every n: u64 {
+    if packed[old at..].starts_with(leb128.encoding(Int(n))) {
+      result == n and at == old at + leb128.encoding(Int(n)).size
+    }
+  }
+
+  prove every n: u64 {
+    if packed[at..].starts_with(leb128.encoding(Int(n))) {
+      leb128.end(packed[at..], 0) == leb128.encoding(Int(n)).size
+        and leb128.first(packed[at..]) == n
+    }
+  } by {
+    leb128.reads_back(packed[at..], n)
+  }
+
+  leb128.read(packed, edit at)
 }
 
 fn moved(point: Point, wait: Int, rise: Int) -> Point? {
