@@ -78,6 +78,17 @@ pub fn Door.add(edit self, reading: Point, settings: Settings) -> Line? {
   open
 }
 
+// The door after `add`, and what that returns, for claims to call.
+pub fn Door.after(self, reading: Point, settings: Settings) -> (Door, Line?) {
+  require reading.time > @line.to.time
+  claim never panics
+  claim terminates
+
+  var next = copy self
+  ended = next.add(reading, settings)
+  (next, ended)
+}
+
 // Whether the open line is near this reading, and will be however far the door swings.
 pub fn Door.holds(self, reading: Point, tolerance: Tolerance) -> Bool {
   claim if result { @line.passes_near(reading, tolerance) }

@@ -1,6 +1,6 @@
 import ./door
-import ./guarantees { lines_through }
 import ./model { Walk }
+import ./runs { lines_through }
 import ./units { all_time, max_time, max_value }
 
 const hour = 3_600_000

@@ -1,72 +1,125 @@
-// What holds of a whole run of readings, where the door's own claims are about one step. The
-// program feeds a Track in the same way, but a reading at a time, so only tests call this.
+// What holds of a whole run of readings, where the program's own claims are about one step.
 import ./door { Settings }
+import ./drawing { Chart, Drawing }
 import ./lines { Line, Point }
-import ./track { Track }
+import ./state { Reading }
 
-pub fn lines_through(readings: [Point], settings: Settings) -> List<Line> {
-  require every i in 1..readings.size { readings[i - 1].time < readings[i].time }
+// However the signals' readings are mixed, and whichever come late, each signal is drawn from just
+// those of its own that were the newest when they came.
+pub proof fn signals_are_apart(chart: Chart, readings: [Reading], id: Size, settings: Settings) {
+  require chart.drawings.get(id) == Drawing.blank(settings)
+  claim chart.after_all(readings).drawings[id] == drawn(accepted(readings, id), settings)
+  claim is_in_order(accepted(readings, id))
+
+  if readings.size > 0 {
+    earlier = readings[..readings.size - 1]
+    signals_are_apart(chart, earlier, id, settings)
+    lines_are_in_order(accepted(earlier, id), settings)
+  }
+}
+
+spec fn accepted(readings: [Reading], id: Size) -> List<Point> {
+  last = readings.last() else return []
+  earlier = accepted(readings[..readings.size - 1], id)
+  is_late = earlier.last() is some(latest) and last.point.time <= latest.time
+  if last.signal != id or is_late { earlier } else { earlier + [last.point] }
+}
+
+pub spec fn is_in_order(readings: [Point]) -> Bool {
+  every i in 1..readings.size { readings[i - 1].time < readings[i].time }
+}
+
+pub spec fn drawn(readings: [Point], settings: Settings) -> Drawing {
+  Drawing.blank(settings).after_all(readings)
+}
+
+pub proof fn lines_keep_the_rules(readings: [Point], settings: Settings) {
+  require is_in_order(readings)
+
+  spec found = drawn(readings, settings).lines()
 
   // Every reading lies within the tolerance of a line.
   claim every reading in readings {
-    any line in result { line.passes_near(reading, settings.tolerance) }
+    any line in found { line.passes_near(reading, settings.tolerance) }
   }
 
   // No line crosses an outage or reaches into one, and there's no gap where there was no outage.
   claim every i in 1..readings.size {
     if readings[i].time - readings[i - 1].time > settings.max_gap {
-      every line in result { avoids(line, readings[i - 1], readings[i]) }
+      every line in found { avoids(line, readings[i - 1], readings[i]) }
     } else {
-      any line in result { spans(line, readings[i - 1], readings[i]) }
+      any line in found { spans(line, readings[i - 1], readings[i]) }
     }
   }
 
-  // A time has only one value.
-  claim every i in 1..result.size { follows(result[i - 1], result[i]) }
+  // Each line starts where the last one ended or after an outage, so a time has only one value.
+  claim every i in 1..found.size { follows(found[i - 1], found[i], settings.max_gap) }
 
   // Every kept point is one of the readings.
-  claim every line in result { readings.has(line.from) and readings.has(line.to) }
+  claim every line in found { readings.has(line.from) and readings.has(line.to) }
 
-  var track = Track.new(settings)
-  for at, reading in readings {
-    invariant track.settings == settings
-    invariant if track.door is some(door) {
-      at > 0
-        and door.line.to == readings[at - 1]
-        and readings.has(door.line.from)
-        and if track.finished.last() is some(last) { follows(last, door.line) }
-    } else {
-      at == 0 and track.finished.size == 0
-    }
+  lines_are_in_order(readings, settings)
+  readings_are_held(readings, settings)
+  breaks_are_outages(readings, settings)
+}
 
-    invariant every i in 0..at { readings[i].time <= readings[at - 1].time }
-    invariant every line in track.finished {
-      line.to.time <= readings[at - 1].time and readings.has(line.from) and readings.has(line.to)
-    }
+proof fn lines_are_in_order(readings: [Point], settings: Settings) {
+  require is_in_order(readings)
 
-    invariant every i in 1..track.finished.size {
-      follows(track.finished[i - 1], track.finished[i])
-    }
-
-    invariant every i in 0..at {
-      (track.door is some(door) and door.holds(readings[i], settings.tolerance))
-        or any line in track.finished { line.passes_near(readings[i], settings.tolerance) }
-    }
-
-    invariant every i in 1..at {
-      if readings[i].time - readings[i - 1].time > settings.max_gap {
-        (track.door is some(door) and door.line.from.time >= readings[i].time)
-          and every line in track.finished { avoids(line, readings[i - 1], readings[i]) }
-      } else {
-        (track.door is some(door) and door.line.from.time <= readings[i - 1].time)
-          or any line in track.finished { spans(line, readings[i - 1], readings[i]) }
-      }
-    }
-
-    track.add(reading)
+  spec drawing = drawn(readings, settings)
+  claim if drawing.door is some(door) {
+    readings.last() == door.line.to
+      and readings.has(door.line.from)
+      and if drawing.finished.last() is some(last) { follows(last, door.line, settings.max_gap) }
+  } else {
+    readings.size == 0 and drawing.finished.size == 0
   }
 
-  track.lines()
+  claim every reading in readings { reading.time <= readings[readings.size - 1].time }
+  claim every line in drawing.finished {
+    drawing.door is some(door)
+      and line.to.time <= door.line.from.time
+      and readings.has(line.from)
+      and readings.has(line.to)
+  }
+
+  claim every i in 1..drawing.finished.size {
+    follows(drawing.finished[i - 1], drawing.finished[i], settings.max_gap)
+  }
+
+  if readings.size > 0 { lines_are_in_order(readings[..readings.size - 1], settings) }
+}
+
+proof fn readings_are_held(readings: [Point], settings: Settings) {
+  require is_in_order(readings)
+  claim every reading in readings { drawn(readings, settings).holds(reading) }
+
+  if readings.size > 0 {
+    earlier = readings[..readings.size - 1]
+    readings_are_held(earlier, settings)
+    lines_are_in_order(earlier, settings)
+  }
+}
+
+proof fn breaks_are_outages(readings: [Point], settings: Settings) {
+  require is_in_order(readings)
+
+  spec drawing = drawn(readings, settings)
+  claim every i in 1..readings.size {
+    if readings[i].time - readings[i - 1].time > settings.max_gap {
+      (drawing.door is some(door) and door.line.from.time >= readings[i].time)
+        and every line in drawing.finished { avoids(line, readings[i - 1], readings[i]) }
+    } else {
+      (drawing.door is some(door) and door.line.from.time <= readings[i - 1].time)
+        or any line in drawing.finished { spans(line, readings[i - 1], readings[i]) }
+    }
+  }
+
+  if readings.size > 0 {
+    earlier = readings[..readings.size - 1]
+    breaks_are_outages(earlier, settings)
+    lines_are_in_order(earlier, settings)
+  }
 }
 
 spec fn avoids(line: Line, earlier: Point, later: Point) -> Bool {
@@ -77,6 +130,6 @@ spec fn spans(line: Line, earlier: Point, later: Point) -> Bool {
   line.from.time <= earlier.time and later.time <= line.to.time
 }
 
-spec fn follows(earlier: Line, later: Line) -> Bool {
-  earlier.to == later.from or earlier.to.time < later.from.time
+pub spec fn follows(earlier: Line, later: Line, max_gap: Int) -> Bool {
+  earlier.to == later.from or later.from.time - earlier.to.time > max_gap
 }

@@ -1,4 +1,5 @@
 import ./model { Walk, model_lines }
+import ./runs { lines_through }
 
 // The claims would also allow keeping every reading. This shows that no point is kept early.
 test "a point is kept only when the line can't reach the next reading" (walk: Walk) {

@@ -1,5 +1,5 @@
-import ./guarantees { lines_through }
 import ./model { Walk }
+import ./runs { lines_through }
 
 // Sealed files are kept for years, so these bytes mustn't change.
 test "a gap is marked, and a line that joins the last one isn't" {

@@ -1,5 +1,6 @@
 // All that an archive knows, apart from the lines in its sealed files.
 import bytes { Bytes }
+import ./drawing { Chart }
 import ./lines { Point }
 import ./track { Track }
 import ./units { Period, Time, max_time }
@@ -35,9 +36,20 @@ pub data State {
 
 pub State is Bytes { is_saved = true }
 
+pub spec fn State.chart(self) -> Chart {
+  Chart {
+    generation: @generation,
+    sealed: @sealed,
+    names: @signals.map(signal => signal.name),
+    drawings: @signals.map(signal => signal.track.drawing()),
+  }
+}
+
 // Returns false, and changes nothing, unless the reading is its signal's newest.
 pub fn State.add(edit self, reading: Reading) -> Bool {
   claim result or identical(self, old self)
+  claim result == (old self).chart().accepts(reading)
+  claim @chart() == (old self).chart().after(reading)
 
   edit signal = @signals.get(reading.signal) else return false
   if not signal.track.is_new(reading.point.time) { return false }

@@ -1,6 +1,6 @@
-import ./guarantees { lines_through }
 import ./lines { Point }
 import ./model { Walk }
+import ./runs { lines_through }
 import ./units { all_time, max_time, max_value }
 
 fn stretches_of(found: [Line], period: Period, limit: Value) -> List<(Int, Int)> {

@@ -1,6 +1,7 @@
 // The recent part of one signal: the lines that aren't sealed yet, and the door after them.
 import bytes { Bytes }
 import ./door { Door, Settings }
+import ./drawing { Drawing }
 import ./lines { Line, Point }
 import ./packing
 import ./units { Time }
@@ -26,7 +27,15 @@ pub Track is StandIn {
 
 pub Track is Bytes
 
-pub fn Track.new(settings: Settings) -> Track { Track { settings } }
+pub spec fn Track.drawing(self) -> Drawing {
+  Drawing { settings: @settings, finished: @finished, door: @door }
+}
+
+pub fn Track.new(settings: Settings) -> Track {
+  claim result.drawing() == Drawing.blank(settings)
+
+  Track { settings }
+}
 
 pub fn Track.latest(self) -> Point? { @door?.line.to }
 
@@ -36,6 +45,7 @@ pub fn Track.is_new(self, time: Time) -> Bool {
 
 pub fn Track.add(edit self, reading: Point) {
   require @is_new(reading.time)
+  claim @drawing() == (old self).drawing().after(reading)
 
   if edit @door is some(door) {
     if door.add(reading, @settings) is some(line) { @finished.push(line) }
@@ -49,5 +59,7 @@ pub fn Track.drop_finished(edit self) { @finished = [] }
 
 // The finished lines, and then the open one.
 pub fn Track.lines(self) -> List<Line> {
+  claim result == @drawing().lines()
+
   if @door is some(door) { @finished + [door.line] } else { copy @finished }
 }

@@ -80,6 +80,10 @@ pub fn Writer.define(edit self, names: [Name], settings: Settings) {
 // Returns false, and changes nothing, unless the reading is its signal's newest. It isn't saved
 // until the next commit.
 pub fn Writer.add(edit self, reading: Reading) -> Bool {
+  // A new reading reaches its own signal, and leaves the others alone.
+  claim result == (old self).archive.state.chart().accepts(reading)
+  claim @archive.state.chart() == (old self).archive.state.chart().after(reading)
+
   if not @archive.add(reading) { return false }
   @unsaved.push(reading)
   true

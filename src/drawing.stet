@@ -1,0 +1,71 @@
+// What readings do to a signal and to a whole archive, for proofs. The functions that take readings
+// claim to do exactly this, and guarantees.stet proves the rules of it.
+import ./door { Door, Settings }
+import ./lines { Line, Point }
+import ./state { Reading, SealedFile }
+
+// All that's in a Track.
+pub spec data Drawing { settings: Settings, finished: List<Line>, door: Door? }
+
+pub spec fn Drawing.blank(settings: Settings) -> Drawing {
+  Drawing { settings, finished: [], door: none }
+}
+
+pub spec fn Drawing.lines(self) -> List<Line> {
+  if @door is some(door) { @finished + [door.line] } else { @finished }
+}
+
+pub spec fn Drawing.accepts(self, reading: Point) -> Bool {
+  if @door is some(door) { reading.time > door.line.to.time } else { true }
+}
+
+// A line is near this reading: a finished one, or the open one however far the door swings.
+pub spec fn Drawing.holds(self, reading: Point) -> Bool {
+  (@door is some(door) and door.holds(reading, @settings.tolerance))
+    or any line in @finished { line.passes_near(reading, @settings.tolerance) }
+}
+
+pub spec fn Drawing.after(self, reading: Point) -> Drawing {
+  claim if @accepts(reading) { result.holds(reading) }
+  claim every earlier: Point {
+    if @holds(earlier) { result.holds(earlier) }
+  }
+
+  if not @accepts(reading) { return self }
+  door = @door else return Drawing { ..self, door: Door.new(reading) }
+  (next, ended) = door.after(reading, @settings)
+  finished = if ended is some(line) { @finished + [line] } else { @finished }
+  Drawing { ..self, finished, door: next }
+}
+
+pub spec fn Drawing.after_all(self, readings: [Point]) -> Drawing {
+  claim result.settings == @settings
+
+  last = readings.last() else return self
+  @after_all(readings[..readings.size - 1]).after(last)
+}
+
+// All that's in a State.
+pub spec data Chart {
+  generation: Int,
+  sealed: List<SealedFile>,
+  names: List<Text>,
+  drawings: List<Drawing>,
+}
+
+pub spec fn Chart.accepts(self, reading: Reading) -> Bool {
+  @drawings.get(reading.signal) is some(drawing) and drawing.accepts(reading.point)
+}
+
+// A reading goes to its own signal, and nothing else changes.
+pub spec fn Chart.after(self, reading: Reading) -> Chart {
+  drawing = @drawings.get(reading.signal) else return self
+  Chart { ..self, drawings: @drawings.with_item_at(reading.signal, drawing.after(reading.point)) }
+}
+
+pub spec fn Chart.after_all(self, readings: [Reading]) -> Chart {
+  claim result.drawings.size == @drawings.size and result.generation == @generation
+
+  last = readings.last() else return self
+  @after_all(readings[..readings.size - 1]).after(last)
+}
