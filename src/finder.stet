@@ -12,6 +12,11 @@ pub type Finder { windows: Map<SignalId, Window>, sealed_files: Size }
 
 pub fn Finder.new() -> Finder { Finder { windows: Map(), sealed_files: 0 } }
 
+// The signal's lines that it remembers.
+pub spec fn Finder.sealed_lines(self, id: SignalId) -> List<Line> {
+  if @windows.get(id) is some(window) { window.lines } else { [] }
+}
+
 // Returns none during an outage, and before the first reading or after the latest.
 pub fn Finder.line_at(edit self, archive: Archive, id: SignalId, time: Time) -> Line? {
   door = try archive.state.signals[id].track.door
@@ -20,6 +25,20 @@ pub fn Finder.line_at(edit self, archive: Archive, id: SignalId, time: Time) -> 
 
 // The same, leaving out the open line, which may still move.
 pub fn Finder.finished_line_at(edit self, archive: Archive, id: SignalId, time: Time) -> Line? {
+  claim if succeeds and result is some(line) {
+    line.covers(time)
+      and (archive.state.signals[id].track.finished.has(line) or @sealed_lines(id).has(line))
+  }
+
+  // It only remembers lines that were read from a sealed file, and under their own signal.
+  claim every signal: SignalId {
+    @sealed_lines(signal).is_empty()
+      or @sealed_lines(signal) == (old self).sealed_lines(signal)
+      or any Archive.sealed_lines(_, _, asked) returned found {
+        asked == signal and found == @sealed_lines(signal)
+      }
+  }
+
   unsealed = archive.state.signals[id].track.finished
   if unsealed.first() is some(first) and first.from.time <= time { return search(unsealed, time) }
 

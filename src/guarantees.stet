@@ -63,6 +63,18 @@ pub proof fn lines_keep_the_rules(readings: [Point], settings: Settings) {
   breaks_are_outages(readings, settings)
 }
 
+// A reading that was stored, or counted as already held, stays within the tolerance whatever
+// follows.
+pub proof fn held_for_good(drawing: Drawing, reading: Point, later: [Point]) {
+  require drawing.holds(reading)
+  claim drawing.after_all(later).holds(reading)
+  claim any line in drawing.after_all(later).lines() {
+    line.passes_near(reading, drawing.settings.tolerance)
+  }
+
+  if later.size > 0 { held_for_good(drawing, reading, later[..later.size - 1]) }
+}
+
 proof fn lines_are_in_order(readings: [Point], settings: Settings) {
   require is_in_order(readings)
 

@@ -8,6 +8,8 @@ import ./writer { Writer }
 
 pub data Tally { stored: Int = 0, already_held: Int = 0, refused: Int = 0 }
 
+type Outcome = stored | already_held | late
+
 // Carries on past a line that it refuses, since one faulty inverter mustn't stop the others.
 pub fn run(edit writer: Writer, take feed: Feed, max_ahead: Duration, acknowledges: Bool) -> Tally {
   claim before acknowledge(_) { last Writer.commit returned _ }
@@ -24,12 +26,13 @@ pub fn run(edit writer: Writer, take feed: Feed, max_ahead: Duration, acknowledg
           tally.refuse(row.line_number, "the time is further in the future than --max-ahead allows")
         }
 
-        :reading(reading) => if writer.add(reading) {
-          tally.stored += 1
-        } else if is_held(writer.archive, edit finder, reading) {
-          tally.already_held += 1
-        } else {
-          tally.refuse(row.line_number, "the reading is late, and the stored line doesn't hold it")
+        :reading(reading) => match offer(edit writer, edit finder, reading) {
+          :stored => tally.stored += 1
+          :already_held => tally.already_held += 1
+          :late => tally.refuse(
+            row.line_number,
+            "the reading is late, and the stored line doesn't hold it",
+          )
         }
       }
     }
@@ -40,6 +43,24 @@ pub fn run(edit writer: Writer, take feed: Feed, max_ahead: Duration, acknowledg
 
   writer.checkpoint()
   tally
+}
+
+fn offer(edit writer: Writer, edit finder: Finder, reading: Reading) -> Outcome {
+  // A reading is stored if it's its signal's newest. Any other changes nothing.
+  claim (succeeds and result == :stored) == (old writer).chart().accepts(reading)
+  claim writer.chart() == (old writer).chart().after(reading)
+
+  // Unless it's refused, one of its signal's lines is near it for good: in memory, or in a sealed
+  // file.
+  claim if succeeds and result != :late {
+    drawing = writer.chart().drawings[reading.signal]
+    drawing.holds(reading.point) or any line in finder.sealed_lines(reading.signal) {
+      line.passes_near(reading.point, drawing.settings.tolerance)
+    }
+  }
+
+  if writer.add(reading) { return :stored }
+  if is_held(writer.archive, edit finder, reading) { :already_held } else { :late }
 }
 
 // Whether the stored line is within the tolerance of this reading, and always will be. That's so of

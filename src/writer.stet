@@ -2,6 +2,7 @@
 import io
 import ./archive { Archive, Problem, log_name }
 import ./door { Settings }
+import ./drawing { Chart }
 import ./log
 import ./sealed
 import ./state { Name, Reading, Signal }
@@ -31,6 +32,8 @@ pub fn Writer.open(folder: Path, limits: Limits = Limits {}) -> Writer {
   lock = take_lock(folder)
   Writer { archive: recover(folder), lock, limits }
 }
+
+pub spec fn Writer.chart(self) -> Chart { @archive.state.chart() }
 
 // A new archive isn't on the disk until its first checkpoint.
 pub fn Writer.open_or_create(folder: Path) -> Writer {
@@ -81,8 +84,8 @@ pub fn Writer.define(edit self, names: [Name], settings: Settings) {
 // until the next commit.
 pub fn Writer.add(edit self, reading: Reading) -> Bool {
   // A new reading reaches its own signal, and leaves the others alone.
-  claim result == (old self).archive.state.chart().accepts(reading)
-  claim @archive.state.chart() == (old self).archive.state.chart().after(reading)
+  claim result == (old self).chart().accepts(reading)
+  claim @chart() == (old self).chart().after(reading)
 
   if not @archive.add(reading) { return false }
   @unsaved.push(reading)
