@@ -69,3 +69,7 @@ pub spec fn Chart.after_all(self, readings: [Reading]) -> Chart {
   last = readings.last() else return self
   @after_all(readings[..readings.size - 1]).after(last)
 }
+
+pub spec fn Chart.accepts_all(self, readings: [Reading]) -> Bool {
+  every i in 0..readings.size { @after_all(readings[..i]).accepts(readings[i]) }
+}

@@ -9,7 +9,18 @@ pub const header_size = 16
 // generation, or a sealed file's fingerprint.
 pub data Place { file: Int, position: Int }
 
+pub spec fn wrapped(payload: [u8], place: Place) -> List<u8> {
+  opaque
+
+  claim result.size == header_size + payload.size
+
+  fields = u64(payload.size % (1 << 64)).le_bytes()[..] + crc.crc32c_of(0, payload).le_bytes()[..]
+  fields + header_checksum(fields, place).le_bytes()[..] + payload
+}
+
 pub fn wrap(payload: [u8], place: Place) -> List<u8> {
+  claim result == wrapped(payload, place)
+
   var frame = List<u8>()
   frame.put_le64(u64(payload.size))
   frame.put_le32(crc.crc32c(0, payload))
@@ -21,6 +32,13 @@ pub fn wrap(payload: [u8], place: Place) -> List<u8> {
 // The payload of the frame that these bytes start with, or none if it's not whole and intact.
 pub fn unwrap(bytes: [u8], place: Place) -> [u8]? {
   claim never panics
+  claim terminates
+  claim if result is some(payload) { header_size + payload.size <= bytes.size }
+
+  // A frame reads back whatever follows it.
+  claim every payload: List<u8> {
+    if bytes.starts_with(wrapped(payload, place)) { result == payload }
+  }
 
   if bytes.size < header_size { return none }
   size = bytes.load_le64(0)
@@ -28,6 +46,12 @@ pub fn unwrap(bytes: [u8], place: Place) -> [u8]? {
   if bytes.load_le32(12) != header_checksum(bytes[..12], place) { return none }
   payload = bytes[header_size..header_size + Int(size)]
   if bytes.load_le32(8) == crc.crc32c(0, payload) { payload } else { none }
+}
+
+pub proof fn cut_short_is_no_frame(bytes: [u8], payload: [u8], place: Place) {
+  require bytes.is_prefix_of(wrapped(payload, place))
+  require bytes.size < header_size + payload.size <= 1 << 48
+  claim unwrap(bytes, place) is none
 }
 
 fn header_checksum(fields: [u8], place: Place) -> u32 {

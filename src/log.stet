@@ -5,7 +5,10 @@
 // Before those come two marks, which say how much of the log has been synced. Without them, a log
 // that had lost its end would look like one whose last write never finished. They're written over
 // in turn, so a power failure can tear only one.
+part log_history
+
 import bytes { Bytes }
+import ./drawing { Chart }
 import ./frames { Place }
 import ./state { Reading, State }
 
@@ -23,8 +26,8 @@ pub const head_size = signature.size + 2 * mark_size
 const snapshot_place = Place { file: 0, position: 0 }
 const mark_place = Place { file: 0, position: 1 }
 
-data Batch { readings: List<Reading> }
-Batch is Bytes { is_saved = true }
+pub data Batch { readings: List<Reading> }
+pub Batch is Bytes { is_saved = true }
 
 pub data Replayed {
   state: State,
@@ -33,6 +36,8 @@ pub data Replayed {
 
 // The bytes that a new log starts with.
 pub fn snapshot(state: State) -> List<u8> {
+  claim History.of(state).is_sound() and result == History.of(state).contents()
+
   saved = frames.wrap(bytes.encode(state), snapshot_place)
   synced = mark(head_size + saved.size)
   concat([signature, synced, synced, saved])
@@ -40,41 +45,133 @@ pub fn snapshot(state: State) -> List<u8> {
 
 // The bytes to add to a log that has `log_size` so far.
 pub fn batch(take readings: List<Reading>, generation: Size, log_size: Size) -> List<u8> {
+  claim result == batch_bytes(Batch { readings: old readings }, generation, log_size)
+
   frames.wrap(bytes.encode(Batch { readings }), Place { file: generation, position: log_size })
 }
 
 // The bytes that say that this much of the log is synced.
-pub fn mark(synced: Size) -> List<u8> { frames.wrap(u64(synced).le_bytes(), mark_place) }
+pub fn mark(synced: Size) -> List<u8> {
+  claim result == mark_bytes(synced)
+
+  frames.wrap(u64(synced).le_bytes(), mark_place)
+}
 
 // Where to write the mark for the batch with this index.
 pub fn mark_position(index: Size) -> Size { signature.size + index % 2 * mark_size }
 
 // Returns none if the log is damaged.
 pub fn replay(log: [u8]) -> Replayed? {
-  (start, synced) = try read_head(log)
-  saved = try frames.unwrap(log[start..], snapshot_place)
-  var state = try bytes.try_decode<State>(saved)
-  var at = start + frames.header_size + saved.size
-  while batch_at(log, at, state.generation) is some(payload) {
-    for reading in (try bytes.try_decode<Batch>(payload)).readings {
-      if not state.add(reading) { return none }
+  // A log that's as it was written gives exactly the state that its writer had.
+  claim every history: History {
+    if history.is_sound() and log == history.contents() {
+      result is some(replayed)
+        and replayed.state.chart() == history.chart()
+        and replayed.torn_bytes == 0
     }
-
-    at += frames.header_size + payload.size
   }
 
-  if u64(at) < synced { return none }
+  // With torn marks or a torn batch after it, it gives that state or none.
+  claim every history: History {
+    if history.is_sound() and history.is_in(log) and result is some(replayed) {
+      replayed.state.chart() == history.chart() and replayed.torn_bytes == log.size - history.size()
+    }
+  }
+
+  // Whatever has become of a log, nothing that an intact mark covers is dropped as torn.
+  claim every synced: Size, index: Size {
+    if has_mark(log, index, synced) and result is some(replayed) {
+      log.size - replayed.torn_bytes >= synced
+    }
+  }
+
+  (start, synced) = try read_head(log)
+  (state, end) = try read_body(log, start)
+  if u64(end) < synced { return none }
 
   // A batch is synced before the next is written, so a crash can only tear the last one.
-  for later in at + 1..log.size {
+  for later in end + 1..log.size {
     if batch_at(log, later, state.generation) is not none { return none }
   }
 
-  Replayed { state, torn_bytes: log.size - at }
+  Replayed { state, torn_bytes: log.size - end }
+}
+
+// Returns the state after the snapshot and the intact batches that follow it, and where those end.
+fn read_body(log: [u8], start: Size) -> (State, Size)? {
+  require start <= log.size
+  claim if result is some((_, end)) { end <= log.size }
+  claim every history: History {
+    if start == head_size and history.is_sound() and history.is_in(log) {
+      result is some((state, end)) and state.chart() == history.chart() and end == history.size()
+    }
+  }
+
+  prove every history: History {
+    if history.is_sound() and history.is_in(log) {
+      log[head_size..].starts_with(snapshot_bytes(history.snapshot))
+        and bytes.fits(history.snapshot)
+    }
+  } by {
+    starts_with_its_first(history, 0)
+  }
+
+  saved = try frames.unwrap(log[start..], snapshot_place)
+  var state = try bytes.try_decode<State>(saved)
+  var at = start + frames.header_size + saved.size
+  spec var count = 0
+  while batch_at(log, at, state.generation) is some(payload) {
+    invariant 0 <= at <= log.size and count >= 0
+    invariant every history: History {
+      if start == head_size and history.is_sound() and history.is_in(log) {
+        count <= history.batches.size
+          and at == history.first(count).size()
+          and state.chart() == history.first(count).chart()
+      }
+    }
+
+    prove every history: History {
+      if start == head_size and history.is_sound() and history.is_in(log) {
+        count < history.batches.size
+          and history.first(count + 1).is_sound()
+          and payload == bytes.written(history.batches[count])
+      }
+    } by {
+      next_batch(history, log, count)
+    }
+
+    if not state.add_all((try bytes.try_decode<Batch>(payload)).readings) { return none }
+    at += frames.header_size + payload.size
+    spec count += 1
+  }
+
+  prove every history: History {
+    if start == head_size and history.is_sound() and history.is_in(log) {
+      count == history.batches.size
+    }
+  } by {
+    next_batch(history, log, count)
+  }
+
+  (state, at)
 }
 
 // Returns where the snapshot starts, and how much of the log is known to have been synced.
 fn read_head(log: [u8]) -> (Size, u64)? {
+  claim if result is some((start, _)) {
+    start <= log.size and if log.starts_with(signature) { start == head_size }
+  }
+
+  claim every synced: Size, index: Size {
+    if has_mark(log, index, synced) { result is some((_, known)) and known >= synced }
+  }
+
+  claim every first: Size, second: Size {
+    if has_mark(log, 0, first) and has_mark(log, 1, second) {
+      result is some((_, known)) and known == max(first, second)
+    }
+  }
+
   if log.starts_with(first_signature) { return (first_signature.size, 0) }
   if not log.starts_with(signature) or log.size < head_size { return none }
   (first, second) = (mark_at(log, mark_position(0)), mark_at(log, mark_position(1)))
@@ -83,6 +180,11 @@ fn read_head(log: [u8]) -> (Size, u64)? {
 }
 
 fn mark_at(log: [u8], at: Size) -> u64? {
+  require at + mark_size <= log.size
+  claim every synced: Size {
+    if log[at..at + mark_size] == mark_bytes(synced) { result == u64(synced) }
+  }
+
   (try frames.unwrap(log[at..at + mark_size], mark_place)).le64(0)
 }
 

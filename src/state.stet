@@ -57,6 +57,21 @@ pub fn State.add(edit self, reading: Reading) -> Bool {
   true
 }
 
+// Stops at the first reading that isn't its signal's newest, and returns false.
+pub fn State.add_all(edit self, readings: [Reading]) -> Bool {
+  claim result == (old self).chart().accepts_all(readings)
+  claim if result { @chart() == (old self).chart().after_all(readings) }
+
+  for index, reading in readings {
+    invariant (old self).chart().accepts_all(readings[..index])
+    invariant @chart() == (old self).chart().after_all(readings[..index])
+
+    if not @add(reading) { return false }
+  }
+
+  true
+}
+
 // The period with these ends, which default to the first and the latest reading of any signal.
 pub fn State.period_between(self, from: Time?, to: Time?) -> Period {
   var periods = @sealed.map(file => file.period)
