@@ -12,7 +12,8 @@ type Outcome = stored | already_held | late
 
 // Carries on past a line that it refuses, since one faulty inverter mustn't stop the others.
 pub fn run(edit writer: Writer, take feed: Feed, max_ahead: Duration, acknowledges: Bool) -> Tally {
-  claim before acknowledge(_) { last Writer.commit returned _ }
+  claim before acknowledge(_, _) { last Writer.commit returned _ }
+  claim if succeeds { writer.is_saved() }
 
   var tally = Tally {}, finder = Finder.new()
   while feed.next_rows(writer.archive) is some(rows) {
@@ -38,7 +39,7 @@ pub fn run(edit writer: Writer, take feed: Feed, max_ahead: Duration, acknowledg
     }
 
     writer.commit()
-    if acknowledges { acknowledge(feed.lines_read) }
+    if acknowledges { acknowledge(writer, feed.lines_read) }
   }
 
   writer.checkpoint()
@@ -78,4 +79,8 @@ fn Tally.refuse(edit self, line_number: Int, reason: LogLine) {
   Log.line("historian: line {line_number}: {reason}")
 }
 
-fn acknowledge(lines: Int) { io.write_stdout("saved through line {lines}\n") }
+fn acknowledge(writer: Writer, lines: Int) {
+  proved require writer.is_saved()
+
+  io.write_stdout("saved through line {lines}\n")
+}

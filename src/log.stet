@@ -36,7 +36,7 @@ pub data Replayed {
 
 // The bytes that a new log starts with.
 pub fn snapshot(state: State) -> List<u8> {
-  claim History.of(state).is_sound() and result == History.of(state).contents()
+  claim result == History.of(state).contents((result.size, result.size))
 
   saved = frames.wrap(bytes.encode(state), snapshot_place)
   synced = mark(head_size + saved.size)
@@ -63,8 +63,8 @@ pub fn mark_position(index: Size) -> Size { signature.size + index % 2 * mark_si
 // Returns none if the log is damaged.
 pub fn replay(log: [u8]) -> Replayed? {
   // A log that's as it was written gives exactly the state that its writer had.
-  claim every history: History {
-    if history.is_sound() and log == history.contents() {
+  claim every history: History, marks: (Size, Size) {
+    if history.is_sound() and log == history.contents(marks) and max(marks.0, marks.1) <= log.size {
       result is some(replayed)
         and replayed.state.chart() == history.chart()
         and replayed.torn_bytes == 0

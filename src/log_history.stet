@@ -1,13 +1,10 @@
 // What a log is meant to hold, for proofs. Its writer and its reader each make claims about this.
 part of log
 
-// All that has been written to a log.
-pub spec data History { snapshot: State, batches: List<Batch>, marks: (Size, Size) }
+// The snapshot and the batches that have been written to a log.
+pub spec data History { snapshot: State, batches: List<Batch> }
 
-pub spec fn History.of(snapshot: State) -> History {
-  size = min(head_size + snapshot_bytes(snapshot).size, 1 << 56)
-  History { snapshot, batches: [], marks: (size, size) }
-}
+pub spec fn History.of(snapshot: State) -> History { History { snapshot, batches: [] } }
 
 // The state that its writer had after the last batch.
 pub spec fn History.chart(self) -> Chart {
@@ -27,11 +24,9 @@ pub spec fn History.is_sound(self) -> Bool {
   earlier.is_sound() and bytes.fits(last) and earlier.chart().accepts_all(last.readings)
 }
 
-pub spec fn History.contents(self) -> List<u8> {
-  signature.bytes
-    + mark_bytes(min(@marks.0, @size()))
-    + mark_bytes(min(@marks.1, @size()))
-    + @body()
+// The whole file, with marks that say these sizes.
+pub spec fn History.contents(self, marks: (Size, Size)) -> List<u8> {
+  signature.bytes + mark_bytes(marks.0) + mark_bytes(marks.1) + @body()
 }
 
 pub spec fn History.size(self) -> Int { head_size + @body().size }
@@ -80,12 +75,18 @@ spec fn has_mark(log: [u8], index: Size, synced: Size) -> Bool {
 }
 
 // A kill partway through a write leaves a log that `replay`'s second claim is about.
-pub proof fn torn_batch_is_no_batch(history: History, next: Batch, log: List<u8>, written: Size) {
+pub proof fn torn_batch_is_no_batch(
+  history: History,
+  marks: (Size, Size),
+  next: Batch,
+  log: List<u8>,
+  written: Size,
+) {
   require history.size() <= log.size <= 1 << 48
 
   spec frame = batch_bytes(next, history.snapshot.generation, history.size())
 
-  require written < frame.size <= 1 << 48 and log == history.contents() + frame[..written]
+  require written < frame.size <= 1 << 48 and log == history.contents(marks) + frame[..written]
 
   claim history.is_in(log)
 

@@ -3,7 +3,7 @@ import io
 import ./archive { Archive, Problem, log_name }
 import ./door { Settings }
 import ./drawing { Chart }
-import ./log
+import ./open_log { OpenLog }
 import ./sealed
 import ./state { Name, Reading, Signal }
 import ./track { Track }
@@ -13,8 +13,6 @@ pub data Limits {
   log_bytes: Size = 8 << 20,   // The log is replaced once its raw readings take this much.
   seal_lines: Size = 500_000,  // This many finished lines are then sealed into a file.
 }
-
-type OpenLog { file: io.File, snapshot_size: Size, size: Size, batches: Size = 0 }
 
 pub type Writer {
   pub readonly archive: Archive,
@@ -26,6 +24,11 @@ pub type Writer {
   // reads back although its sync failed.
   open_log: OpenLog? = none,
 }
+  // The log, and then the unsaved readings, make exactly the state in memory.
+  claim if @open_log is some(open) {
+    open.history.chart().accepts_all(@unsaved)
+      and open.history.chart().after_all(@unsaved) == @archive.state.chart()
+  }
 
 pub fn Writer.open(folder: Path, limits: Limits = Limits {}) -> Writer {
   if not io.exists("{folder}/{log_name}") { fail Problem.no_archive }
@@ -34,6 +37,11 @@ pub fn Writer.open(folder: Path, limits: Limits = Limits {}) -> Writer {
 }
 
 pub spec fn Writer.chart(self) -> Chart { @archive.state.chart() }
+
+// The log is synced, and replaying it gives exactly the state in memory.
+pub spec fn Writer.is_saved(self) -> Bool {
+  @open_log is some(open) and open.history.chart() == @chart()
+}
 
 // A new archive isn't on the disk until its first checkpoint.
 pub fn Writer.open_or_create(folder: Path) -> Writer {
@@ -71,6 +79,7 @@ pub fn Writer.define(edit self, names: [Name], settings: Settings) {
     }
   }
 
+  @open_log = none
   for name in names {
     if @archive.find(name) is none {
       @archive.add_signal(Signal { name, track: Track.new(settings) })
@@ -94,29 +103,21 @@ pub fn Writer.add(edit self, reading: Reading) -> Bool {
 
 // Makes every reading so far durable.
 pub fn Writer.commit(edit self) {
+  claim if succeeds { @is_saved() }
   claim if succeeds and not (old @unsaved).is_empty() {
     io.File.sync returned _ or io.save returned _
   }
 
   // A failure below drops the file, so the next commit starts a new log.
-  var open = @open_log.take() else return @checkpoint()
-  if open.size - open.snapshot_size >= @limits.log_bytes { return @checkpoint() }
-  if not @unsaved.is_empty() {
-    batch = log.batch(replace(edit @unsaved, []), @archive.state.generation, open.size)
-    open.file.write_at(open.size, batch)
-    open.file.sync()
-    open.size += batch.size
-
-    // A kill can't lose the mark, so it's left for the next batch's sync.
-    open.file.write_at(log.mark_position(open.batches), log.mark(open.size))
-    open.batches += 1
-  }
-
-  @open_log = open
+  open = @open_log.take() else return @checkpoint()
+  if open.batch_bytes() >= @limits.log_bytes { return @checkpoint() }
+  @open_log = if @unsaved.is_empty() { open } else { open.with_batch(replace(edit @unsaved, [])) }
 }
 
 // Replaces the log with one that has only a snapshot, which is the end of its raw readings.
 pub fn Writer.checkpoint(edit self) {
+  claim if succeeds { @is_saved() }
+
   if @archive.state.unsealed_count() >= @limits.seal_lines { @write_sealed_file() }
   @replace_log()
 }
@@ -136,16 +137,18 @@ fn Writer.write_sealed_file(edit self) {
   number = @archive.state.sealed.size + 1
   file = sealed.encode(@archive.state.signals)
   io.save("{@archive.folder}/{sealed.file_name(number)}", file.contents)
+  @open_log = none
   @archive.mark_sealed(file.fingerprint)
 }
 
 fn Writer.replace_log(edit self) {
+  // Each log has the next generation, and nothing else changes.
+  claim @chart() == Chart { ..(old self).chart(), generation: (old self).chart().generation + 1 }
+  claim if succeeds { @is_saved() }
+
   @open_log = none
   @archive.next_generation()
-  path: Path = "{@archive.folder}/{log_name}"
-  snapshot = log.snapshot(@archive.state)
-  io.save(path, snapshot)
+  open = OpenLog.begin("{@archive.folder}/{log_name}", @archive.state)
   @unsaved.clear()
-  file = io.open_to_write(path, create: false, durable: false)
-  @open_log = OpenLog { file, snapshot_size: snapshot.size, size: snapshot.size }
+  @open_log = open
 }

@@ -1,0 +1,48 @@
+// A file that's only written through this module, so that proofs know what it holds.
+import io
+
+pub type KnownFile {
+  file: io.File,
+  pub readonly contents: ProofOnly<List<u8>>,
+  pub readonly synced_size: ProofOnly<Int>,  // Its size when it was last made durable.
+}
+
+// Replaces the file, durably and all at once.
+pub fn KnownFile.save(path: Path, contents: [u8]) -> KnownFile {
+  claim if succeeds {
+    result.contents == contents
+      and result.synced_size == contents.size
+      and (any io.save(to, saved, durable) returned _ {
+        to == path and saved == contents and durable
+      })
+      and any io.open_to_write(opened, _, _) returned _ { opened == path }
+  }
+
+  io.save(path, contents)
+  file = io.open_to_write(path, create: false, durable: false)
+  KnownFile { file, contents: proof_only(contents), synced_size: proof_only(contents.size) }
+}
+
+pub fn KnownFile.write_at(edit self, at: Size, part: [u8]) {
+  proved require at <= @contents.size
+  spec before = (old self).contents
+  claim @synced_size == old @synced_size
+  claim if succeeds {
+    @contents == before[..at] + part + before[min(at + part.size, before.size)..]
+      and any io.File.write_at(_, position, written) returned _ {
+        position == at and written == part
+      }
+  }
+
+  @file.write_at(at, part)
+  @contents = proof_only(before[..at] + part + before[min(at + part.size, before.size)..])
+}
+
+pub fn KnownFile.sync(edit self) {
+  proved require @contents.size <= 1 << 56
+  claim @contents == old @contents
+  claim if succeeds { @synced_size == @contents.size and io.File.sync returned _ }
+
+  @file.sync()
+  @synced_size = proof_only(@contents.size)
+}
