@@ -45,6 +45,8 @@ pub spec fn Drawing.after_all(self, readings: [Point]) -> Drawing {
   @after_all(readings[..readings.size - 1]).after(last)
 }
 
+pub spec fn Drawing.after_seal(self) -> Drawing { Drawing { ..self, finished: [] } }
+
 // All that's in a State.
 pub spec data Chart {
   generation: Int,
@@ -72,4 +74,19 @@ pub spec fn Chart.after_all(self, readings: [Reading]) -> Chart {
 
 pub spec fn Chart.accepts_all(self, readings: [Reading]) -> Bool {
   every i in 0..readings.size { @after_all(readings[..i]).accepts(readings[i]) }
+}
+
+// Sealing moves the finished lines out, and leaves every door as it was.
+pub spec fn Chart.after_seal(self, file: SealedFile) -> Chart {
+  Chart {
+    ..self,
+    sealed: @sealed + [file],
+    drawings: @drawings.map(drawing => drawing.after_seal()),
+  }
+}
+
+// All that saving may do: begin another log, and seal.
+pub spec fn Chart.is_saved_from(self, earlier: Chart) -> Bool {
+  renumbered = Chart { ..earlier, generation: @generation }
+  self == renumbered or (@sealed.last() is some(file) and self == renumbered.after_seal(file))
 }

@@ -21,18 +21,58 @@ pub fn file_name(number: Int) -> Text { "{number.zero_pad(6)}{extension}" }
 
 pub data Encoded { contents: List<u8>, fingerprint: Int }
 
+// The file's table leads to a frame that has these lines of the signal.
+pub spec fn has_lines(contents: [u8], fingerprint: Int, id: SignalId, found: [Line]) -> Bool {
+  entry = signature.size + id * offset_size
+  if entry + 2 * offset_size > contents.size { return false }
+  (start, end) = (Int(contents.load_le64(entry)), Int(contents.load_le64(entry + offset_size)))
+  start <= end <= contents.size
+    and contents[start..end]
+      == frames.wrapped(packing.bytes_of(found), Place { file: fingerprint, position: id })
+}
+
 pub fn encode(signals: [Signal]) -> Encoded {
-  payloads = signals.map(signal => packing.pack(signal.track.finished))
-  fingerprint = fingerprint_of(payloads)
-  var head = copy signature.bytes, body = List<u8>()
-  body_start = signature.size + (signals.size + 1) * offset_size
-  for id, payload in payloads {
-    head.put_le64(u64(body_start + body.size))
-    body.extend(frames.wrap(payload, Place { file: fingerprint, position: id }))
+  claim every id, signal in signals {
+    has_lines(result.contents, result.fingerprint, id, signal.track.finished)
   }
 
-  head.put_le64(u64(body_start + body.size))
-  Encoded { contents: head + body, fingerprint }
+  payloads = signals.map(signal => packing.pack(signal.track.finished))
+  fingerprint = fingerprint_of(payloads)
+  var body = List<u8>(), starts: List<Size> = [0]
+  for id, payload in payloads {
+    invariant starts.size == id + 1 and starts[id] == body.size
+    invariant every i in 0..id {
+      starts[i] <= starts[i + 1] <= body.size
+        and body[starts[i]..starts[i + 1]]
+          == frames.wrapped(payloads[i], Place { file: fingerprint, position: i })
+    }
+
+    body.extend(frames.wrap(payload, Place { file: fingerprint, position: id }))
+    starts.push(body.size)
+  }
+
+  Encoded { contents: head(starts) + body, fingerprint }
+}
+
+// The signature and the table, for frames that start this far into what follows them.
+fn head(starts: [Size]) -> List<u8> {
+  claim result.size == signature.size + starts.size * offset_size
+  claim every i, start in starts {
+    result.load_le64(signature.size + i * offset_size) == result.size + start
+  }
+
+  size = signature.size + starts.size * offset_size
+  var out = copy signature.bytes
+  for index, start in starts {
+    invariant out.size == signature.size + index * offset_size
+    invariant every i in 0..index {
+      out.load_le64(signature.size + i * offset_size) == size + starts[i]
+    }
+
+    out.put_le64(u64(size + start))
+  }
+
+  out
 }
 
 fn fingerprint_of(payloads: [List<u8>]) -> Int {
@@ -47,6 +87,13 @@ fn fingerprint_of(payloads: [List<u8>]) -> Int {
 // Returns none if the file is damaged, or is another one. The table needs no checksum of its own,
 // since a wrong offset doesn't lead to a frame that has this place.
 pub fn read(file: io.File, fingerprint: Int, id: SignalId) -> List<Line>? {
+  claim never uses files except [files.read]
+  claim every contents: List<u8>, found: List<Line> {
+    if succeeds and io.holds(file.name, contents) and has_lines(contents, fingerprint, id, found) {
+      result == found
+    }
+  }
+
   offsets = try file.read_exact(signature.size + id * offset_size, 2 * offset_size)
   (start, end) = (offsets.load_le64(0), offsets.load_le64(offset_size))
   if not (start <= end <= u64(file.size())) { return none }

@@ -91,16 +91,27 @@ pub fn State.unsealed_count(self) -> Int { @signals.sum(signal => signal.track.f
 // Records that every finished line is now in the next sealed file.
 pub fn State.mark_sealed(edit self, fingerprint: Int) {
   require @unsealed_count() > 0
+  claim @sealed.last() is some(file)
+    and @chart() == (old self).chart().after_seal(file)
+    and file.fingerprint == fingerprint
+    and file.signals == @signals.size
+
+  // A question that skips the file, by its period, misses no line.
+  claim @sealed.last() is some(file) and every signal in old @signals {
+    every line in signal.track.finished {
+      file.period.from <= line.from.time and line.to.time <= file.period.to
+    }
+  }
 
   var from = max_time, to = 0
-  for edit signal in @signals {
+  for signal in @signals {
     for line in signal.track.finished {
       from = min(from, line.from.time)
       to = max(to, line.to.time)
     }
-
-    signal.track.drop_finished()
   }
+
+  for edit signal in @signals { signal.track.drop_finished() }
 
   @sealed.push(SealedFile { period: Period { from, to }, signals: @signals.size, fingerprint })
 }

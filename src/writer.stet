@@ -103,6 +103,7 @@ pub fn Writer.add(edit self, reading: Reading) -> Bool {
 
 // Makes every reading so far durable.
 pub fn Writer.commit(edit self) {
+  claim @chart().is_saved_from((old self).chart())
   claim if succeeds { @is_saved() }
   claim if succeeds and not (old @unsaved).is_empty() {
     io.File.sync returned _ or io.save returned _
@@ -116,6 +117,7 @@ pub fn Writer.commit(edit self) {
 
 // Replaces the log with one that has only a snapshot, which is the end of its raw readings.
 pub fn Writer.checkpoint(edit self) {
+  claim @chart().is_saved_from((old self).chart())
   claim if succeeds { @is_saved() }
 
   if @archive.state.unsealed_count() >= @limits.seal_lines { @write_sealed_file() }
@@ -124,6 +126,9 @@ pub fn Writer.checkpoint(edit self) {
 
 // Like a checkpoint, but seals the finished lines however few they are. Open lines stay open.
 pub fn Writer.seal(edit self) {
+  claim @chart().is_saved_from((old self).chart())
+  claim if succeeds { @is_saved() }
+
   @write_sealed_file()
   @replace_log()
 }
@@ -131,7 +136,16 @@ pub fn Writer.seal(edit self) {
 // The file counts only once a log names it. After a crash before that, its lines are still in the
 // old log, and the next seal replaces it.
 fn Writer.write_sealed_file(edit self) {
-  claim before Archive.mark_sealed(_, _) { io.save returned _ }
+  claim @chart().is_saved_from((old self).chart())
+
+  // No line leaves memory until it's in a durable file, from which it reads back.
+  claim before Archive.mark_sealed(archive, fingerprint) {
+    any io.save(_, contents, durable) returned _ {
+      durable and every id, signal in archive.state.signals {
+        sealed.has_lines(contents, fingerprint, id, signal.track.finished)
+      }
+    }
+  }
 
   if @archive.state.unsealed_count() == 0 { return }
   number = @archive.state.sealed.size + 1
