@@ -75,6 +75,56 @@ pub proof fn held_for_good(drawing: Drawing, reading: Point, later: [Point]) {
   if later.size > 0 { held_for_good(drawing, reading, later[..later.size - 1]) }
 }
 
+// A run is killed with some of its readings in the log, and the sender starts again from there or
+// from anywhere earlier. That ends just as an uninterrupted run does.
+pub proof fn restart_changes_nothing(
+  chart: Chart,
+  readings: [Reading],
+  logged: Size,
+  resent_from: Size,
+) {
+  require resent_from <= logged <= readings.size
+  claim chart.after_all(readings[..logged]).after_all(readings[resent_from..])
+    == chart.after_all(readings)
+
+  restarted = chart.after_all(readings[..logged])
+  none_is_accepted_twice(chart, readings[..logged])
+  refusals_change_nothing(restarted, readings[resent_from..logged])
+  in_two_parts(restarted, readings[resent_from..], logged - resent_from)
+  in_two_parts(chart, readings, logged)
+}
+
+// A restart may seal at other times, and that makes no difference to the lines.
+pub proof fn sealing_changes_nothing(drawing: Drawing, later: [Point]) {
+  spec sealed = drawing.after_seal().after_all(later)
+  claim drawing.after_all(later)
+    == Drawing { ..sealed, finished: drawing.finished + sealed.finished }
+
+  if later.size > 0 { sealing_changes_nothing(drawing, later[..later.size - 1]) }
+}
+
+proof fn none_is_accepted_twice(chart: Chart, readings: [Reading]) {
+  claim every reading in readings { not chart.after_all(readings).accepts(reading) }
+
+  if readings.size > 0 { none_is_accepted_twice(chart, readings[..readings.size - 1]) }
+}
+
+proof fn refusals_change_nothing(chart: Chart, readings: [Reading]) {
+  require every reading in readings { not chart.accepts(reading) }
+  claim chart.after_all(readings) == chart
+
+  if readings.size > 0 {
+    refusals_change_nothing(chart, readings[..readings.size - 1])
+  }
+}
+
+proof fn in_two_parts(chart: Chart, readings: [Reading], cut: Size) {
+  require cut <= readings.size
+  claim chart.after_all(readings[..cut]).after_all(readings[cut..]) == chart.after_all(readings)
+
+  if cut < readings.size { in_two_parts(chart, readings[..readings.size - 1], cut) }
+}
+
 proof fn lines_are_in_order(readings: [Point], settings: Settings) {
   require is_in_order(readings)
 
