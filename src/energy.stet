@@ -1,6 +1,10 @@
 // The energy over a period, as a range that the original readings' energy is sure to be in.
+part true_energy
+
+import ./door { Settings }
+import ./guarantees { drawn, is_in_order }
 import ./lines { Line, Point }
-import ./units { Period, Tolerance }
+import ./units { Millis, Period, Tolerance }
 
 // Areas are in millionths times milliseconds, and doubled, so that a trapezoid's is a whole number.
 const doubled_area_per_hour = 2 * 3_600_000
@@ -12,14 +16,34 @@ pub type Meter {
   least: i128 = 0,
   most: i128 = 0,
   covered: Int = 0,
+  added: ProofOnly<List<Line>> = proof_only([]),
 }
+  claim Totals { least: @least, most: @most, covered: @covered }
+    == totals(@added, @period, @tolerance)
+  claim @most - @least <= 4 * (@tolerance + 1) * @covered
 
 // The estimate and its bound are in millionths of a unit-hour, and the times in milliseconds.
 pub data Energy { estimate: i128 = 0, error_bound: i128 = 0, covered: i128 = 0, missing: i128 = 0 }
 
-pub fn Meter.new(period: Period, tolerance: Tolerance) -> Meter { Meter { period, tolerance } }
+// The exact energy that has this doubled area is within the bound of the estimate.
+pub spec fn Energy.has(self, area: Fraction) -> Bool {
+  area.is_between(
+    (@estimate - @error_bound) * doubled_area_per_hour,
+    (@estimate + @error_bound) * doubled_area_per_hour,
+    1,
+  )
+}
+
+pub fn Meter.new(period: Period, tolerance: Tolerance) -> Meter {
+  claim result.period == period and result.tolerance == tolerance and result.added.is_empty()
+
+  Meter { period, tolerance }
+}
 
 pub fn Meter.add(edit self, line: Line) {
+  claim @added == old @added + [line] and @period == old @period and @tolerance == old @tolerance
+
+  @added = proof_only(@added + [line])
   part = line.period().within(@period) else return
   (least, most) = doubled_area_range(line, part, @tolerance)
   @least += least
@@ -28,6 +52,21 @@ pub fn Meter.add(edit self, line: Line) {
 }
 
 pub fn Meter.energy(self) -> Energy {
+  // Given the lines that some readings are stored as, or those that overlap the period, the
+  // readings' own energy is within the bound, and the times are theirs.
+  claim every readings: List<Point>, max_gap: Millis {
+    found = drawn(readings, Settings { tolerance: @tolerance, max_gap }).lines()
+    if is_in_order(readings) and @added == found.filter(line => line.period().overlaps(@period)) {
+      result.has(true_area(readings, max_gap, @period))
+        and result.covered == true_time(readings, max_gap, @period)
+        and result.covered + result.missing == @period.length()
+    }
+  }
+
+  // The bound is the tolerance times the hours covered, and a little for rounding.
+  claim result.error_bound * doubled_area_per_hour
+    <= 2 * (@tolerance + 1) * result.covered + 2 * doubled_area_per_hour
+
   // Rounding to millionths of a unit-hour only ever widens the range, and by very little.
   claim 0
     <= @least - (result.estimate - result.error_bound) * doubled_area_per_hour
@@ -40,10 +79,51 @@ pub fn Meter.energy(self) -> Energy {
   most = ceil_div(@most, doubled_area_per_hour)
   estimate = (least + most).floor_div(2)
   missing = @period.length() - @covered
+  prove every readings: List<Point>, max_gap: Millis {
+    found = drawn(readings, Settings { tolerance: @tolerance, max_gap }).lines()
+    if is_in_order(readings) and @added == found.filter(line => line.period().overlaps(@period)) {
+      true_area(readings, max_gap, @period).is_between(
+        (2 * estimate - most) * doubled_area_per_hour,
+        most * doubled_area_per_hour,
+        1,
+      ) and @covered == true_time(readings, max_gap, @period)
+    }
+  } by {
+    settings = Settings { tolerance: @tolerance, max_gap }
+    lines_account_for_readings(readings, settings, @period)
+    others_have_no_share(drawn(readings, settings).lines(), @period, @tolerance)
+    unscaled(
+      true_area(readings, max_gap, @period),
+      @least,
+      @most,
+      1,
+      (2 * estimate - most) * doubled_area_per_hour,
+      most * doubled_area_per_hour,
+    )
+  }
+
   Energy { estimate, error_bound: most - estimate, covered: @covered, missing }
 }
 
 pub fn Energy.plus(self, other: Energy) -> Energy {
+  // A total's bound holds if each signal's does, and it's no wider than theirs together.
+  claim every a: Fraction, b: Fraction {
+    if @has(a) and other.has(b) { result.has(a.plus(b)) }
+  } by {
+    bounds_add_up(
+      a,
+      (@estimate - @error_bound) * doubled_area_per_hour,
+      (@estimate + @error_bound) * doubled_area_per_hour,
+      b,
+      (other.estimate - other.error_bound) * doubled_area_per_hour,
+      (other.estimate + other.error_bound) * doubled_area_per_hour,
+      1,
+    )
+  }
+
+  claim result.error_bound == @error_bound + other.error_bound
+  claim result.covered == @covered + other.covered and result.missing == @missing + other.missing
+
   Energy {
     estimate: @estimate + other.estimate,
     error_bound: @error_bound + other.error_bound,
@@ -55,6 +135,9 @@ pub fn Energy.plus(self, other: Energy) -> Energy {
 // The areas under a part of the line, when it's lowered and when it's raised by the tolerance.
 fn doubled_area_range(line: Line, part: Period, tolerance: Tolerance) -> (i128, i128) {
   require line.covers(part.from), line.covers(part.to)
+
+  claim result.0 == share(line, part, tolerance).least
+    and result.1 == share(line, part, tolerance).most
 
   // Both are rounded outward, by no more than a millionth of height.
   claim scaled_area(line, part, -tolerance - 1)

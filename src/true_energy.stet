@@ -1,0 +1,293 @@
+// The energy of the original readings, and the proof that a Meter's range has it.
+part of energy
+
+pub spec data Fraction { top: Int, bottom: Int } where bottom > 0
+
+pub spec fn Fraction.plus(self, other: Fraction) -> Fraction {
+  Fraction { top: @top * other.bottom + other.top * @bottom, bottom: @bottom * other.bottom }
+}
+
+// It's from `least / scale` to `most / scale`.
+spec fn Fraction.is_between(self, least: Int, most: Int, scale: Int) -> Bool {
+  least * @bottom <= @top * scale <= most * @bottom
+}
+
+// The exact area, doubled, under straight lines through the readings, with outages left out.
+pub spec fn true_area(readings: [Point], max_gap: Int, period: Period) -> Fraction {
+  if readings.size < 2 { return Fraction { top: 0, bottom: 1 } }
+  earlier = true_area(readings[..readings.size - 1], max_gap, period)
+  joining = last_join(readings, max_gap) else return earlier
+  earlier.plus(Fraction {
+    top: scaled_area(joining, clipped(joining.period(), period), 0),
+    bottom: joining.scale(),
+  })
+}
+
+// How much of the period those lines cover.
+pub spec fn true_time(readings: [Point], max_gap: Int, period: Period) -> Int {
+  if readings.size < 2 { return 0 }
+  earlier = true_time(readings[..readings.size - 1], max_gap, period)
+  joining = last_join(readings, max_gap) else return earlier
+  earlier + clipped(joining.period(), period).length()
+}
+
+// The line between the last two readings, unless that's an outage.
+spec fn last_join(readings: [Point], max_gap: Int) -> Line? {
+  [.., from, to] = readings else return none
+  if 0 < to.time - from.time <= max_gap { Line { from, to } } else { none }
+}
+
+// The part of a span that's in the period. It has no length if they don't overlap.
+spec fn clipped(span: Period, period: Period) -> Period {
+  Period {
+    from: span.from.clamp(period.from, period.to),
+    to: span.to.clamp(period.from, period.to),
+  }
+}
+
+spec data Totals { least: Int, most: Int, covered: Int }
+
+spec fn Totals.plus(self, own: Totals) -> Totals {
+  Totals { least: @least + own.least, most: @most + own.most, covered: @covered + own.covered }
+}
+
+// What a line adds to a Meter, for this part of it.
+spec fn share(line: Line, part: Period, tolerance: Tolerance) -> Totals {
+  opaque
+
+  claim result.least * line.scale() <= scaled_area(line, part, -tolerance)
+  claim scaled_area(line, part, tolerance) <= result.most * line.scale()
+  claim result.most - result.least <= 4 * (tolerance + 1) * result.covered
+  claim result.covered == part.to - part.from
+  claim if part.from == part.to { result.least == 0 and result.most == 0 }
+
+  heights = line.scaled_height(part.from) + line.scaled_height(part.to)
+  length = part.to - part.from
+  low = heights.floor_div(line.scale()) - 2 * tolerance
+  high = -(-heights).floor_div(line.scale()) + 2 * tolerance
+  proof mul_monotonic(low * line.scale(), heights - 2 * tolerance * line.scale(), length)
+  proof mul_monotonic(heights + 2 * tolerance * line.scale(), high * line.scale(), length)
+  proof mul_monotonic(high - low, 4 * (tolerance + 1), length)
+  Totals { least: low * length, most: high * length, covered: length }
+}
+
+// The sum of these lines' shares.
+spec fn totals(found: [Line], period: Period, tolerance: Tolerance) -> Totals {
+  last = found.last() else return Totals { least: 0, most: 0, covered: 0 }
+  totals(found[..found.size - 1], period, tolerance)
+    .plus(share(last, clipped(last.period(), period), tolerance))
+}
+
+// The range has the readings' area, and the time is theirs.
+spec fn Totals.accounts_for(self, readings: [Point], max_gap: Int, period: Period) -> Bool {
+  opaque
+  true_area(readings, max_gap, period).is_between(@least, @most, 1)
+    and @covered == true_time(readings, max_gap, period)
+}
+
+// The index of the reading that the open line starts at.
+spec fn hinge(readings: [Point], settings: Settings) -> Int {
+  claim 0 <= result and (result < readings.size or readings.size == 0)
+
+  if readings.size < 2 { return 0 }
+  earlier = readings[..readings.size - 1]
+  if last_join(readings, settings.max_gap) is none { return readings.size - 1 }
+  has_ended = drawn(readings, settings).finished != drawn(earlier, settings).finished
+  if has_ended { readings.size - 2 } else { hinge(earlier, settings) }
+}
+
+// The open line holds every reading since the hinge, and there's no outage among them.
+proof fn open_line_is_near(readings: [Point], settings: Settings) {
+  require is_in_order(readings), readings.size > 0
+
+  spec start = hinge(readings, settings)
+  claim drawn(readings, settings).door is some(door)
+    and door.line.from == readings[start]
+    and door.line.to == readings[readings.size - 1]
+    and every i in start..readings.size { door.holds(readings[i], settings.tolerance) }
+  claim every i in start + 1..readings.size {
+    readings[i].time - readings[i - 1].time <= settings.max_gap
+  }
+
+  if readings.size > 1 { open_line_is_near(readings[..readings.size - 1], settings) }
+}
+
+proof fn lines_account_for_readings(readings: [Point], settings: Settings, period: Period) {
+  require is_in_order(readings)
+
+  spec drawing = drawn(readings, settings)
+  spec start = hinge(readings, settings)
+  spec finished = totals(drawing.finished, period, settings.tolerance)
+  claim totals(drawing.lines(), period, settings.tolerance)
+    .accounts_for(readings, settings.max_gap, period)
+  claim readings.size == 0 or finished.accounts_for(readings[..start + 1], settings.max_gap, period)
+
+  if readings.size > 0 {
+    earlier = readings[..readings.size - 1]
+    lines_account_for_readings(earlier, settings, period)
+    open_line_is_near(readings, settings)
+    if earlier.size > 0 { open_line_is_near(earlier, settings) }
+    if drawing.door is some(door) {
+      one_more_line(finished, door.line, readings, start, settings, period)
+      prove totals(drawing.lines(), period, settings.tolerance)
+        == finished.plus(share(door.line, clipped(door.line.period(), period), settings.tolerance))
+    }
+  }
+}
+
+// The readings from `start` on are all near the line, with no outage among them.
+spec fn runs_along(line: Line, readings: [Point], start: Int, settings: Settings) -> Bool {
+  0 <= start < readings.size
+    and line.from == readings[start]
+    and (every i in start..readings.size { line.passes_near(readings[i], settings.tolerance) })
+    and every i in start + 1..readings.size {
+      0 < readings[i].time - readings[i - 1].time <= settings.max_gap
+    }
+}
+
+proof fn one_more_line(
+  before: Totals,
+  line: Line,
+  readings: [Point],
+  start: Int,
+  settings: Settings,
+  period: Period,
+) {
+  require runs_along(line, readings, start, settings), readings.last() == line.to
+  require before.accounts_for(readings[..start + 1], settings.max_gap, period)
+  claim before.plus(share(line, clipped(line.period(), period), settings.tolerance))
+    .accounts_for(readings, settings.max_gap, period)
+
+  own = share(line, clipped(line.period(), period), settings.tolerance)
+  along_one_line(line, readings, start, settings, period, before.least, before.most)
+  part = clipped(line.period(), period)
+  unscaled(
+    true_area(readings, settings.max_gap, period),
+    before.least * line.scale() + scaled_area(line, part, -settings.tolerance),
+    before.most * line.scale() + scaled_area(line, part, settings.tolerance),
+    line.scale(),
+    before.least + own.least,
+    before.most + own.most,
+  )
+}
+
+// The readings along a line add its area so far, give or take the tolerance.
+proof fn along_one_line(
+  line: Line,
+  readings: [Point],
+  start: Int,
+  settings: Settings,
+  period: Period,
+  least: Int,
+  most: Int,
+) {
+  require runs_along(line, readings, start, settings)
+  require true_area(readings[..start + 1], settings.max_gap, period).is_between(least, most, 1)
+
+  spec part = clipped(Period { from: line.from.time, to: readings[readings.size - 1].time }, period)
+  claim true_area(readings, settings.max_gap, period).is_between(
+    least * line.scale() + scaled_area(line, part, -settings.tolerance),
+    most * line.scale() + scaled_area(line, part, settings.tolerance),
+    line.scale(),
+  )
+  claim true_time(readings, settings.max_gap, period)
+    == true_time(readings[..start + 1], settings.max_gap, period) + part.length()
+
+  tolerance = settings.tolerance
+  if readings.size > start + 1 {
+    earlier = readings[..readings.size - 1]
+    along_one_line(line, earlier, start, settings, period, least, most)
+    joining = Line { from: readings[readings.size - 2], to: readings[readings.size - 1] }
+    step = clipped(joining.period(), period)
+    before = Period { from: part.from, to: step.from }
+    areas_are_near(line, joining, step, tolerance)
+    areas_add_up(line, before, step, tolerance)
+    areas_add_up(line, before, step, -tolerance)
+    bounds_add_up(
+      true_area(earlier, settings.max_gap, period),
+      least * line.scale() + scaled_area(line, before, -tolerance),
+      most * line.scale() + scaled_area(line, before, tolerance),
+      Fraction { top: scaled_area(joining, step, 0), bottom: joining.scale() },
+      scaled_area(line, step, -tolerance),
+      scaled_area(line, step, tolerance),
+      line.scale(),
+    )
+  } else {
+    prove readings[..start + 1] == readings
+    scaled(true_area(readings, settings.max_gap, period), least, most, line.scale())
+  }
+}
+
+proof fn areas_are_near(line: Line, joining: Line, part: Period, tolerance: Tolerance) {
+  require line.passes_near(joining.from, tolerance), line.passes_near(joining.to, tolerance)
+  require part.from == part.to or (joining.covers(part.from) and joining.covers(part.to))
+  claim Fraction { top: scaled_area(joining, part, 0), bottom: joining.scale() }.is_between(
+    scaled_area(line, part, -tolerance),
+    scaled_area(line, part, tolerance),
+    line.scale(),
+  )
+
+  if part.from < part.to {
+    near_between_readings(line, joining, part.from, tolerance)
+    near_between_readings(line, joining, part.to, tolerance)
+    heights = line.scaled_height(part.from) + line.scaled_height(part.to)
+    true_heights =
+      (joining.scaled_height(part.from) + joining.scaled_height(part.to)) * line.scale()
+    mul_monotonic(
+      (heights - 2 * tolerance * line.scale()) * joining.scale(),
+      true_heights,
+      part.to - part.from,
+    )
+    mul_monotonic(
+      true_heights,
+      (heights + 2 * tolerance * line.scale()) * joining.scale(),
+      part.to - part.from,
+    )
+  }
+}
+
+proof fn areas_add_up(line: Line, first: Period, second: Period, raised_by: Int) {
+  require first.to == second.from
+  claim scaled_area(line, first, raised_by) + scaled_area(line, second, raised_by)
+    == scaled_area(line, Period { from: first.from, to: second.to }, raised_by)
+}
+
+proof fn bounds_add_up(
+  a: Fraction,
+  a_least: Int,
+  a_most: Int,
+  b: Fraction,
+  b_least: Int,
+  b_most: Int,
+  scale: Int,
+) {
+  require a.is_between(a_least, a_most, scale), b.is_between(b_least, b_most, scale)
+  claim a.plus(b).is_between(a_least + b_least, a_most + b_most, scale)
+
+  mul_monotonic(a_least * a.bottom, a.top * scale, b.bottom)
+  mul_monotonic(a.top * scale, a_most * a.bottom, b.bottom)
+  mul_monotonic(b_least * b.bottom, b.top * scale, a.bottom)
+  mul_monotonic(b.top * scale, b_most * b.bottom, a.bottom)
+}
+
+proof fn scaled(area: Fraction, least: Int, most: Int, scale: Int) {
+  require area.is_between(least, most, 1), scale > 0
+  claim area.is_between(least * scale, most * scale, scale)
+}
+
+proof fn unscaled(area: Fraction, least: Int, most: Int, scale: Int, low: Int, high: Int) {
+  require area.is_between(least, most, scale), scale > 0, low * scale <= least, most <= high * scale
+  claim area.is_between(low, high, 1)
+
+  mul_monotonic(low * scale, least, area.bottom)
+  mul_monotonic(most, high * scale, area.bottom)
+}
+
+proof fn others_have_no_share(found: [Line], period: Period, tolerance: Tolerance) {
+  spec overlapping = found.filter(line => line.period().overlaps(period))
+  claim totals(overlapping, period, tolerance) == totals(found, period, tolerance)
+
+  if found.size > 0 {
+    others_have_no_share(found[..found.size - 1], period, tolerance)
+  }
+}
