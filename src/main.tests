@@ -3,11 +3,14 @@ import server/scenarios {
   CommandResult, HostProcess, check_all_or_nothing, check_concurrent, read_file_bytes, run_command,
   start_command, becomes_true, power_loss, wait, write_file, remove_file,
 }
+import ./door { Settings }
+import ./energy { Energy, Meter }
 import ./lines { Point }
 import ./log
 import ./model { Walk, model_lines }
 import ./state { Reading }
-import ./units { seconds_text, time_text, value_text }
+import ./stretches { Stretches }
+import ./units { Period, seconds_text, time_text, value_text }
 
 // What a command on the archive "farm" prints. It has to succeed.
 fn output(arguments: Str, input: Str = "") -> Text {
@@ -549,6 +552,99 @@ test "a question that's asked while batches are being added never finds damage" 
     })
 
     expect (reader.stdout(), reader.stderr()) == ("time,value\n1970-01-01T00:00:01Z,1\n", "")
+  })
+}
+
+const unit = 1_000_000
+
+// How a run ends, and what follows it.
+type Ending = finish | finish_and_seal | kill | kill_and_seal | power_failure
+type RunLength = Int where 1 <= it <= 12
+type Early = Int where 0 <= it <= 60
+type Small = Int where -10 <= it <= 10
+data Run { lines: RunLength, resent: Early, ending: Ending }
+type Runs = List<Run> where it.size <= 6
+
+// Sends these lines in runs that each start with some that were already acknowledged.
+fn send_in_runs(lines: [Text], runs: Runs) {
+  var saved = 0
+  for run in runs {
+    end = min(saved + run.lines, lines.size)
+    process = acknowledged(
+      lines[max(saved - run.resent, 0)..end],
+      "farm ingest --log-bytes 99 --seal-lines 3",
+    )
+    match run.ending {
+      :finish | :finish_and_seal => {
+        process.close_input()
+        expect process.wait_for_exit(1s) == 0
+      }
+      :kill | :kill_and_seal => process.signal(:kill)
+      :power_failure => power_loss()
+    }
+
+    if run.ending is :finish_and_seal | :kill_and_seal { _ = output("seal") }
+    saved = end
+  }
+
+  _ = output("ingest", lines[saved..].map(line => "{line}\n").join(""))
+}
+
+// A walk's readings in whole units, which are large enough to have some energy.
+fn whole_readings(walk: Walk) -> List<Point> {
+  walk.readings().map(at => Point { time: at.time, value: at.value * unit })
+}
+
+// Asks each question of the signal, and expects the answer from the model's lines.
+fn check_answers(name: Str, walk: Walk, period: Period, limit: Int) {
+  settings = Settings { tolerance: walk.tolerance * unit, max_gap: walk.max_gap }
+  found = model_lines(whole_readings(walk), settings)
+  var meter = Meter.new(period, settings.tolerance), stretches = Stretches.new(period, limit * unit)
+  for line in found {
+    meter.add(line)
+    stretches.add(line)
+  }
+
+  during = "--from {seconds_text(period.from)} --to {seconds_text(period.to)}"
+  Energy { estimate, error_bound, covered, missing } = meter.energy()
+  amounts = "{value_text(estimate)},{value_text(error_bound)}"
+  expect rows("energy c d {during}")
+    .has("{name},{amounts},{seconds_text(covered)},{seconds_text(missing)}")
+  expect rows("above {name} {limit} {during}") == stretches.found.map(each => {
+    "{time_text(each.from)},{time_text(each.to)},{seconds_text(each.length())}"
+  })
+
+  // These jump back and forth among the sealed files.
+  times = List.filled_by(61, at => (period.from + 23 * at) % 61)
+  expect rows("value {name} {times.map(time => seconds_text(time)).join(" ")}")
+    == times.map(time => {
+      value =
+        found.first_where(line => line.covers(time)).map(line => value_text(line.value_at(time)))
+      "{time_text(time)},{value else "gap"}"
+    })
+}
+
+test "every answer matches the model, however two signals' runs are killed, resent and sealed" (
+  c: ShortWalk,
+  d: ShortWalk,
+  runs: Runs,
+  from: Early,
+  length: Early,
+  limit: Small,
+) with scenarios {
+  set_time_limit(120s)
+  with_farm(() => {
+    var timed = List<(Int, Text)>()
+    for (name, walk) in [("c", c), ("d", d)] {
+      _ = output("define {name} --tolerance {walk.tolerance} --max-gap {walk.max_gap}ms")
+      for at in whole_readings(walk) {
+        timed.push((at.time, "{name},{seconds_text(at.time)},{value_text(at.value)}"))
+      }
+    }
+
+    send_in_runs(timed.sorted().map(((_, line)) => line), runs)
+    check_answers("c", c, Period { from, to: from + length }, limit)
+    check_answers("d", d, Period { from, to: from + length }, limit)
   })
 }
 
