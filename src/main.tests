@@ -253,7 +253,10 @@ test "a sealed file from another archive is reported, even if that began as a co
     }
 
     _ = output("ingest --seal-lines 1", "a,0,0\na,1,100\na,2,0\na,3,100\n")
-    _ = run_command("west ingest --seal-lines 1", input: "a,0,0\na,1,900\na,2,0\na,3,900\n")
+
+    // With 101, the two files are the same size.
+    high = each(900, 101)
+    _ = run_command("west ingest --seal-lines 1", input: "a,0,0\na,1,{high}\na,2,0\na,3,{high}\n")
     write_file("farm/000001.lines", contents_of("west/000001.lines"))
 
     command = each("value a 1", "points a", "energy", "above a 500", "verify", "ingest")
@@ -335,6 +338,13 @@ test "stretches above a limit run across files, but not across gaps" with scenar
       "1970-01-01T00:00:04Z,1970-01-01T00:00:05Z,1", "1970-01-01T00:00:15Z,1970-01-01T00:00:16Z,1",
     ]
     expect rows("above a 30").is_empty()
+  })
+}
+
+test "a period that only touches the end of a sealed file still finds its line" with scenarios {
+  with_peak(() => {
+    expect rows("above a 3 --from 5 --to 9") == ["1970-01-01T00:00:05Z,1970-01-01T00:00:05Z,0"]
+    expect rows("above a -1 --from 0 --to 0") == ["1970-01-01T00:00:00Z,1970-01-01T00:00:00Z,0"]
   })
 }
 
