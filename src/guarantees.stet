@@ -12,9 +12,7 @@ pub proof fn signals_are_apart(chart: Chart, readings: [Reading], id: Size, sett
   claim is_in_order(accepted(readings, id))
 
   if readings.size > 0 {
-    earlier = readings[..readings.size - 1]
-    signals_are_apart(chart, earlier, id, settings)
-    lines_are_in_order(accepted(earlier, id), settings)
+    signals_are_apart(chart, readings[..readings.size - 1], id, settings)
   }
 }
 
@@ -87,11 +85,10 @@ pub proof fn restart_changes_nothing(
   claim chart.after_all(readings[..logged]).after_all(readings[resent_from..])
     == chart.after_all(readings)
 
+  // The readings that are sent again are all refused, and the rest then go as they would have.
   restarted = chart.after_all(readings[..logged])
   none_is_accepted_twice(chart, readings[..logged])
   refusals_change_nothing(restarted, readings[resent_from..logged])
-  in_two_parts(restarted, readings[resent_from..], logged - resent_from)
-  in_two_parts(chart, readings, logged)
 }
 
 // A restart may seal at other times, and that makes no difference to the lines.
@@ -116,13 +113,6 @@ proof fn refusals_change_nothing(chart: Chart, readings: [Reading]) {
   if readings.size > 0 {
     refusals_change_nothing(chart, readings[..readings.size - 1])
   }
-}
-
-proof fn in_two_parts(chart: Chart, readings: [Reading], cut: Size) {
-  require cut <= readings.size
-  claim chart.after_all(readings[..cut]).after_all(readings[cut..]) == chart.after_all(readings)
-
-  if cut < readings.size { in_two_parts(chart, readings[..readings.size - 1], cut) }
 }
 
 proof fn lines_are_in_order(readings: [Point], settings: Settings) {

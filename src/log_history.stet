@@ -92,7 +92,6 @@ pub proof fn torn_batch_is_no_batch(
 
   rest = log[history.size()..]
   place = Place { file: history.snapshot.generation, position: history.size() }
-  prove rest == frame[..written]
   frames.cut_short_is_no_frame(rest, bytes.written(next), place)
 }
 
@@ -122,6 +121,5 @@ proof fn next_batch(history: History, log: [u8], count: Int) {
     history.first(count) == history
   }
 
-  starts_with_its_first(history, count)
   if count < history.batches.size { starts_with_its_first(history, count + 1) }
 }

@@ -16,9 +16,10 @@ pub type OpenLog {
   claim @history.is_sound() and @file.contents == @history.contents(@marks)
   claim @size == @history.size() and @file.synced_size == @size
 
+  claim @generation == @history.snapshot.generation
+
   // One mark covers all of it, and neither covers more.
   claim max(@marks.0, @marks.1) == @size
-  claim @generation == @history.snapshot.generation
 
 // Replaces the log with one that has only a snapshot.
 pub fn OpenLog.begin(path: Path, state: State) -> OpenLog {

@@ -62,7 +62,6 @@ pub fn unpack(packed: [u8]) -> List<Line>? {
 
   var found = List<Line>(), end = origin, at = 0
   while at < packed.size {
-    invariant 0 <= at <= packed.size and found.size <= at
     invariant every original: List<Line> {
       if packed == bytes_of(original) {
         found.is_prefix_of(original) and packed[at..] == bytes_after(original[found.size..], end)
@@ -116,15 +115,6 @@ fn read_number(packed: [u8], edit at: Int) -> u64? {
     if packed[old at..].starts_with(leb128.encoding(Int(n))) {
       result == n and at == old at + leb128.encoding(Int(n)).size
     }
-  }
-
-  prove every n: u64 {
-    if packed[at..].starts_with(leb128.encoding(Int(n))) {
-      leb128.end(packed[at..], 0) == leb128.encoding(Int(n)).size
-        and leb128.first(packed[at..]) == n
-    }
-  } by {
-    leb128.reads_back(packed[at..], n)
   }
 
   leb128.read(packed, edit at)

@@ -63,7 +63,6 @@ pub fn State.add_all(edit self, readings: [Reading]) -> Bool {
   claim if result { @chart() == (old self).chart().after_all(readings) }
 
   for index, reading in readings {
-    invariant (old self).chart().accepts_all(readings[..index])
     invariant @chart() == (old self).chart().after_all(readings[..index])
 
     if not @add(reading) { return false }

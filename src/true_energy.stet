@@ -126,11 +126,8 @@ proof fn lines_account_for_readings(readings: [Point], settings: Settings, perio
     earlier = readings[..readings.size - 1]
     lines_account_for_readings(earlier, settings, period)
     open_line_is_near(readings, settings)
-    if earlier.size > 0 { open_line_is_near(earlier, settings) }
     if drawing.door is some(door) {
       one_more_line(finished, door.line, readings, start, settings, period)
-      prove totals(drawing.lines(), period, settings.tolerance)
-        == finished.plus(share(door.line, clipped(door.line.period(), period), settings.tolerance))
     }
   }
 }
@@ -201,6 +198,8 @@ proof fn along_one_line(
     step = clipped(joining.period(), period)
     before = Period { from: part.from, to: step.from }
     areas_are_near(line, joining, step, tolerance)
+
+    // The raised line's area grows by this step, and so does the lowered one's.
     areas_add_up(line, before, step, tolerance)
     areas_add_up(line, before, step, -tolerance)
     bounds_add_up(
@@ -213,7 +212,6 @@ proof fn along_one_line(
       line.scale(),
     )
   } else {
-    prove readings[..start + 1] == readings
     scaled(true_area(readings, settings.max_gap, period), least, most, line.scale())
   }
 }
@@ -228,11 +226,14 @@ proof fn areas_are_near(line: Line, joining: Line, part: Period, tolerance: Tole
   )
 
   if part.from < part.to {
+    // The heights are near at both ends of the part.
     near_between_readings(line, joining, part.from, tolerance)
     near_between_readings(line, joining, part.to, tolerance)
     heights = line.scaled_height(part.from) + line.scaled_height(part.to)
     true_heights =
       (joining.scaled_height(part.from) + joining.scaled_height(part.to)) * line.scale()
+
+    // Both bounds still hold when they're multiplied by its length.
     mul_monotonic(
       (heights - 2 * tolerance * line.scale()) * joining.scale(),
       true_heights,
@@ -263,11 +264,6 @@ proof fn bounds_add_up(
 ) {
   require a.is_between(a_least, a_most, scale), b.is_between(b_least, b_most, scale)
   claim a.plus(b).is_between(a_least + b_least, a_most + b_most, scale)
-
-  mul_monotonic(a_least * a.bottom, a.top * scale, b.bottom)
-  mul_monotonic(a.top * scale, a_most * a.bottom, b.bottom)
-  mul_monotonic(b_least * b.bottom, b.top * scale, a.bottom)
-  mul_monotonic(b.top * scale, b_most * b.bottom, a.bottom)
 }
 
 proof fn scaled(area: Fraction, least: Int, most: Int, scale: Int) {
@@ -278,9 +274,6 @@ proof fn scaled(area: Fraction, least: Int, most: Int, scale: Int) {
 proof fn unscaled(area: Fraction, least: Int, most: Int, scale: Int, low: Int, high: Int) {
   require area.is_between(least, most, scale), scale > 0, low * scale <= least, most <= high * scale
   claim area.is_between(low, high, 1)
-
-  mul_monotonic(low * scale, least, area.bottom)
-  mul_monotonic(most, high * scale, area.bottom)
 }
 
 proof fn others_have_no_share(found: [Line], period: Period, tolerance: Tolerance) {
