@@ -5,9 +5,21 @@ import ./archive { Archive, Problem }
 import ./arguments { Arguments, Command }
 import ./feed { Feed }
 import ./ingest
+import ./known_file { KnownFile }
 import ./queries
 import ./verify
 import ./writer { Writer }
+
+// Nothing changes a file in a way that the claims about the log and about sealing don't cover.
+claim never uses files except [
+  files.read,
+  io.lock,
+  io.make_folders,
+  KnownFile.save,
+  KnownFile.write_at,
+  KnownFile.sync,
+  Writer.write_sealed_file,
+]
 
 const bad_readings: u8 = 1
 const bad_request: u8 = 2

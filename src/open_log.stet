@@ -15,7 +15,6 @@ pub type OpenLog {
   // The file holds exactly this history, and every batch of it is synced.
   claim @history.is_sound() and @file.contents == @history.contents(@marks)
   claim @size == @history.size() and @file.synced_size == @size
-
   claim @generation == @history.snapshot.generation
 
   // One mark covers all of it, and neither covers more.

@@ -73,6 +73,13 @@ fn take_lock(folder: Path) -> io.Lock {
 // Adds and saves all of these signals, or none. A signal's settings never change, since its stored
 // lines were drawn with them.
 pub fn Writer.define(edit self, names: [Name], settings: Settings) {
+  // The signals that were there keep their places and their lines.
+  claim every id, drawing in (old self).chart().drawings {
+    @chart().drawings.get(id) is some(now) and (now == drawing or now == drawing.after_seal())
+  }
+
+  claim if succeeds { @is_saved() }
+
   for name in names {
     if @archive.find(name) is some(id) and @archive.state.signals[id].track.settings != settings {
       fail Problem.redefined(name)
@@ -81,6 +88,8 @@ pub fn Writer.define(edit self, names: [Name], settings: Settings) {
 
   @open_log = none
   for name in names {
+    invariant @open_log is none and (old self).chart().drawings.is_prefix_of(@chart().drawings)
+
     if @archive.find(name) is none {
       @archive.add_signal(Signal { name, track: Track.new(settings) })
     }
