@@ -4,14 +4,14 @@
 - **What is an outage?** The spec doesn't say. Here it's a silence between two readings of a signal
   that's longer than that signal's `max-gap`. An inverter can't report one itself.
 - **What is the energy's error measured against?** Nobody knows the power between two readings. The
-  bound is against straight lines through the original readings, with outages left out.
+  bound is against straight lines through the readings that were stored, with outages left out.
 - **Which swinging door?** The textbook one ends a line at the last reading before the door shuts,
   and that line can miss earlier readings by up to twice the tolerance. Here a line also ends when
   the new reading is itself outside the door. That keeps more points of a signal whose noise is
   near its tolerance, but the tolerance holds, and every kept point is a real reading.
 - **Should there be a way to carry on from a damaged log?** Every command refuses one and leaves it
-  as it is, so it has to be restored from a backup, even if only its last batches are lost. A command
-  that kept what's intact would have to give up readings that were acknowledged.
+  as it is, so it has to be restored from a backup, even if only its last batches are lost. A
+  command that kept what's intact would have to give up readings that were acknowledged.
 
 ## Rules that must always hold
 1. Every reading that was accepted lies within its signal's tolerance of the stored line, exactly.
@@ -23,11 +23,11 @@
 7. A damaged file is reported, and never turned into a wrong answer.
 
 ## Other rules
-- A log that has lost an acknowledged batch is damaged, and every command says so. Only after a
-  power failure, or in a log from before there were marks, can a loss at its end look like a write
-  that never finished. After a power failure that's at most the last batch. It's dropped, and the
-  next command that writes says so if part of it is left. This is the exception to rules 4 and 7. A run that
-  ends normally leaves no batches.
+- A log that has lost an acknowledged batch is damaged, and every command says so. The exception to
+  rules 4 and 7 is damage to the last batch, if the log's mark for it is lost too, as it may be in a
+  power failure. That looks like a write that never finished, and so does any lost end of a log from
+  before there were marks. It's dropped, and the next command that writes says so if part of it is
+  left. A run that ends normally leaves no batches.
 - A sealed file that isn't the one that the log names, as after a mixed-up restore, is damaged.
   Files that were sealed before the log kept fingerprints are only known by their numbers, so two of
   those with the same number can't be told apart.

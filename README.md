@@ -80,25 +80,50 @@ has just been acknowledged, and that copy counts as damaged.
 
 ## What's proved
 
-For any run of one signal's readings in memory, in exact arithmetic (src/guarantees.stet):
-- Every reading lies within the tolerance of a line.
+All of it is in exact arithmetic. The functions that the program runs claim to take the steps in
+src/drawing.stet, and src/guarantees.stet proves the rules of any run of those steps.
+
+**The lines**
+- A reading is stored if it's its signal's newest. It goes to that signal, and changes no other.
+- Every stored reading lies within the tolerance of a line, and stays so. So does one that counts as
+  already held, where that line may be one that was read from a sealed file.
 - No line crosses an outage, and there's no gap where there was no outage.
 - The lines are in order and don't overlap, and every kept point is one of the readings.
 
-For the answers:
+**A kill and restart**
+- Whenever `ingest` acknowledges readings, it has written and synced a log that replays to exactly
+  the state in memory.
+- With a batch cut short after it, or with torn marks, that log gives the same state or is reported
+  as damaged. That it isn't reported is only tested.
+- Sending the readings again, from where the log ends or from anywhere earlier, gives the same kept
+  points as an uninterrupted run. It makes no difference when lines are sealed.
+- A line leaves memory only after it's saved in a sealed file, which reads back if it's unchanged.
+- Whatever has happened to a log, nothing that an intact mark covers is dropped as a torn write.
+
+These stop at the calls that write and read a file. They say what bytes are written and when they're
+synced, and not what a disk does in a crash, or that the same file is opened again.
+
+**The answers,** given the signal's lines that overlap the period, in order
 - A value, though it's rounded, is within the tolerance of any reading that its line is near, and
   `verify`'s comparison of a reading with a line is exact.
-- A line that's near two readings is within the tolerance of the straight line between them. Each
-  line's range of energy is its area give or take the tolerance, and rounding only widens a range.
-  Adding up the lines is only tested.
-- The stretches have exactly the milliseconds of the period at which the lines that were found are
-  above the limit. That they're joined up and in order is only tested.
+- The exact energy under straight lines through the stored readings, with outages left out, is
+  within the bound, and the covered and missing times are exact. A total's bound holds too. A
+  signal's bound is at most its tolerance plus a millionth, times the hours covered, plus two
+  millionths.
+- The stretches have exactly the milliseconds of the period at which the lines are above the limit.
+  They're in order, and none could be joined to the next.
+
+Finding those lines, and passing on the right period, tolerance and limit, is only tested.
 
 ## What's only tested
 
-- That a kill and restart keeps the same points, and that acknowledged readings survive. A
-  simulation tries kills, power failures and a failing disk at each file operation, and
-  test/farm.py kills the real program.
+- That the files survive a real crash. A simulation tries kills, power failures and a failing disk
+  at each file operation, and test/farm.py kills the real program.
+- That commands can run at the same time, and that archives in each saved format can be read.
 - That no point is kept before it has to be, against a plain model.
-- Reading the input, saving and sealing lines, finding them again, and printing the answers.
-- That damage is reported. Checksums are checked on every read.
+- That a stored reading which is sent again counts as already held. It's proved to change nothing.
+- Reading the input, `--max-ahead`, and the counts and line numbers that `ingest` prints.
+- Finding a signal's lines among the files, and printing the answers in the right units. Generated
+  runs with kills, resends and seals compare those with the model's.
+- That damage is reported, including a file or a batch from another place or another archive. That
+  rests on 32-bit checksums, which are checked on every read. NOTES.md has the exceptions.
