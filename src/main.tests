@@ -1,7 +1,8 @@
 // These tests run the real main on a simulated machine.
+import io
 import server/scenarios {
   CommandResult, HostProcess, check_all_or_nothing, check_concurrent, read_file_bytes, run_command,
-  start_command, becomes_true, power_loss, wait, write_file, remove_file,
+  start_command, becomes_true, power_loss, wait, write_file, remove_file, main_host,
 }
 import ./door { Settings }
 import ./energy { Energy, Meter }
@@ -484,6 +485,22 @@ fn acknowledged(lines: [Text], arguments: Str = "farm ingest") -> HostProcess {
   }
 
   process
+}
+
+fn rename(from: Path, to: Path) { main_host().run_function(() => io.rename(from, to)) }
+
+test "an ingest whose folder is moved leaves alone the archive that takes its place"
+    with scenarios {
+  with_farm(() => {
+    process = acknowledged(["a,1,1"])
+    rename("farm", "last_year")
+    _ = output("define c --tolerance 1")
+    _ = output("ingest", "c,5,5\n")
+
+    process.close_input()
+    expect process.wait_for_exit(1s) == 0
+    expect rows("signals") == ["c,1,5,1970-01-01T00:00:05Z,5"]
+  })
 }
 
 // A power failure can leave the blocks of a file that was replaced at the end of a new one.
