@@ -21,11 +21,37 @@ claim never uses files except [
   Writer.write_sealed_file,
 ]
 
+// A path can come to lead to another archive, so an archive's files are only reached through its
+// open folder.
+claim never uses files except [
+  Feed.open,
+  Feed.next_rows,
+  io.Folder.open_to_read,
+  io.Folder.open_to_edit,
+  io.Folder.open_or_create,
+  io.Folder.lock,
+  io.Folder.exists,
+  io.Folder.list_names,
+  io.Folder.open,
+  io.Folder.open_to_write,
+  io.Folder.save,
+  io.File.size,
+  io.File.read_exact,
+  io.File.write_at,
+  io.File.sync,
+]
+
 const bad_readings: u8 = 1
 const bad_request: u8 = 2
 const storage_failed: u8 = 3
 
 fn run(folder: Path, command: Command) -> u8 {
+  // A command stays with the folder that it first opened.
+  claim io.Folder.open_to_read.calls.size
+    + io.Folder.open_to_edit.calls.size
+    + io.Folder.open_or_create.calls.size
+    <= 1
+
   match command {
     :define(names, options) => {
       var writer = Writer.open_or_create(folder)
