@@ -31,6 +31,8 @@
 - A sealed file that isn't the one that the log names, as after a mixed-up restore, is damaged.
   Files that were sealed before the log kept fingerprints are only known by their numbers, so two of
   those with the same number can't be told apart.
+- A command stays with the folder that it opened, even if that's moved or a link to it is changed.
+  The folder may be a link, but the files in it may not.
 - A signal has to be defined before its readings come. Its name has only letters, digits and
   `. _ - / :`. Its tolerance and `max-gap` never change, and while an `ingest` is running,
   `define` fails as busy.

@@ -18,22 +18,28 @@ pub type Problem =
   | redefined(Text)
 
 pub type Archive {
-  pub readonly folder: Path,
+  pub readonly folder: io.Folder,
   pub readonly state: State,
   pub readonly torn_bytes: Size = 0,
   ids: Map<Text, SignalId>,
 }
 
 // Archives on one disk can get each other's freed blocks, so they mustn't share generations.
-pub fn Archive.empty(folder: Path) -> Archive {
+pub fn Archive.empty(take folder: io.Folder) -> Archive {
   Archive { folder, state: State { generation: Random.below(1 << 48) }, ids: Map() }
 }
 
-pub fn Archive.open(folder: Path) -> Archive {
-  file = io.open("{folder}/{log_name}") catch io.Error { reason: :missing, .. } {
+// Opens an archive only to read it.
+pub fn Archive.open(path: Path) -> Archive {
+  folder = io.Folder.open_to_read(path) catch io.Error { reason: :missing, .. } {
     fail Problem.no_archive
   }
 
+  Archive.read(folder)
+}
+
+pub fn Archive.read(take folder: io.Folder) -> Archive {
+  file = folder.open(log_name) catch io.Error { reason: :missing, .. } { fail Problem.no_archive }
   contents = read_log(file) else fail Problem.damaged(log_name)
   log.Replayed { state, torn_bytes } = log.replay(contents) else fail Problem.damaged(log_name)
   var ids = Map<Text, SignalId>()
@@ -72,7 +78,7 @@ pub fn Archive.each_line(self, id: SignalId, period: Period, visit: fn(Line)) {
 pub fn Archive.sealed_lines(self, index: Size, id: SignalId) -> List<Line> {
   if id >= @state.sealed[index].signals { return [] }
   name = sealed.file_name(index + 1)
-  file = io.open("{@folder}/{name}")
+  file = @folder.open(name)
 
   // Before there were fingerprints, a file's frames were marked with its number.
   fingerprint = @state.sealed[index].fingerprint else (index + 1)

@@ -8,18 +8,18 @@ pub type KnownFile {
 }
 
 // Replaces the file, durably and all at once.
-pub fn KnownFile.save(path: Path, contents: [u8]) -> KnownFile {
+pub fn KnownFile.save(folder: io.Folder, name: Str, contents: [u8]) -> KnownFile {
   claim if succeeds {
     result.contents == contents
       and result.synced_size == contents.size
-      and (any io.save(to, saved, durable) returned _ {
-        to == path and saved == contents and durable
+      and (any io.Folder.save(_, to, saved, _, durable) returned _ {
+        to == name and saved == contents and durable
       })
-      and any io.open_to_write(opened, _, _) returned _ { opened == path }
+      and any io.Folder.open_to_write(_, opened, _, _, _) returned _ { opened == name }
   }
 
-  io.save(path, contents)
-  file = io.open_to_write(path, create: false, durable: false)
+  folder.save(name, contents)
+  file = folder.open_to_write(name, create: false, durable: false)
   KnownFile { file, contents: proof_only(contents), synced_size: proof_only(contents.size) }
 }
 

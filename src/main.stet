@@ -13,8 +13,9 @@ import ./writer { Writer }
 // Nothing changes a file in a way that the claims about the log and about sealing don't cover.
 claim never uses files except [
   files.read,
-  io.lock,
-  io.make_folders,
+  io.Folder.open_to_edit,
+  io.Folder.open_or_create,
+  io.Folder.lock,
   KnownFile.save,
   KnownFile.write_at,
   KnownFile.sync,
@@ -45,20 +46,17 @@ const bad_readings: u8 = 1
 const bad_request: u8 = 2
 const storage_failed: u8 = 3
 
-fn run(folder: Path, command: Command) -> u8 {
-  // A command stays with the folder that it first opened.
-  claim io.Folder.open_to_read.calls.size
-    + io.Folder.open_to_edit.calls.size
-    + io.Folder.open_or_create.calls.size
-    <= 1
+fn run(path: Path, command: Command) -> u8 {
+  // A command stays with the folder that it first opened. `open_or_create` calls `open_to_edit`.
+  claim io.Folder.open_to_read.calls.size + io.Folder.open_to_edit.calls.size <= 1
 
   match command {
     :define(names, options) => {
-      var writer = Writer.open_or_create(folder)
+      var writer = Writer.open_or_create(path)
       writer.define(names, options.settings())
     }
     :ingest(file, options) => {
-      var writer = Writer.open(folder, options.limits())
+      var writer = Writer.open(path, options.limits())
       tally = ingest.run(edit writer, Feed.open(file?.path()), options.max_ahead, options.ack)
       Console.print(
         "{tally.stored} stored, {tally.already_held} already held, {tally.refused} refused"
@@ -66,24 +64,23 @@ fn run(folder: Path, command: Command) -> u8 {
       if tally.refused > 0 { return bad_readings }
     }
     :seal => {
-      var writer = Writer.open(folder)
+      var writer = Writer.open(path)
       writer.seal()
     }
-    :points(name, during) => queries.print_points(Archive.open(folder), name, during.period())
-    :value(name, times) =>
-      queries.print_values(Archive.open(folder), name, times.map(at => at.time))
+    :points(name, during) => queries.print_points(Archive.open(path), name, during.period())
+    :value(name, times) => queries.print_values(Archive.open(path), name, times.map(at => at.time))
     :energy(names, during) => {
-      queries.print_energy(Archive.open(folder), names, during.from?.time, during.to?.time)
+      queries.print_energy(Archive.open(path), names, during.from?.time, during.to?.time)
     }
     :above(name, limit, during) => {
-      queries.print_stretches(Archive.open(folder), name, limit.value, during.period())
+      queries.print_stretches(Archive.open(path), name, limit.value, during.period())
     }
     :verify(file) => {
-      tally = verify.run(Archive.open(folder), Feed.open(file?.path()))
+      tally = verify.run(Archive.open(path), Feed.open(file?.path()))
       Console.print("{tally.passed} within tolerance, {tally.failed} not")
       if tally.failed > 0 { return bad_readings }
     }
-    :signals => queries.print_signals(Archive.open(folder))
+    :signals => queries.print_signals(Archive.open(path))
   }
 
   0

@@ -1,4 +1,5 @@
 // A log that this process began, and adds its batches to.
+import io
 import ./known_file { KnownFile }
 import ./log { Batch, History }
 import ./state { Reading, State }
@@ -21,12 +22,12 @@ pub type OpenLog {
   claim max(@marks.0, @marks.1) == @size
 
 // Replaces the log with one that has only a snapshot.
-pub fn OpenLog.begin(path: Path, state: State) -> OpenLog {
+pub fn OpenLog.begin(folder: io.Folder, name: Str, state: State) -> OpenLog {
   claim if succeeds { result.history.chart() == state.chart() }
 
   snapshot = log.snapshot(state)
   OpenLog {
-    file: KnownFile.save(path, snapshot),
+    file: KnownFile.save(folder, name, snapshot),
     generation: state.generation,
     snapshot_size: snapshot.size,
     size: snapshot.size,

@@ -30,8 +30,11 @@ pub type Writer {
       and open.history.chart().after_all(@unsaved) == @archive.state.chart()
   }
 
-pub fn Writer.open(folder: Path, limits: Limits = Limits {}) -> Writer {
-  if not io.exists("{folder}/{log_name}") { fail Problem.no_archive }
+pub fn Writer.open(path: Path, limits: Limits = Limits {}) -> Writer {
+  folder = io.Folder.open_to_edit(path) catch io.Error { reason: :missing, .. } {
+    fail Problem.no_archive
+  }
+
   lock = take_lock(folder)
   Writer { archive: recover(folder), lock, limits }
 }
@@ -44,21 +47,21 @@ pub spec fn Writer.is_saved(self) -> Bool {
 }
 
 // A new archive isn't on the disk until its first checkpoint.
-pub fn Writer.open_or_create(folder: Path) -> Writer {
-  io.make_folders(folder)
+pub fn Writer.open_or_create(path: Path) -> Writer {
+  folder = io.Folder.open_or_create(path)
   lock = take_lock(folder)
-  if io.exists("{folder}/{log_name}") { return Writer { archive: recover(folder), lock } }
+  if folder.exists(log_name) { return Writer { archive: recover(folder), lock } }
 
   // A new archive would write over these.
-  if io.list_names(folder).any(name => name.ends_with(sealed.extension)) { fail Problem.lost_log }
+  if folder.list_names().any(name => name.ends_with(sealed.extension)) { fail Problem.lost_log }
   Writer { archive: Archive.empty(folder), lock }
 }
 
 // A writer's first save replaces the log, and with it any trace of a torn batch.
-fn recover(folder: Path) -> Archive {
+fn recover(take folder: io.Folder) -> Archive {
   claim if succeeds and result.torn_bytes > 0 { Log.line called }
 
-  archive = Archive.open(folder)
+  archive = Archive.read(folder)
   if archive.torn_bytes > 0 {
     Log.line("historian: dropped an unfinished batch from the end of the log")
   }
@@ -66,8 +69,8 @@ fn recover(folder: Path) -> Archive {
   archive
 }
 
-fn take_lock(folder: Path) -> io.Lock {
-  io.lock("{folder}/", wait: 0s) catch io.Error { reason: :busy, .. } { fail Problem.busy }
+fn take_lock(folder: io.Folder) -> io.Lock {
+  folder.lock(wait: 0s) catch io.Error { reason: :busy, .. } { fail Problem.busy }
 }
 
 // Adds and saves all of these signals, or none. A signal's settings never change, since its stored
@@ -115,7 +118,7 @@ pub fn Writer.commit(edit self) {
   claim @chart().is_saved_from((old self).chart())
   claim if succeeds { @is_saved() }
   claim if succeeds and not (old @unsaved).is_empty() {
-    io.File.sync returned _ or io.save returned _
+    io.File.sync returned _ or io.Folder.save returned _
   }
 
   // A failure below drops the file, so the next commit starts a new log.
@@ -149,7 +152,7 @@ fn Writer.write_sealed_file(edit self) {
 
   // No line leaves memory until it's in a durable file, from which it reads back.
   claim before Archive.mark_sealed(archive, fingerprint) {
-    any io.save(_, contents, durable) returned _ {
+    any io.Folder.save(_, _, contents, _, durable) returned _ {
       durable and every id, signal in archive.state.signals {
         sealed.has_lines(contents, fingerprint, id, signal.track.finished)
       }
@@ -159,7 +162,7 @@ fn Writer.write_sealed_file(edit self) {
   if @archive.state.unsealed_count() == 0 { return }
   number = @archive.state.sealed.size + 1
   file = sealed.encode(@archive.state.signals)
-  io.save("{@archive.folder}/{sealed.file_name(number)}", file.contents)
+  @archive.folder.save(sealed.file_name(number), file.contents)
   @open_log = none
   @archive.mark_sealed(file.fingerprint)
 }
@@ -171,7 +174,7 @@ fn Writer.replace_log(edit self) {
 
   @open_log = none
   @archive.next_generation()
-  open = OpenLog.begin("{@archive.folder}/{log_name}", @archive.state)
+  open = OpenLog.begin(@archive.folder, log_name, @archive.state)
   @unsaved.clear()
   @open_log = open
 }
