@@ -275,6 +275,35 @@ test "sealed files that have lost their log aren't written over" with scenarios 
   })
 }
 
+// Seals one more file, whose lines start at ten times `round` seconds.
+fn seal_zigzag(round: Int) {
+  _ = output("ingest --seal-lines 1", "a,{round}0,0\na,{round}1,100\na,{round}2,0\n")
+}
+
+test "a log from a backup is reported, and the files that were sealed since stay as they are"
+    with scenarios {
+  with_farm(() => {
+    seal_zigzag(1)
+    backup = contents_of("farm/readings.log")
+    for round in 2..=4 { seal_zigzag(round) }
+    second = contents_of("farm/000002.lines")
+
+    write_file("farm/readings.log", backup)
+    outcome = run_command("farm ingest --seal-lines 1", input: "a,50,7\n")
+    expect contents_of("farm/000002.lines") == second
+    expect outcome.exit_code == 3
+  })
+}
+
+test "sealed files that have lost their log aren't taken for an empty folder" with scenarios {
+  with_farm(() => {
+    seal_zigzag(1)
+    remove_file("farm/readings.log")
+    expect run_command("farm {each("energy", "ingest", "seal")}")
+      == failure(3, "the archive has sealed files, but no log")
+  })
+}
+
 test "whatever fails during a seal, the points stay the same" with scenarios {
   with_farm(() => {
     _ = output("ingest", peak)
