@@ -1,7 +1,7 @@
 // historian ARCHIVE COMMAND
 import cli
 import io
-import ./archive { Archive, Problem }
+import ./archive { Archive, Problem, log_name }
 import ./arguments { Arguments, Command }
 import ./feed { Feed }
 import ./ingest
@@ -41,6 +41,10 @@ claim never uses files except [
   io.File.write_at,
   io.File.sync,
 ]
+
+// Only the log is ever replaced or written over. The claim above leaves no way to remove a file.
+claim before io.Folder.save(_, name, _, _, _) { name == log_name }
+claim before io.Folder.open_to_write(_, name, _, _, _) { name == log_name }
 
 const bad_readings: u8 = 1
 const bad_request: u8 = 2

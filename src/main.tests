@@ -295,6 +295,31 @@ test "a log from a backup is reported, and the files that were sealed since stay
   })
 }
 
+fn files_in_farm() -> List<List<u8>> {
+  main_host().run_function(() => io.list_names("farm")).map(name => contents_of("farm/{name}"))
+}
+
+test "whichever earlier log is put back, no sealed file is lost, and two past its last are reported"
+    with scenarios {
+  (named, since) = (each(0..=2), each(0..=3))
+  command = each("ingest --seal-lines 1", "seal", "define c --tolerance 1", "energy", "signals")
+  with_farm(() => {
+    for round in 0..named { seal_zigzag(round) }
+    _ = output("ingest", "b,0,0\nb,1,9\nb,2,0\n")
+    backup = contents_of("farm/readings.log")
+    for round in named..named + since { seal_zigzag(round) }
+    sealed_files = files_in_farm()[..named + since]
+
+    // The second time, the files that the first run sealed are in the way too.
+    for value in [7, 8] {
+      write_file("farm/readings.log", backup)
+      outcome = run_command("farm {command}", input: "a,90,{value}\na,99,0\n")
+      expect outcome.exit_code == if since < 2 { 0 } else { 3 }
+      expect sealed_files.all(contents => files_in_farm().has(contents))
+    }
+  })
+}
+
 test "sealed files that have lost their log aren't taken for an empty folder" with scenarios {
   with_farm(() => {
     seal_zigzag(1)
