@@ -21,6 +21,7 @@
 5. The energy of the original readings is within the error bound of the energy that's reported.
 6. The stretches above a limit are exactly the times when the stored line is above it.
 7. A damaged file is reported, and never turned into a wrong answer.
+8. A sealed file is never written over or removed, and a command writes to only one archive.
 
 ## Other rules
 - A log that has lost an acknowledged batch is damaged, and every command says so. The exception to
@@ -31,6 +32,9 @@
 - A sealed file that isn't the one that the log names, as after a mixed-up restore, is damaged.
   Files that were sealed before the log kept fingerprints are only known by their numbers, so two of
   those with the same number can't be told apart.
+- A log that's missing, or two or more files behind the sealed ones, is reported by every command.
+  One that's a single file behind looks like a crash during a seal, and is used as it is. The next
+  seal renames that file, as `000002.lines.unused-1`, and says so. Nothing reads it again.
 - A command stays with the folder that it opened, even if that's moved or a link to it is changed.
   The folder may be a link, but the files in it may not.
 - A signal has to be defined before its readings come. Its name has only letters, digits and

@@ -78,6 +78,9 @@ To back up a live archive, copy the log first and then the sealed files. Check t
 `signals`: a tool that settles on the log's size before it reads, as tar does, can miss a batch that
 has just been acknowledged, and that copy counts as damaged.
 
+To restore one, use an empty folder. Every command refuses a log that's two or more files behind the
+sealed files beside it, and says which to move away. That can also happen to a slow backup.
+
 ## What's proved
 
 All of it is in exact arithmetic. The functions that the program runs claim to take the steps in
@@ -98,6 +101,8 @@ src/drawing.stet, and src/guarantees.stet proves the rules of any run of those s
 - Sending the readings again, from where the log ends or from anywhere earlier, gives the same kept
   points as an uninterrupted run. It makes no difference when lines are sealed.
 - A line leaves memory only after it's saved in a sealed file, which reads back if it's unchanged.
+- Only the log is ever written over, and nothing is removed. A command opens the archive's folder
+  once, and writes only through that.
 - Whatever has happened to a log, nothing that an intact mark covers is dropped as a torn write.
 
 These stop at the calls that write and read a file. They say what bytes are written and when they're
@@ -127,3 +132,4 @@ Finding those lines, and passing on the right period, tolerance and limit, is on
   runs with kills, resends and seals compare those with the model's.
 - That damage is reported, including a file or a batch from another place or another archive. That
   rests on 32-bit checksums, which are checked on every read. NOTES.md has the exceptions.
+- That a log which is missing, or older than the sealed files, is reported.

@@ -12,6 +12,7 @@ pub const log_name = "readings.log"
 pub type Problem =
   | no_archive
   | lost_log
+  | outdated_log(first_unnamed: Text)
   | busy
   | damaged(file: Text)
   | unknown_signal(Text)
@@ -39,9 +40,19 @@ pub fn Archive.open(path: Path) -> Archive {
 }
 
 pub fn Archive.read(take folder: io.Folder) -> Archive {
-  file = folder.open(log_name) catch io.Error { reason: :missing, .. } { fail Problem.no_archive }
+  // This comes before the log is read, since a writer may seal more files meanwhile.
+  last_sealed = sealed.last_number(folder.list_names())
+  file = folder.open(log_name) catch io.Error { reason: :missing, .. } {
+    fail if last_sealed > 0 { Problem.lost_log } else { Problem.no_archive }
+  }
+
   contents = read_log(file) else fail Problem.damaged(log_name)
   log.Replayed { state, torn_bytes } = log.replay(contents) else fail Problem.damaged(log_name)
+
+  // A file is sealed just before the log names it, so the log can be one behind, but no more.
+  next = state.sealed.size + 1
+  if last_sealed > next { fail Problem.outdated_log(sealed.file_name(next)) }
+
   var ids = Map<Text, SignalId>()
   for id, signal in state.signals { ids[signal.name] = id }
   Archive { folder, state, torn_bytes, ids }

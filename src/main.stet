@@ -16,6 +16,7 @@ claim never uses files except [
   io.Folder.open_to_edit,
   io.Folder.open_or_create,
   io.Folder.lock,
+  io.Folder.sync,
   KnownFile.save,
   KnownFile.write_at,
   KnownFile.sync,
@@ -36,6 +37,9 @@ claim never uses files except [
   io.Folder.open,
   io.Folder.open_to_write,
   io.Folder.save,
+  io.Folder.save_new,
+  io.Folder.rename_new,
+  io.Folder.sync,
   io.File.size,
   io.File.read_exact,
   io.File.write_at,
@@ -97,6 +101,10 @@ fn report(problem: Problem) -> u8 {
     :unknown_signal(name) => io.report(bad_request, "historian: no signal is named {name}")
     :redefined(name) => io.report(bad_request, "historian: {name} already has other settings")
     :lost_log => io.report(storage_failed, "historian: the archive has sealed files, but no log")
+    :outdated_log(file) => io.report(
+      storage_failed,
+      "historian: the log is older than the sealed files; restore a newer one, or move away {file} and those after it",
+    )
     :busy => io.report(storage_failed, "historian: the archive is busy with another writer")
     :damaged(file) => io.report(storage_failed, "historian: {file} is damaged")
   }

@@ -291,8 +291,42 @@ test "a log from a backup is reported, and the files that were sealed since stay
     write_file("farm/readings.log", backup)
     outcome = run_command("farm ingest --seal-lines 1", input: "a,50,7\n")
     expect contents_of("farm/000002.lines") == second
-    expect outcome.exit_code == 3
+    expect outcome == failure(
+      3,
+      "the log is older than the sealed files; restore a newer one, or move away 000002.lines and those after it",
+    )
+
+    // One file too many could be from a crash, so it's only set aside.
+    for name in ["000003.lines", "000004.lines"] { remove_file("farm/{name}") }
+    expect run_command("farm ingest --seal-lines 1", input: "a,50,7\n").stderr
+      == "historian: the log doesn't name 000002.lines, so it's now 000002.lines.unused-1\n"
+    expect contents_of("farm/000002.lines.unused-1") == second
+    expect rows("value a 12") == ["1970-01-01T00:00:12Z,0"]
   })
+}
+
+fn seal_twice_with_faults(replay: Str) {
+  with_farm(() => {
+    simulate(replay: replay, () => {
+      for round in 1..=2 {
+        _ = run_command("farm ingest --seal-lines 1", input: "a,{round}0,0\na,{round}9,0\n")
+      }
+    })
+
+    power_loss()
+    _ = output("energy")
+  })
+}
+
+test "whatever fails while two runs seal, the log is never taken for an old one" with scenarios {
+  seal_twice_with_faults("")
+}
+
+test "nor is it if the first is killed as it saves the log, and the power fails in the second"
+    with scenarios {
+  seal_twice_with_faults(
+    "random_fault(step, 1), random_fault(step, 3), order(4010436000), dice(1002609)"
+  )
 }
 
 fn files_in_farm() -> List<List<u8>> {

@@ -14,10 +14,18 @@ import ./state { Signal, SignalId }
 const signature = "solar historian lines 1\n"
 const offset_size = 8
 
-pub const extension = ".lines"
+const extension = ".lines"
 
 // Files are numbered from 1.
 pub fn file_name(number: Int) -> Text { "{number.zero_pad(6)}{extension}" }
+
+// The highest number of a sealed file among these names, or 0 if there's none.
+pub fn last_number(names: [Text]) -> Int { names.filter_map(number_of).max() else 0 }
+
+fn number_of(name: Str) -> Int? {
+  number = try (try name.strip_suffix(extension)).parse_digits(10)
+  if file_name(number) == name { number } else { none }
+}
 
 pub data Encoded { contents: List<u8>, fingerprint: Int }
 

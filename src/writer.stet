@@ -50,16 +50,17 @@ pub spec fn Writer.is_saved(self) -> Bool {
 pub fn Writer.open_or_create(path: Path) -> Writer {
   folder = io.Folder.open_or_create(path)
   lock = take_lock(folder)
-  if folder.exists(log_name) { return Writer { archive: recover(folder), lock } }
-
-  // A new archive would write over these.
-  if folder.list_names().any(name => name.ends_with(sealed.extension)) { fail Problem.lost_log }
-  Writer { archive: Archive.empty(folder), lock }
+  is_new = not folder.exists(log_name) and sealed.last_number(folder.list_names()) == 0
+  Writer { archive: if is_new { Archive.empty(folder) } else { recover(folder) }, lock }
 }
 
 // A writer's first save replaces the log, and with it any trace of a torn batch.
 fn recover(take folder: io.Folder) -> Archive {
   claim if succeeds and result.torn_bytes > 0 { Log.line called }
+
+  // A run that was killed may have left its log's name unsynced. A power failure could then undo
+  // that and keep the next sealed file, which would leave the log two behind.
+  folder.sync()
 
   archive = Archive.read(folder)
   if archive.torn_bytes > 0 {
@@ -146,13 +147,13 @@ pub fn Writer.seal(edit self) {
 }
 
 // The file counts only once a log names it. After a crash before that, its lines are still in the
-// old log, and the next seal replaces it.
+// old log, and the next seal sets it aside.
 fn Writer.write_sealed_file(edit self) {
   claim @chart().is_saved_from((old self).chart())
 
   // No line leaves memory until it's in a durable file, from which it reads back.
   claim before Archive.mark_sealed(archive, fingerprint) {
-    any io.Folder.save(_, _, contents, _, durable) returned _ {
+    any io.Folder.save_new(_, _, contents, _, durable) returned _ {
       durable and every id, signal in archive.state.signals {
         sealed.has_lines(contents, fingerprint, id, signal.track.finished)
       }
@@ -160,11 +161,21 @@ fn Writer.write_sealed_file(edit self) {
   }
 
   if @archive.state.unsealed_count() == 0 { return }
-  number = @archive.state.sealed.size + 1
+  name = sealed.file_name(@archive.state.sealed.size + 1)
   file = sealed.encode(@archive.state.signals)
-  @archive.folder.save(sealed.file_name(number), file.contents)
+  if @archive.folder.exists(name) { set_aside(@archive.folder, name) }
+  @archive.folder.save_new(name, file.contents)
   @open_log = none
   @archive.mark_sealed(file.fingerprint)
+}
+
+// A file that the log doesn't name is left from a crash, or else the log is from a backup, and the
+// file has the only copy of its lines. Those look the same, so it's kept.
+fn set_aside(folder: io.Folder, name: Str) {
+  var count = 1
+  while folder.exists("{name}.unused-{count}") { count += 1 }
+  folder.rename_new(name, "{name}.unused-{count}")
+  Log.line("historian: the log doesn't name {name}, so it's now {name}.unused-{count}")
 }
 
 fn Writer.replace_log(edit self) {
