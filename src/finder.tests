@@ -1,0 +1,29 @@
+import io
+import system { FakeDisk }
+import ./door { Settings }
+import ./lines { Point }
+import ./state { Reading }
+import ./writer { Writer }
+
+with Fs, Disk, FileInfo, FileControl = FakeDisk.new()
+
+// An archive of one signal, which is sealed after each of these runs of readings.
+fn sealed_archive(runs: [List<Point>], settings: Settings) -> Archive {
+  var writer = Writer.open_or_create("farm")
+  writer.define(["a"], settings)
+  for run in runs {
+    for point in run { expect writer.add(Reading { signal: 0, point }) }
+    writer.seal()
+  }
+
+  Archive.open("farm")
+}
+
+test "going back through the times before a sealed file's lines reads it once" {
+  run = [Point { time: 100, value: 0 }, Point { time: 200, value: 0 }]
+  archive = sealed_archive([copy run[..]], Settings { tolerance: 0, max_gap: 5 })
+  var finder = Finder.new()
+  opened = Disk.open.calls.size
+  for time in reverse 0..100 { expect finder.line_at(archive, 0, time) is none }
+  expect Disk.open.calls.size - opened == 1
+}
