@@ -2,6 +2,7 @@ import io
 import system { FakeDisk }
 import ./door { Settings }
 import ./lines { Point }
+import ./model { Walk, model_lines }
 import ./state { Reading }
 import ./writer { Writer }
 
@@ -26,4 +27,30 @@ test "going back through the times before a sealed file's lines reads it once" {
   opened = Disk.open.calls.size
   for time in reverse 0..100 { expect finder.line_at(archive, 0, time) is none }
   expect Disk.open.calls.size - opened == 1
+}
+
+type ShortWalk = Walk where it.steps.size <= 40
+
+test "going through the times in either direction finds each line, and reads no file twice" (
+  walk: ShortWalk,
+  per_file: u8,
+  is_backward: Bool,
+) {
+  runs = walk.readings().chunks(Int(per_file) % 10 + 1).map(run => copy run)
+  archive = sealed_archive(runs, walk.settings())
+  expected = model_lines(walk.readings(), walk.settings())
+  end = 5 * walk.steps.size + 5
+
+  var finder = Finder.new()
+  opened = Disk.open.calls.size
+  for step in 0..=end {
+    time = if is_backward { end - step } else { step }
+    if finder.line_at(archive, 0, time) is some(line) {
+      expect line.covers(time) and expected.has(line)
+    } else {
+      expect not expected.any(line => line.covers(time))
+    }
+  }
+
+  expect Disk.open.calls.size - opened <= archive.state.sealed.size
 }
