@@ -1,5 +1,5 @@
-// Finds the line at a time. Readings are looked up in order of time with their signals mixed, so
-// this remembers each signal's lines from the sealed file that it last needed.
+// Finds the line at a time. Readings are looked up in order of time, or in reverse, with their
+// signals mixed, so this remembers each signal's lines from the sealed file that it last needed.
 import ./archive { Archive }
 import ./lines { Line }
 import ./state { SignalId }
@@ -53,18 +53,26 @@ pub fn Finder.finished_line_at(edit self, archive: Archive, id: SignalId, time: 
   search(@windows[id].lines, time)
 }
 
-// Reads the first of the signal's sealed blocks that doesn't end before the time.
+// Reads the first of the signal's sealed blocks that doesn't end before the time. The window starts
+// just after the earlier blocks, so that it serves for the whole of a gap.
 fn read_window(archive: Archive, id: SignalId, time: Time) -> Window {
+  var from: Time = 0
   for index, file in archive.state.sealed {
-    if file.period.to < time { continue }
-    found = archive.sealed_lines(index, id)
-    if found.last() is some(last) and time <= last.to.time {
-      period = Period { from: min(time, found[0].from.time), to: last.to.time }
-      return Window { period, lines: found }
+    if file.period.to < time {
+      from = max(from, file.period.to + 1)
+      continue
     }
+
+    found = archive.sealed_lines(index, id)
+    end = found.last()?.to.time else continue
+    if time <= end {
+      return Window { period: Period { from, to: end }, lines: found }
+    }
+
+    from = max(from, end + 1)
   }
 
-  Window { period: Period { from: time, to: max_time }, lines: [] }
+  Window { period: Period { from, to: max_time }, lines: [] }
 }
 
 fn search(in_order: [Line], time: Time) -> Line? {

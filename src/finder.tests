@@ -1,4 +1,3 @@
-import io
 import system { FakeDisk }
 import ./door { Settings }
 import ./lines { Point }
