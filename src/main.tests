@@ -409,6 +409,14 @@ test "energy comes with its bound, and with the time that it leaves out" with sc
   })
 }
 
+test "the energy of a whole archive has a total, even if there's only one signal" with scenarios {
+  scenarios.run(main, autostart: false, () => {
+    _ = output("define a --tolerance 1")
+    _ = output("ingest", peak)
+    expect rows("energy") == ["a,0.025833,0.001945,7,10", "(total),0.025833,0.001945,7,10"]
+  })
+}
+
 test "an archive with no readings has no energy" with scenarios {
   with_farm(() => {
     expect rows("energy a {each("", "--to 5", "--from 5")}") == ["a,0,0,0,0"]
