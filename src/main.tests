@@ -417,6 +417,17 @@ test "the energy of a whole archive has a total, even if there's only one signal
   })
 }
 
+test "however many signals there are, energy lists each one's own row and then their sum"
+    with scenarios {
+  names = ["a", "b", "c"][..each(1..=3)].map(name => "{name}")
+  scenarios.run(main, autostart: false, () => {
+    _ = output("define {names.join(" ")} --tolerance 0")
+    for name in names { _ = output("ingest", "{name},0,3600\n{name},1,3600\n") }
+    expect rows("energy")
+      == names.flat_map(name => rows("energy {name}")) + ["(total),{names.size},0,{names.size},0"]
+  })
+}
+
 test "an archive with no readings has no energy" with scenarios {
   with_farm(() => {
     expect rows("energy a {each("", "--to 5", "--from 5")}") == ["a,0,0,0,0"]
