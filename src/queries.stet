@@ -64,7 +64,7 @@ pub fn print_energy(archive: Archive, names: [Text], from: Time?, to: Time?) {
     total = total.plus(meter.energy())
   }
 
-  if ids.size != 1 { Console.print(energy_row("(total)", total)) }
+  if names.is_empty() or ids.size > 1 { Console.print(energy_row("(total)", total)) }
 }
 
 fn energy_row(name: Str, energy: Energy) -> Text {
