@@ -11,17 +11,18 @@ test parse_value {
 }
 
 test parse_time {
-  "0"                              => 0
-  "1750507200.25"                  => 1_750_507_200_250
-  "2025-06-21T12:00:00Z"           => 1_750_507_200_000
-  "2025-06-21T14:00:00.25+02:00"   => 1_750_507_200_250
-  "9999-12-31T23:59:59.999Z"       => max_time
-  "1969-12-31T23:59:59Z"           => none
-  "2025-06-21T12:00:00.0001Z"      => none
-  "2025-06-21T12:00:00.000000001Z" => none
-  "2025-06-21T12:00:00"            => none
-  "1750507200000"                  => none
-  "-1"                             => none
+  "0"                               => 0
+  "1750507200.25"                   => 1_750_507_200_250
+  "2025-06-21T12:00:00Z"            => 1_750_507_200_000
+  "2025-06-21T14:00:00.25+02:00"    => 1_750_507_200_250
+  "9999-12-31T23:59:59.999Z"        => max_time
+  "1969-12-31T23:59:59Z"            => none
+  "2025-06-21T12:00:00.0001Z"       => none
+  "2025-06-21T12:00:00.000000001Z"  => none
+  "2025-06-21T12:00:00.0000000001Z" => none
+  "2025-06-21T12:00:00"             => none
+  "1750507200000"                   => none
+  "-1"                              => none
 }
 
 expect value_text(-500_000) == "-0.5"
