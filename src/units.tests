@@ -35,3 +35,18 @@ test "what is printed reads back" (at: Time, value: Value) {
   expect parse_time(seconds_text(at)) == at
   expect parse_value(value_text(value)) == value
 }
+
+test "however a time is written, it may have zeros past its milliseconds, and no other digit" (
+  at: Time,
+  zeros: u8,
+) {
+  (whole, end) = each(
+    ("{at / 1000}", ""),
+    (time_text(at / 1000 * 1000).replace("Z", ""), "Z"),
+    (time_text(at / 1000 * 1000).replace("Z", ""), "+00:00"),
+  )
+
+  exact = "{whole}.{(at % 1000).zero_pad(3)}{"0".repeat(Int(zeros) % 20)}"
+  expect parse_time("{exact}{end}") == at
+  expect parse_time("{exact}{each(1, 9)}{end}") is none
+}
