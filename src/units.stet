@@ -35,6 +35,8 @@ pub fn Period.within(self, other: Period) -> Period? {
 type Millionths = Decimal(6)
 type Thousandths = Decimal(3)
 
+const digit = ascii_set_where(c => c.is_digit())
+
 // Never rounds, since the tolerance is a promise about the reading as it was written.
 pub fn parse_value(text: Str) -> Value? { Value.of((try Millionths.read(text)).units) }
 
@@ -42,7 +44,10 @@ pub fn parse_value(text: Str) -> Value? { Value.of((try Millionths.read(text)).u
 pub fn parse_time(text: Str) -> Time? {
   if Thousandths.read(text) is some(seconds) { return Time.of(seconds.units) }
   (seconds, nanoseconds) = (try time.Timestamp.read(text)).to_parts()
-  if nanoseconds % 1_000_000 != 0 { return none }
+
+  // The text is what counts, since a Timestamp drops any digits after the ninth.
+  fraction = text.cut('.').1 else ""
+  if fraction[..fraction.skip(0, digit)].trim_end_chars("0").size > 3 { return none }
   Time.of(seconds * 1000 + nanoseconds / 1_000_000)
 }
 
