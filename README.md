@@ -74,9 +74,10 @@ readings since. It's replaced by a new snapshot when those reach 8 MiB, and when
 on, which never change. The log also records how much of itself has been synced, and a fingerprint
 of each sealed file.
 
-To back up a live archive, copy the log first and then the sealed files. Check the copy with
-`signals`: a tool that settles on the log's size before it reads, as tar does, can miss a batch that
-has just been acknowledged, and that copy counts as damaged.
+To back up a live archive, copy the log first and then the sealed files. Check that `energy`, with no
+signal or period, exits with 0 on the copy, since that reads every line of every file. A tool that
+settles on the log's size before it reads, as tar does, can miss a batch that has just been
+acknowledged, and that copy counts as damaged.
 
 To restore one, use an empty folder. Every command refuses a log that's two or more files behind the
 sealed files beside it, and says which to move away. That can also happen to a slow backup.

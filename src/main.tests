@@ -354,6 +354,33 @@ test "whichever earlier log is put back, no sealed file is lost, and two past it
   })
 }
 
+// README.md says to check a backup this way.
+test "the energy of a whole archive reads every sealed line, so it finds any that's lost"
+    with scenarios {
+  with_farm(() => {
+    for round in 1..=3 {
+      _ = output("ingest", "b,{round}0,0\nb,{round}9,0\n")
+      seal_zigzag(round)
+    }
+
+    expected = [output("points a"), output("points b")]
+    path = "farm/00000{each(1..=3)}.lines"
+    intact = contents_of(path)
+    for at in 0..intact.size {
+      var flipped = copy intact
+      flipped[at] ^= 0x10
+      for damaged in [flipped, copy intact[..at]] {
+        write_file(path, damaged)
+        if run_command("farm energy").exit_code == 3 { continue }
+        expect [output("points a"), output("points b")] == expected
+      }
+    }
+
+    remove_file(path)
+    expect run_command("farm energy").exit_code == 3
+  })
+}
+
 test "sealed files that have lost their log aren't taken for an empty folder" with scenarios {
   with_farm(() => {
     seal_zigzag(1)
