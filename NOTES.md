@@ -12,6 +12,16 @@
 - **Should there be a way to carry on from a damaged log?** Every command refuses one and leaves it
   as it is, so it has to be restored from a backup, even if only its last batches are lost. A
   command that kept what's intact would have to give up readings that were acknowledged.
+- **Is 24 hours too much for `--max-ahead`?** One reading that's 10 hours ahead, as from a wrong time
+  zone, is stored. That signal's true readings are then refused for 10 hours, and it can't be
+  undone. A few minutes would stop that, but would refuse an inverter whose clock is always fast.
+- **Should `--ack` stop at a line that was refused?** It counts that line, so that one bad line can't
+  hold up the farm. A sender that only reads the acknowledgements will then discard the readings of
+  an inverter that isn't defined yet.
+- **Should a damaged sealed file stop `ingest`?** It does, once a late or resent reading needs that
+  file. The alternative is to refuse just that reading, and keep storing the live ones.
+- **Is the last batch worth a second sync?** That would close the exception to rules 4 and 7 below,
+  at twice the syncs.
 
 ## Rules that must always hold
 1. Every reading that was accepted lies within its signal's tolerance of the stored line, exactly.
@@ -43,6 +53,7 @@
 - `ingest` reports each line that it refuses, and carries on. It skips blank lines and the header
   `signal,time,value`.
 - A time or a value with too many places is refused, and never rounded.
+- A leap second counts as the second after it, so a reading at that next second is late.
 - A last line with no newline is refused, since a sender that died may have cut its number short.
 - A reading that isn't its signal's newest never changes a line. It counts as already held if the
   stored line is sure to stay within its tolerance, and otherwise it's refused.

@@ -56,9 +56,12 @@ inv-2,5,1200,,
   no signal named, it lists them all and their total.
 - **A stretch** runs from the first to the last millisecond at which the line is above the limit. For
   where the readings were surely above it, add the tolerance to the limit.
-- **To stream,** pipe into `ingest --ack`, which prints `saved through line N` once those lines are
-  on disk. After a crash, send again from there or from anywhere earlier. Only one process may
-  write at a time, but any number may ask questions meanwhile.
+- **To stream,** pipe into `ingest --ack`, which prints `saved through line N` once each of those
+  lines is on disk, or has been refused on standard error. After a crash, send again from there or
+  from anywhere earlier. Only one process may write at a time, but any number may ask questions
+  meanwhile.
+- **Old readings,** for `verify` or sent again, should be in order of time for each signal, either
+  way round. Shuffled ones can take milliseconds each.
 - **Exit codes:** 1 if a line was refused or failed to verify, 2 for a bad request, and 3 if a file
   is damaged or can't be used, or the archive is busy.
 
@@ -100,7 +103,8 @@ src/drawing.stet, and src/guarantees.stet proves the rules of any run of those s
 - With a batch cut short after it, or with torn marks, that log gives the same state or is reported
   as damaged. That it isn't reported is only tested.
 - Sending the readings again, from where the log ends or from anywhere earlier, gives the same kept
-  points as an uninterrupted run. It makes no difference when lines are sealed.
+  points as an uninterrupted run. It makes no difference when lines are sealed. This leaves out
+  `--max-ahead`: a reading that it refused may be stored when it's sent again later.
 - A line leaves memory only after it's saved in a sealed file, which reads back if it's unchanged.
 - Only the log is ever written over, and nothing is removed. A command opens the archive's folder
   once, and writes only through that.
