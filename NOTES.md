@@ -1,17 +1,6 @@
 # Notes
 
 ## Open questions
-- **What is an outage?** The spec doesn't say. Here it's a silence between two readings of a signal
-  that's longer than that signal's `max-gap`. An inverter can't report one itself.
-- **What is the energy's error measured against?** Nobody knows the power between two readings. The
-  bound is against straight lines through the readings that were stored, with outages left out.
-- **Which swinging door?** The textbook one ends a line at the last reading before the door shuts,
-  and that line can miss earlier readings by up to twice the tolerance. Here a line also ends when
-  the new reading is itself outside the door. That keeps more points of a signal whose noise is
-  near its tolerance, but the tolerance holds, and every kept point is a real reading.
-- **Should there be a way to carry on from a damaged log?** Every command refuses one and leaves it
-  as it is, so it has to be restored from a backup, even if only its last batches are lost. A
-  command that kept what's intact would have to give up readings that were acknowledged.
 - **Is 24 hours too much for `--max-ahead`?** One reading that's 10 hours ahead, as from a wrong time
   zone, is stored. That signal's true readings are then refused for 10 hours, and it can't be
   undone. A few minutes would stop that, but would refuse an inverter whose clock is always fast.
@@ -20,8 +9,6 @@
   an inverter that isn't defined yet.
 - **Should a damaged sealed file stop `ingest`?** It does, once a late or resent reading needs that
   file. The alternative is to refuse just that reading, and keep storing the live ones.
-- **Is the last batch worth a second sync?** That would close the exception to rules 4 and 7 below,
-  at twice the syncs.
 
 ## Rules that must always hold
 1. Every reading that was accepted lies within its signal's tolerance of the stored line, exactly.
@@ -32,13 +19,29 @@
 6. The stretches above a limit are exactly the times when the stored line is above it.
 7. A damaged file is reported, and never turned into a wrong answer.
 8. A sealed file is never written over or removed, and a command writes to only one archive.
+9. Only `recover` gives up saved readings, and never one from before the damage.
+10. After `recover`, sending the readings again gives the same kept points as an undamaged run.
 
 ## Other rules
-- A log that has lost an acknowledged batch is damaged, and every command says so. The exception to
-  rules 4 and 7 is damage to the last batch, if the log's mark for it is lost too, as it may be in a
-  power failure. That looks like a write that never finished, and so does any lost end of a log from
-  before there were marks. It's dropped, and the next command that writes says so if part of it is
-  left. A run that ends normally leaves no batches.
+- An outage is a silence between two readings of a signal that's longer than its `max-gap`. An
+  inverter can't report one itself.
+- Energy's error is measured against straight lines through the stored readings, with outages left
+  out.
+- A line ends earlier than the textbook door's, which can miss a reading by twice the tolerance: it
+  also ends when the new reading is itself outside the door. Noise that's near the tolerance then
+  keeps more points.
+- A log that has lost an acknowledged batch is damaged, and every command but `recover` refuses it.
+- The last batch gets no second sync, so a power failure may lose the log's mark for it. If that
+  batch is damaged too, it looks like a write that never finished, and so does any lost end of a log
+  from before there were marks. It's dropped, as an exception to rules 4, 7 and 9, and the next
+  command that writes says so if part of it is left. A run that ends normally leaves no batches.
+- `recover` keeps the snapshot and every batch before the first that's damaged or missing, even if
+  the log's first line or its marks are damaged. It first copies the damaged log to
+  `readings.log.damaged-1`, or the next free number, and it never seals or renames a file.
+- `recover` changes nothing if the other commands accept the log, if the snapshot can't be read, if
+  the log is missing or too old, or if the archive is busy.
+- A `recover` that's interrupted and run again may leave a second copy of the damaged log. If it had
+  already replaced the log, there's nothing to recover, and `signals` says what to send again.
 - A sealed file that isn't the one that the log names, as after a mixed-up restore, is damaged.
   Files that were sealed before the log kept fingerprints are only known by their numbers, so two of
   those with the same number can't be told apart.
@@ -58,7 +61,8 @@
 - A reading that isn't its signal's newest never changes a line. It counts as already held if the
   stored line is sure to stay within its tolerance, and otherwise it's refused.
 - A reading more than `--max-ahead` (24h) past the machine's clock is refused, since it would make
-  all of its signal's later readings late. Sent again once the clock has caught up, it's accepted.
+  all of its signal's later readings late. It may be stored when it's sent later, as an exception to
+  rules 3 and 10.
 - The point marked `latest` isn't kept yet, so answers since the last kept point may still move
   within the tolerance. `seal` doesn't end that line.
 - `points` lists both ends of each line that overlaps the period, even an end that's outside it.
