@@ -2,7 +2,7 @@
 import io
 import server/scenarios {
   CommandResult, HostProcess, check_all_or_nothing, check_concurrent, read_file_bytes, run_command,
-  start_command, becomes_true, power_loss, wait, write_file, remove_file, main_host,
+  start_command, becomes_true, power_loss, wait, write_file, remove_file, main_host, checkpoint,
 }
 import ./door { Settings }
 import ./energy { Energy, Meter }
@@ -533,6 +533,22 @@ test "a reading from a broken clock doesn't shut out the later ones" with scenar
     }
 
     expect output("ingest --max-ahead 1000000h", future) == "1 stored, 0 already held, 0 refused\n"
+  })
+}
+
+// A reading of the signal a, from a clock that's this far ahead of the machine's.
+fn reading_ahead(by: Duration, value: Int) -> Text {
+  "a,{seconds_text(checkpoint().at + by.ms())},{value}\n"
+}
+
+test "a reading from the wrong time zone is refused, and the true ones are stored" with scenarios {
+  with_farm(() => {
+    input = reading_ahead(10h, 7) + reading_ahead(0s, 1) + reading_ahead(1s, 2)
+    expect run_command("farm ingest", input: input) == CommandResult {
+      exit_code: 1,
+      stdout: "2 stored, 0 already held, 1 refused\n",
+      stderr: "historian: line 1: the time is further in the future than --max-ahead allows\n",
+    }
   })
 }
 
