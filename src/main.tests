@@ -552,6 +552,27 @@ test "a reading from the wrong time zone is refused, and the true ones are store
   })
 }
 
+type ClockError = Int where -90_000 <= it <= 90_000  // In seconds, so a day and more either way.
+
+test "however wrong a clock is, it shuts out its signal for no more than five minutes" (
+  errors: List<ClockError>,
+) with scenarios {
+  with_farm(() => {
+    wrong = errors.map(error => reading_ahead(Duration.from_seconds(error), 7))
+    _ = run_command("farm ingest", input: wrong.join(""))
+    wait(5m + 1s)
+    expect output("ingest", reading_ahead(0s, 1)) == "1 stored, 0 already held, 0 refused\n"
+  })
+}
+
+test "a clock may be five minutes fast, but no more" with scenarios {
+  with_farm(() => {
+    outcome = run_command("farm ingest", input: reading_ahead(5m + 1s, 7) + reading_ahead(5m, 1))
+    expect outcome.stdout == "1 stored, 0 already held, 1 refused\n"
+    expect rows("signals")[0].ends_with("Z,1")
+  })
+}
+
 test "verify passes the original readings, and nothing a millionth too far" with scenarios {
   with_peak(() => {
     expect output("verify", peak + "a,16,3\n") == "10 within tolerance, 0 not\n"
