@@ -1,9 +1,6 @@
 # Notes
 
 ## Open questions
-- **Is 24 hours too much for `--max-ahead`?** One reading that's 10 hours ahead, as from a wrong time
-  zone, is stored. That signal's true readings are then refused for 10 hours, and it can't be
-  undone. A few minutes would stop that, but would refuse an inverter whose clock is always fast.
 - **Should `--ack` stop at a line that was refused?** It counts that line, so that one bad line can't
   hold up the farm. A sender that only reads the acknowledgements will then discard the readings of
   an inverter that isn't defined yet.
@@ -60,7 +57,7 @@
 - A last line with no newline is refused, since a sender that died may have cut its number short.
 - A reading that isn't its signal's newest never changes a line. It counts as already held if the
   stored line is sure to stay within its tolerance, and otherwise it's refused.
-- A reading more than `--max-ahead` (24h) past the machine's clock is refused, since it would make
+- A reading more than `--max-ahead` (5m) past the machine's clock is refused, since it would make
   all of its signal's later readings late. It may be stored when it's sent later, as an exception to
   rules 3 and 10.
 - The point marked `latest` isn't kept yet, so answers since the last kept point may still move

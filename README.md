@@ -51,6 +51,9 @@ inv-2,5,1200,,
   seconds since 1970, to the millisecond. A value has up to 6 places, and is within a trillion of 0.
 - **A silence longer than `--max-gap`** (5s by default) is an outage. Set the tolerance to at least
   twice the size of the noise, or most of the points that are kept will be noise.
+- **A reading more than `--max-ahead`** (5m by default) past the machine's clock is refused. One
+  within that limit is stored, and can still shut out its signal for that long, since the true
+  readings before its time are then late.
 - **Energy** is in the signal's unit times hours, so watts give watt-hours. The bound is the
   tolerance times the hours covered, plus rounding. Nothing is guessed for the missing time. With
   no signal named, it lists them all and their total.

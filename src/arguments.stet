@@ -40,7 +40,7 @@ pub type MaxGap = Duration
 
 pub data Ingest {
   ack: Bool,                                // say how many lines are safe on disk, after each batch
-  max_ahead: Duration = 24h,                // refuse a reading that's further ahead of the clock
+  max_ahead: Duration = 5m,                 // refuse a reading that's further ahead of the clock
   log_bytes: Size = Limits {}.log_bytes,    // drop the raw readings once they take this much
   seal_lines: Size = Limits {}.seal_lines,  // then seal a file, if this many lines are finished
 }
