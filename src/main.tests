@@ -138,6 +138,16 @@ test "what's acknowledged can be read at once, and survives a power failure" wit
   })
 }
 
+test "a refused line is named before the acknowledgement that covers it" with scenarios {
+  with_farm(() => {
+    expect run_command("farm ingest --ack", input: "a,1,1\nnew,1,7\na,2,2\n") == CommandResult {
+      exit_code: 1,
+      stdout: "refused line 2\nsaved through line 3\n2 stored, 0 already held, 1 refused\n",
+      stderr: "historian: line 2: no signal has that name\n",
+    }
+  })
+}
+
 // The signal a rises to 30 and falls to 10, is out for 10 seconds, and then holds steady.
 const peak = "a,0,0\na,1,10.5\na,2,20\na,3,30\na,4,20\na,5,10\na,15,4\na,16,4.5\na,17,4\n"
 
