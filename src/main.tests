@@ -640,6 +640,104 @@ test "whatever fails, a restart keeps the same points as an uninterrupted run" w
   })
 }
 
+// What a sender may put on a line, once the archive has the reading a,0,0.
+table Sent  | is_refused: Bool {
+  fresh     | false
+  resent    | false
+  blank     | false
+  header    | false
+  malformed | true
+  undefined | true
+  bad_time  | true
+  bad_value | true
+  too_far   | true
+  late      | true
+}
+
+fn Sent.line(self, number: Int) -> Text {
+  match self {
+    :fresh => "a,{number},{number * number % 7 * 10}\n"
+    :resent => "a,0,0\n"
+    :blank => "\n"
+    :header => "signal,time,value\n"
+    :malformed => "a\n"
+    :undefined => "new,{number},7\n"
+    :bad_time => "a,noon,7\n"
+    :bad_value => "a,{number},NaN\n"
+    :too_far => "a,2099-01-01T00:00:00Z,7\n"
+    :late => "a,0,500\n"
+  }
+}
+
+type Piece = List<Sent> where 1 <= it.size <= 8
+type Pieces = List<Piece> where it.size <= 6
+
+// Streams the pieces, and returns the lines that were sent and what was printed.
+fn send_pieces(pieces: [Piece], unfinished: Str = "") -> (List<Text>, List<Text>) {
+  process = start_command("farm ingest --ack --log-bytes 60 --seal-lines 2")
+  var lines = List<Text>()
+  for piece in pieces {
+    first = lines.size
+    for sent in piece { lines.push(sent.line(lines.size + 1)) }
+    process.type_text(lines[first..].join(""))
+    wait(100ms)
+  }
+
+  process.type_text(unfinished)
+  process.close_input()
+  _ = process.wait_for_exit(1m)
+  (lines, process.stdout().lines().map(line => "{line}"))
+}
+
+test "--ack names just the refused lines, in order, before their acknowledgement" (
+  pieces: Pieces,
+  is_cut_short: Bool,
+) with scenarios {
+  var expected = List<Text>(), number = 0
+  for piece in pieces {
+    for sent in piece {
+      number += 1
+      if sent.is_refused { expected.push("refused line {number}") }
+    }
+
+    expected.push("saved through line {number}")
+  }
+
+  if is_cut_short {
+    expected += ["refused line {number + 1}", "saved through line {number}"]
+  }
+
+  with_farm(() => {
+    _ = output("ingest", "a,0,0\n")
+    (_, printed) = send_pieces(pieces, if is_cut_short { "a,99,1" } else { "" })
+    expect printed[..printed.size - 1] == expected
+  })
+}
+
+test "whatever fails, a sender that goes by --ack discards no reading that isn't on disk"
+    with scenarios {
+  set_time_limit(120s)
+  with_farm(() => {
+    _ = output("ingest", "a,0,0\n")
+    (lines, printed) =
+      simulate(() => send_pieces(Sent.all.chunks(4).map(kinds => kinds + [:fresh])))
+    power_loss()
+
+    var named = Set<Int>(), discarded = List<Text>(), saved = 0
+    for line in printed {
+      if line.strip_prefix("refused line ")?.to_int() is some(number) { named.add(number) }
+      through = line.strip_prefix("saved through line ")?.to_int() else continue
+      for number in saved + 1..=through {
+        if not named.has(number) { discarded.push(lines[number - 1]) }
+      }
+
+      saved = through
+    }
+
+    expect output("verify", discarded.join("")).ends_with(" 0 not\n")
+  })
+}
+
 test "whatever fails during an ingest or its recovery, running it again finishes it"
     with scenarios {
   with_farm(() => {
