@@ -1,9 +1,6 @@
 # Notes
 
 ## Open questions
-- **Should `--ack` stop at a line that was refused?** It counts that line, so that one bad line can't
-  hold up the farm. A sender that only reads the acknowledgements will then discard the readings of
-  an inverter that isn't defined yet.
 - **Should a damaged sealed file stop `ingest`?** It does, once a late or resent reading needs that
   file. The alternative is to refuse just that reading, and keep storing the live ones.
 
@@ -18,6 +15,7 @@
 8. A sealed file is never written over or removed, and a command writes to only one archive.
 9. Only `recover` gives up saved readings, and never one from before the damage.
 10. After `recover`, sending the readings again gives the same kept points as an undamaged run.
+11. Every reading that an acknowledgement covers is safe on disk, or was named as refused before it.
 
 ## Other rules
 - An outage is a silence between two readings of a signal that's longer than its `max-gap`. An
@@ -55,6 +53,7 @@
 - A time or a value with too many places is refused, and never rounded.
 - A leap second counts as the second after it, so a reading at that next second is late.
 - A last line with no newline is refused, since a sender that died may have cut its number short.
+  `--ack` names it, and no acknowledgement covers it.
 - A reading that isn't its signal's newest never changes a line. It counts as already held if the
   stored line is sure to stay within its tolerance, and otherwise it's refused.
 - A reading more than `--max-ahead` (5m) past the machine's clock is refused, since it would make

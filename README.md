@@ -59,10 +59,11 @@ inv-2,5,1200,,
   no signal named, it lists them all and their total.
 - **A stretch** runs from the first to the last millisecond at which the line is above the limit. For
   where the readings were surely above it, add the tolerance to the limit.
-- **To stream,** pipe into `ingest --ack`, which prints `saved through line N` once each of those
-  lines is on disk, or has been refused on standard error. After a crash, send again from there or
-  from anywhere earlier. Only one process may write at a time, but any number may ask questions
-  meanwhile.
+- **To stream,** pipe into `ingest --ack`. It prints `refused line N` for each line that it refuses,
+  and then `saved through line N` once all the other lines so far are on disk. A sender should keep
+  the lines that were refused, and standard error says why they were. After a crash, send again from
+  the last acknowledgement or from anywhere earlier. Only one process may write at a time, but any
+  number may ask questions meanwhile.
 - **Old readings,** for `verify` or sent again, should be in order of time for each signal, either
   way round. Shuffled ones can take milliseconds each.
 - **Exit codes:** 1 if a line was refused or failed to verify, 2 for a bad request, and 3 if a file

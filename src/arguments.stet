@@ -39,7 +39,7 @@ pub type MaxGap = Duration
     "must be a positive whole number of milliseconds, and under 8,000 years"
 
 pub data Ingest {
-  ack: Bool,                                // say how many lines are safe on disk, after each batch
+  ack: Bool,                                // say which lines are refused, and how many are saved
   max_ahead: Duration = 5m,                 // refuse a reading that's further ahead of the clock
   log_bytes: Size = Limits {}.log_bytes,    // drop the raw readings once they take this much
   seal_lines: Size = Limits {}.seal_lines,  // then seal a file, if this many lines are finished

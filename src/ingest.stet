@@ -8,7 +8,7 @@ import ./writer { Writer }
 
 pub data Tally { stored: Int = 0, already_held: Int = 0, refused: Int = 0 }
 
-type Outcome = stored | already_held | late
+type Outcome = stored | already_held | refused(reason: LogLine)
 
 // Carries on past a line that it refuses, since one faulty inverter mustn't stop the others.
 pub fn run(edit writer: Writer, take feed: Feed, max_ahead: Duration, acknowledges: Bool) -> Tally {
@@ -18,26 +18,30 @@ pub fn run(edit writer: Writer, take feed: Feed, max_ahead: Duration, acknowledg
   var tally = Tally {}, finder = Finder.new()
   while feed.next_rows(writer.archive) is some(rows) {
     horizon = Clock.now() + max_ahead
+    var refused_lines = List<Int>()
     for row in rows {
-      match row.content {
-        :flawed(flaw) => tally.refuse(row.line_number, flaw.message)
+      outcome: Outcome = match row.content {
+        :flawed(flaw) => :refused(flaw.message)
 
         // One reading from a broken clock would make all of its signal's later ones late.
         :reading(reading) if reading.point.time > horizon.ms() => {
-          tally.refuse(row.line_number, "the time is further in the future than --max-ahead allows")
+          :refused("the time is further in the future than --max-ahead allows")
         }
 
-        :reading(reading) => match offer(edit writer, edit finder, reading) {
-          :stored => tally.stored += 1
-          :already_held => tally.already_held += 1
-          :late => tally.refuse(
-            row.line_number,
-            "the reading is late, and the stored line doesn't hold it",
-          )
+        :reading(reading) => offer(edit writer, edit finder, reading)
+      }
+
+      match outcome {
+        :stored => tally.stored += 1
+        :already_held => tally.already_held += 1
+        :refused(reason) => {
+          tally.refuse(row.line_number, reason)
+          refused_lines.push(row.line_number)
         }
       }
     }
 
+    if acknowledges { name_refused(refused_lines) }
     writer.commit()
     if acknowledges { acknowledge(writer, feed.lines_read) }
   }
@@ -48,12 +52,12 @@ pub fn run(edit writer: Writer, take feed: Feed, max_ahead: Duration, acknowledg
 
 fn offer(edit writer: Writer, edit finder: Finder, reading: Reading) -> Outcome {
   // A reading is stored if it's its signal's newest. Any other changes nothing.
-  claim (succeeds and result == :stored) == (old writer).chart().accepts(reading)
+  claim (succeeds and result is :stored) == (old writer).chart().accepts(reading)
   claim writer.chart() == (old writer).chart().after(reading)
 
   // Unless it's refused, one of its signal's lines is near it for good: in memory, or in a sealed
   // file.
-  claim if succeeds and result != :late {
+  claim if succeeds and result is :stored | :already_held {
     drawing = writer.chart().drawings[reading.signal]
     drawing.holds(reading.point) or any line in finder.sealed_lines(reading.signal) {
       line.passes_near(reading.point, drawing.settings.tolerance)
@@ -61,7 +65,8 @@ fn offer(edit writer: Writer, edit finder: Finder, reading: Reading) -> Outcome 
   }
 
   if writer.add(reading) { return :stored }
-  if is_held(writer.archive, edit finder, reading) { :already_held } else { :late }
+  if is_held(writer.archive, edit finder, reading) { return :already_held }
+  :refused("the reading is late, and the stored line doesn't hold it")
 }
 
 // Whether the stored line is within the tolerance of this reading, and always will be. That's so of
@@ -77,6 +82,12 @@ fn is_held(archive: Archive, edit finder: Finder, reading: Reading) -> Bool {
 fn Tally.refuse(edit self, line_number: Int, reason: LogLine) {
   @refused += 1
   Log.line("historian: line {line_number}: {reason}")
+}
+
+// An acknowledgement covers these lines too, so a sender has to hear of them first.
+fn name_refused(line_numbers: [Int]) {
+  if line_numbers.is_empty() { return }
+  io.write_stdout(line_numbers.map(number => "refused line {number}\n").join(""))
 }
 
 fn acknowledge(writer: Writer, lines: Int) {
