@@ -533,6 +533,25 @@ test "a late reading is refused unless the stored line holds it" with scenarios 
   })
 }
 
+test "a missing sealed file costs only the reading that needs it" with scenarios {
+  with_farm(() => {
+    seal_zigzag(1)
+    remove_file("farm/000001.lines")
+    outcome = run_command("farm ingest", input: "a,13,50\na,10,0\na,14,70\n")
+    expect (outcome.exit_code, outcome.stdout) == (3, "2 stored, 0 already held, 1 refused\n")
+    expect outcome.stderr
+      == `historian: line 2: the reading can't be checked: "farm/000001.lines": no such file or folder`
+        + "\n"
+    expect rows("value a 13 14") == ["1970-01-01T00:00:13Z,50", "1970-01-01T00:00:14Z,70"]
+
+    for command in ["verify", "value a 10", "points a", "energy", "above a 0"] {
+      stopped = run_command("farm {command}", input: "a,10,0\na,14,70\n")
+      expect (stopped.exit_code, stopped.stderr)
+        == (3, `historian: "farm/000001.lines": no such file or folder` + "\n")
+    }
+  })
+}
+
 test "a reading from a broken clock doesn't shut out the later ones" with scenarios {
   with_farm(() => {
     future = "a,2099-01-01T00:00:00Z,1\n"
