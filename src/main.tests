@@ -1,14 +1,16 @@
 // These tests run the real main on a simulated machine.
 import io
+import random
 import server/scenarios {
   CommandResult, HostProcess, check_all_or_nothing, check_concurrent, read_file_bytes, run_command,
   start_command, becomes_true, power_loss, wait, write_file, remove_file, main_host, checkpoint,
 }
 import ./door { Settings }
 import ./energy { Energy, Meter }
-import ./lines { Point }
+import ./lines { Line, Point }
 import ./log
 import ./model { Walk, model_lines }
+import ./sealed
 import ./state { Reading }
 import ./stretches { Stretches }
 import ./units { Period, seconds_text, time_text, value_text }
@@ -970,6 +972,99 @@ test "every answer matches the model, however two signals' runs are killed, rese
     send_in_runs(timed.sorted().map(((_, line)) => line), runs)
     check_answers("c", c, Period { from, to: from + length }, limit)
     check_answers("d", d, Period { from, to: from + length }, limit)
+  })
+}
+
+// What may become of a sealed file. Its last byte is in the frame of the last signal, which is d.
+type Fate = intact | missing | rubbish | denied | last_byte_wrong
+
+fn Fate.befall(self, path: Str) {
+  match self {
+    :intact => {}
+    :missing => remove_file(path)
+    :rubbish => write_file(path, "not a sealed file\n")
+    :denied => main_host().edit_disk(disk => disk.denied.push(path))
+    :last_byte_wrong => {
+      var contents = contents_of(path)
+      contents[contents.size - 1] ^= 1
+      write_file(path, contents)
+    }
+  }
+}
+
+fn Fate.spares(self, name: Str) -> Bool {
+  self == :intact or (self == :last_byte_wrong and name != "d")
+}
+
+// The signal's lines that are in the log, and then those that are in each sealed file.
+fn lines_by_file(name: Str) -> (List<Line>, List<List<Line>>) {
+  main_host().run_function(() => {
+    archive = Archive.open("farm")
+    id = archive.id_of(name)
+    sealed_lines =
+      List.filled_by(archive.state.sealed.size, index => archive.sealed_lines(index, id))
+    (archive.state.signals[id].track.lines(), sealed_lines)
+  })
+}
+
+fn reading_line(name: Str, at: Point) -> Text {
+  "{name},{seconds_text(at.time)},{value_text(at.value)}\n"
+}
+
+test "whichever sealed files are lost, only the readings that were in them are refused" (
+  c: ShortWalk,
+  d: ShortWalk,
+  per_file: RunLength,
+  fates: [Fate; 5],
+  seed: Int,
+) with scenarios {
+  set_time_limit(120s)
+  with_farm(() => {
+    var sent = List<(Text, Point)>()
+    for (name, walk) in [("c", c), ("d", d)] {
+      _ = output("define {name} --tolerance {walk.tolerance} --max-gap {walk.max_gap}ms")
+      for at in whole_readings(walk) { sent.push((name, at)) }
+    }
+
+    sent.sort_by(((_, at)) => at.time)
+    for run in sent.chunks(per_file) {
+      _ = output("ingest --seal-lines 1", run.map(((name, at)) => reading_line(name, at)).join(""))
+    }
+
+    stored = Map.of(["c", "d"], name => ("{name}", lines_by_file(name)))
+    for index in 0..stored["c"].1.size {
+      fates[index % 5].befall("farm/{sealed.file_name(index + 1)}")
+    }
+
+    // Each old reading is followed by a live one, so its line's number is odd.
+    var rng = random.new(seed), input = "", lost = List<Int>()
+    rng.shuffle(edit sent)
+    for index, (name, at) in sent {
+      input += reading_line(name, at) + "a,{index},{index * index % 7}\n"
+      (unsealed, files) = stored[name]
+      var left = copy unsealed
+      for file, lines in files {
+        if fates[file % 5].spares(name) { left.extend(lines) }
+      }
+
+      if not left.any(line => line.covers(at.time)) { lost.push(2 * index + 1) }
+    }
+
+    outcome = run_command("farm ingest --ack", input: input)
+    expect outcome.exit_code == if lost.is_empty() { 0 } else { 3 }
+    expect outcome.stdout.lines()
+        .filter(line => not line.starts_with("saved"))
+        .map(line => "{line}")
+      == lost.map(number => "refused line {number}")
+        + ["{sent.size} stored, {sent.size - lost.size} already held, {lost.size} refused"]
+
+    expect outcome.stderr.lines().size == lost.size
+    for index, message in outcome.stderr.lines() {
+      name = sent[lost[index] / 2].0
+      expect List.filled_by(stored[name].1.size, file => file).any(file => {
+        message.contains(sealed.file_name(file + 1)) and not fates[file % 5].spares(name)
+      })
+    }
   })
 }
 
