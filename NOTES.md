@@ -1,8 +1,7 @@
 # Notes
 
 ## Open questions
-- **Should a damaged sealed file stop `ingest`?** It does, once a late or resent reading needs that
-  file. The alternative is to refuse just that reading, and keep storing the live ones.
+None.
 
 ## Rules that must always hold
 1. Every reading that was accepted lies within its signal's tolerance of the stored line, exactly.
@@ -56,6 +55,9 @@
   `--ack` names it, and no acknowledgement covers it.
 - A reading that isn't its signal's newest never changes a line. It counts as already held if the
   stored line is sure to stay within its tolerance, and otherwise it's refused.
+- A reading that could only be checked in a sealed file that's damaged, missing or unreadable is
+  refused, with the file's name. `ingest` carries on, and exits with 3 even if it refused other lines
+  too. It tries the file again within a second or so, in case it has been restored.
 - A reading more than `--max-ahead` (5m) past the machine's clock is refused, since it would make
   all of its signal's later readings late. It may be stored when it's sent later, as an exception to
   rules 3 and 10.
@@ -65,4 +67,4 @@
 - `value` says `gap` before a signal's first reading and after its latest, too.
 - Being exactly at a limit isn't being above it, and an outage ends a stretch.
 - A question may see readings that are written but not acknowledged yet. One that meets a damaged
-  file stops there, so its output is incomplete unless it exits with 0.
+  file stops there, as `verify` does, so its output is incomplete unless it exits with 0.

@@ -65,7 +65,9 @@ inv-2,5,1200,,
   the last acknowledgement or from anywhere earlier. Only one process may write at a time, but any
   number may ask questions meanwhile.
 - **Old readings,** for `verify` or sent again, should be in order of time for each signal, either
-  way round. Shuffled ones can take milliseconds each.
+  way round. Shuffled ones can take milliseconds each. If one needs a sealed file that's damaged,
+  missing or unreadable, `ingest` refuses just that line, names the file, and exits with 3 at the
+  end. `verify` and the questions stop at such a file.
 - **Exit codes:** 1 if a line was refused or failed to verify, 2 for a bad request, and 3 if a file
   is damaged or can't be used, or the archive is busy.
 

@@ -1,16 +1,25 @@
 // Finds the line at a time. Readings are looked up in order of time, or in reverse, with their
 // signals mixed, so this remembers each signal's lines from the sealed file that it last needed.
-import ./archive { Archive }
+import io
+import ./archive { Archive, Problem }
 import ./lines { Line }
+import ./sealed
 import ./state { SignalId }
 import ./units { Period, Time, max_time }
 
 // Every sealed line of a signal that a time in the period needs.
 data Window { period: Period, lines: List<Line> }
 
-pub type Finder { windows: Map<SignalId, Window>, sealed_files: Size }
+// A period in which a signal's lines could only be in a sealed file that can't be read.
+pub data BlindSpot { period: Period, reason: LogLine }
 
-pub fn Finder.new() -> Finder { Finder { windows: Map(), sealed_files: 0 } }
+pub type Finder {
+  windows: Map<SignalId, Window> = Map(),
+  blind_spots: Map<SignalId, List<BlindSpot>> = Map(),
+  sealed_files: Size = 0,
+}
+
+pub fn Finder.new() -> Finder { Finder {} }
 
 // The signal's lines that it remembers.
 pub spec fn Finder.sealed_lines(self, id: SignalId) -> List<Line> {
@@ -43,15 +52,46 @@ pub fn Finder.finished_line_at(edit self, archive: Archive, id: SignalId, time: 
   if unsealed.first() is some(first) and first.from.time <= time { return search(unsealed, time) }
 
   if @sealed_files != archive.state.sealed.size {
-    self = Finder { windows: Map(), sealed_files: archive.state.sealed.size }
+    self = Finder { sealed_files: archive.state.sealed.size }
   }
 
-  if not (@windows.get(id) is some(window) and window.period.from <= time <= window.period.to) {
+  if not (@windows.get(id) is some(window) and window.period.has(time)) {
     @windows[id] = read_window(archive, id, time)
   }
 
   search(@windows[id].lines, time)
 }
+
+// Like `finished_line_at`, which fails at the first sealed file that it can't read. This only fails
+// if the other files don't settle it, and then remembers that, so as not to read them again.
+pub fn Finder.surviving_line_at(edit self, archive: Archive, id: SignalId, time: Time) -> Line? {
+  claim if succeeds and result is some(line) {
+    line.covers(time)
+      and (archive.state.signals[id].track.finished.has(line) or @sealed_lines(id).has(line))
+  }
+
+  claim every signal: SignalId {
+    @sealed_lines(signal).is_empty()
+      or @sealed_lines(signal) == (old self).sealed_lines(signal)
+      or any Archive.sealed_lines(_, _, asked) returned found {
+        asked == signal and found == @sealed_lines(signal)
+      }
+  }
+
+  if @blind_spots.get(id)?.last_where(each => each.period.has(time)) is some(spot) { fail spot }
+
+  @finished_line_at(archive, id, time) catch _ {
+    @windows[id] = read_narrow_window(archive, id, time) catch spot {
+      @blind_spots.get_or_insert(id, []).push(spot)
+      fail spot
+    }
+
+    search(@windows[id].lines, time)
+  }
+}
+
+// For when the files may have been restored.
+pub fn Finder.forget_blind_spots(edit self) { @blind_spots.clear() }
 
 // Reads the first of the signal's sealed blocks that doesn't end before the time. The window starts
 // just after the earlier blocks, so that it serves for the whole of a gap.
@@ -73,6 +113,49 @@ fn read_window(archive: Archive, id: SignalId, time: Time) -> Window {
   }
 
   Window { period: Period { from, to: max_time }, lines: [] }
+}
+
+// Reads only the files whose periods have the time, and goes on past one that it can't read. A
+// signal's lines are in order, so those that it can read may show that the time isn't in that one.
+fn read_narrow_window(archive: Archive, id: SignalId, time: Time) -> Window fails BlindSpot {
+  var from: Time = 0, to: Time = max_time, fault: LogLine? = none
+  if archive.state.signals[id].track.start() is some(start) {
+    if start <= time {
+      return Window { period: Period { from: start, to }, lines: [] }
+    }
+
+    to = start - 1
+  }
+
+  for index, file in archive.state.sealed {
+    if file.period.to < time { from = max(from, file.period.to + 1) }
+    if time < file.period.from { to = min(to, file.period.from - 1) }
+    if not file.period.has(time) { continue }
+
+    found = archive.sealed_lines(index, id) catch e {
+      (from, to) = (max(from, file.period.from), min(to, file.period.to))
+      fault = match e {
+        Problem(_) => "the file {sealed.file_name(index + 1)} is damaged"
+        io.Error(failure) => "{failure}"
+      }
+
+      continue
+    }
+
+    if found.is_empty() { continue }
+    period = Period { from: found[0].from.time, to: found[found.size - 1].to.time }
+    if period.has(time) { return Window { period, lines: found } }
+    if time < period.from {
+      to = min(to, period.from - 1)
+      break
+    }
+
+    // The earlier files' lines all end before these do.
+    (from, fault) = (max(from, period.to + 1), none)
+  }
+
+  if fault is some(reason) { fail BlindSpot { period: Period { from, to }, reason } }
+  Window { period: Period { from, to }, lines: [] }
 }
 
 fn search(in_order: [Line], time: Time) -> Line? {

@@ -1,3 +1,4 @@
+import random
 import system { FakeDisk }
 import ./door { Settings }
 import ./lines { Point }
@@ -52,4 +53,37 @@ test "going through the times in either direction finds each line, and reads no 
   }
 
   expect Disk.open.calls.size - opened <= archive.state.sealed.size
+}
+
+test "the times in lost files can be asked for in any order, and no file is opened again" (
+  walk: ShortWalk,
+  per_file: u8,
+  is_lost: [Bool; 5],
+  seed: Int,
+) {
+  runs = walk.readings().chunks(Int(per_file) % 10 + 1).map(run => copy run)
+  archive = sealed_archive(runs, walk.settings())
+  var lost = List<Line>(), left = copy archive.state.signals[0].track.lines()
+  for index in 0..archive.state.sealed.size {
+    edit lines = if is_lost[index % 5] { lost } else { left }
+    lines.extend(archive.sealed_lines(index, 0))
+    if is_lost[index % 5] { io.remove("farm/{sealed.file_name(index + 1)}") }
+  }
+
+  var times = List.filled_by(5 * walk.steps.size + 5, time => time)
+  times.retain(time => {
+    lost.any(line => line.covers(time)) and not left.any(line => line.covers(time))
+  })
+
+  // It tries each lost file, and then again on its way past.
+  var finder = Finder.new(), rng = random.new(seed)
+  opened = Disk.open.calls.size
+  for _ in 0..3 {
+    rng.shuffle(edit times)
+    for time in times {
+      expect finder.surviving_line_at(archive, 0, time) fails BlindSpot { .. }
+    }
+  }
+
+  expect Disk.open.calls.size - opened <= 2 * archive.state.sealed.size
 }

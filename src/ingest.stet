@@ -6,17 +6,31 @@ import ./finder { Finder }
 import ./state { Reading }
 import ./writer { Writer }
 
-pub data Tally { stored: Int = 0, already_held: Int = 0, refused: Int = 0 }
+pub data Tally {
+  stored: Int = 0,
+  already_held: Int = 0,
+  refused: Int = 0,
+  has_met_damage: Bool = false,  // A line was refused because a sealed file couldn't be read.
+}
 
-type Outcome = stored | already_held | refused(reason: LogLine)
+type Outcome = stored | already_held | refused(reason: LogLine) | unchecked(reason: LogLine)
 
-// Carries on past a line that it refuses, since one faulty inverter mustn't stop the others.
+// A run may last for months, so it tries a sealed file again this long after it couldn't read it.
+const retry_interval = 1s
+
+// Carries on past a line that it refuses, since one faulty inverter or old file mustn't stop the
+// live readings.
 pub fn run(edit writer: Writer, take feed: Feed, max_ahead: Duration, acknowledges: Bool) -> Tally {
   claim before acknowledge(_, _) { last Writer.commit returned _ }
   claim if succeeds { writer.is_saved() }
 
-  var tally = Tally {}, finder = Finder.new()
+  var tally = Tally {}, finder = Finder.new(), retried = Clock.monotonic()
   while feed.next_rows(writer.archive) is some(rows) {
+    if Clock.monotonic() - retried >= retry_interval {
+      finder.forget_blind_spots()
+      retried = Clock.monotonic()
+    }
+
     horizon = Clock.now() + max_ahead
     var refused_lines = List<Int>()
     for row in rows {
@@ -34,7 +48,8 @@ pub fn run(edit writer: Writer, take feed: Feed, max_ahead: Duration, acknowledg
       match outcome {
         :stored => tally.stored += 1
         :already_held => tally.already_held += 1
-        :refused(reason) => {
+        :refused(reason) | :unchecked(reason) => {
+          if outcome is :unchecked(_) { tally.has_met_damage = true }
           tally.refuse(row.line_number, reason)
           refused_lines.push(row.line_number)
         }
@@ -52,12 +67,12 @@ pub fn run(edit writer: Writer, take feed: Feed, max_ahead: Duration, acknowledg
 
 fn offer(edit writer: Writer, edit finder: Finder, reading: Reading) -> Outcome {
   // A reading is stored if it's its signal's newest. Any other changes nothing.
-  claim (succeeds and result is :stored) == (old writer).chart().accepts(reading)
+  claim (result is :stored) == (old writer).chart().accepts(reading)
   claim writer.chart() == (old writer).chart().after(reading)
 
   // Unless it's refused, one of its signal's lines is near it for good: in memory, or in a sealed
   // file.
-  claim if succeeds and result is :stored | :already_held {
+  claim if result is :stored | :already_held {
     drawing = writer.chart().drawings[reading.signal]
     drawing.holds(reading.point) or any line in finder.sealed_lines(reading.signal) {
       line.passes_near(reading.point, drawing.settings.tolerance)
@@ -65,7 +80,11 @@ fn offer(edit writer: Writer, edit finder: Finder, reading: Reading) -> Outcome 
   }
 
   if writer.add(reading) { return :stored }
-  if is_held(writer.archive, edit finder, reading) { return :already_held }
+  is_resent = is_held(writer.archive, edit finder, reading) catch spot {
+    return :unchecked("the reading can't be checked: {spot.reason}")
+  }
+
+  if is_resent { return :already_held }
   :refused("the reading is late, and the stored line doesn't hold it")
 }
 
@@ -75,7 +94,7 @@ fn is_held(archive: Archive, edit finder: Finder, reading: Reading) -> Bool {
   track = archive.state.signals[reading.signal].track
   (point, tolerance) = (reading.point, track.settings.tolerance)
   if track.door is some(door) and door.holds(point, tolerance) { return true }
-  line = finder.finished_line_at(archive, reading.signal, point.time) else return false
+  line = finder.surviving_line_at(archive, reading.signal, point.time) else return false
   line.is_near(point, tolerance)
 }
 

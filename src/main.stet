@@ -69,6 +69,7 @@ fn run(path: Path, command: Command) -> u8 {
       Console.print(
         "{tally.stored} stored, {tally.already_held} already held, {tally.refused} refused"
       )
+      if tally.has_met_damage { return storage_failed }
       if tally.refused > 0 { return bad_readings }
     }
     :seal => {

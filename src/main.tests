@@ -274,7 +274,8 @@ test "a sealed file from another archive is reported, even if that began as a co
 
     command = each("value a 1", "points a", "energy", "above a 500", "verify", "ingest")
     outcome = run_command("farm {command}", input: "a,1,900\n")
-    expect (outcome.exit_code, outcome.stderr) == (3, "historian: 000001.lines is damaged\n")
+    line = if command == "ingest" { "line 1: the reading can't be checked: the file " } else { "" }
+    expect (outcome.exit_code, outcome.stderr) == (3, "historian: {line}000001.lines is damaged\n")
   })
 }
 
@@ -551,6 +552,40 @@ test "a missing sealed file costs only the reading that needs it" with scenarios
       expect (stopped.exit_code, stopped.stderr)
         == (3, `historian: "farm/000001.lines": no such file or folder` + "\n")
     }
+  })
+}
+
+test "a late reading that needs no lost file is refused as late" with scenarios {
+  with_farm(() => {
+    _ = output("ingest --seal-lines 1", "a,1,0\nb,2,0\na,3,9\na,4,0\nb,5,9\nb,7,0\n")
+    _ = output("ingest --seal-lines 1", "a,20,0\na,21,9\na,22,0\n")
+    _ = output("ingest", "a,23,9\n")
+    remove_file("farm/000001.lines")
+
+    // It's before the lost file's period, after it, or where a later file or the log has the line.
+    late = each("a,0.5,0", "a,10,0", "a,4.5,0", "a,3.5,90", "b,5,90", "b,6,90", "a,21.5,90")
+    expect run_command("farm ingest", input: "{late}\n") == CommandResult {
+      exit_code: 1,
+      stdout: "0 stored, 0 already held, 1 refused\n",
+      stderr: "historian: line 1: the reading is late, and the stored line doesn't hold it\n",
+    }
+  })
+}
+
+test "a running ingest takes up a sealed file that's restored" with scenarios {
+  with_farm(() => {
+    seal_zigzag(1)
+    backup = contents_of("farm/000001.lines")
+    remove_file("farm/000001.lines")
+    process = acknowledged(["a,10,0"])
+
+    write_file("farm/000001.lines", backup)
+    wait(1s)
+    process.type_text("a,10,0\n")
+    process.close_input()
+    expect process.wait_for_exit(1s) == 3
+    expect process.stdout()
+      == "refused line 1\nsaved through line 1\nsaved through line 2\n0 stored, 1 already held, 1 refused\n"
   })
 }
 

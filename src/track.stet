@@ -37,6 +37,9 @@ pub fn Track.new(settings: Settings) -> Track {
   Track { settings }
 }
 
+// When its first line starts. The signal's sealed lines all end by then.
+pub fn Track.start(self) -> Time? { @finished.first()?.from.time else @door?.line.from.time }
+
 pub fn Track.latest(self) -> Point? { @door?.line.to }
 
 pub fn Track.is_new(self, time: Time) -> Bool {

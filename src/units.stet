@@ -25,6 +25,8 @@ pub const all_time = Period { from: 0, to: max_time }
 
 pub fn Period.length(self) -> Millis { @to - @from }
 
+pub fn Period.has(self, at: Time) -> Bool { @from <= at <= @to }
+
 pub fn Period.overlaps(self, other: Period) -> Bool { @from <= other.to and other.from <= @to }
 
 pub fn Period.within(self, other: Period) -> Period? {
