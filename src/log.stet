@@ -73,7 +73,10 @@ pub fn replay(log: [u8]) -> Replayed? {
 
   // With torn marks or a torn batch after it, it gives that state or none.
   claim every history: History {
-    if history.is_sound() and history.is_in(log) and result is some(replayed) {
+    if history.is_sound()
+        and log.starts_with(signature)
+        and history.is_in(log)
+        and result is some(replayed) {
       replayed.state.chart() == history.chart() and replayed.torn_bytes == log.size - history.size()
     }
   }
@@ -89,17 +92,36 @@ pub fn replay(log: [u8]) -> Replayed? {
   (state, end) = try read_body(log, start)
   if u64(end) < synced { return none }
 
-  // A batch is synced before the next is written, so a crash can only tear the last one.
-  for later in end + 1..log.size {
+  // A batch is synced before the next is written, so a crash can only tear the last one. Nor can it
+  // leave one that's whole but can't be replayed.
+  for later in end..log.size {
     if batch_at(log, later, state.generation) is not none { return none }
   }
 
   Replayed { state, torn_bytes: log.size - end }
 }
 
+// The state after the snapshot and the batches before the first that's damaged or missing, or none
+// if the snapshot is damaged. The signature and the marks hold no readings, so they don't matter.
+pub fn salvage(log: [u8]) -> State? {
+  // Whatever has become of the rest of a log, all that's before the damage is kept.
+  claim every history: History {
+    if history.is_sound() and history.is_in(log) {
+      result is some(state) and state.chart() == history.chart()
+    }
+  }
+
+  for start in [head_size, first_signature.size] {
+    if start <= log.size and read_body(log, start) is some((state, _)) { return state }
+  }
+
+  none
+}
+
 // Returns the state after the snapshot and the intact batches that follow it, and where those end.
 fn read_body(log: [u8], start: Size) -> (State, Size)? {
   require start <= log.size
+  decreases log.size
   claim if result is some((_, end)) { end <= log.size }
   claim every history: History {
     if start == head_size and history.is_sound() and history.is_in(log) {
@@ -140,7 +162,11 @@ fn read_body(log: [u8], start: Size) -> (State, Size)? {
       next_batch(history, log, count)
     }
 
-    if not state.add_all((try bytes.try_decode<Batch>(payload)).readings) { return none }
+    // Part of a bad batch may have been added by now, so this starts again without it.
+    if not (bytes.try_decode<Batch>(payload) is some(next) and state.add_all(next.readings)) {
+      return read_body(log[..at], start)
+    }
+
     at += frames.header_size + payload.size
     spec count += 1
   }

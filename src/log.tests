@@ -93,3 +93,47 @@ test "a batch whose reading isn't new is damage" {
   add_batch(edit log, [Point { time: 2, value: 9 }])
   expect replay(log) is none
 }
+
+type ShortWalk = Walk where it.steps.size <= 12
+
+test "wherever a log is cut or changed, just the batches before that are salvaged" (
+  walk: ShortWalk,
+  bit: u8,
+) {
+  var state = fresh(walk.settings())
+  var log = snapshot(state)
+  var stages: List<(Size, State)> = [(log.size, state)]
+  for points in walk.readings().chunks(3) {
+    add_batch(edit log, points)
+    for point in points { expect state.add(Reading { signal: 0, point }) }
+    stages.push((log.size, state))
+  }
+
+  for at in 0..log.size {
+    before = stages.last_where(((end, _)) => end <= at)?.1
+    var changed = copy log
+    changed[at] ^= u8(1 << (bit % 8))
+    expect salvage(changed) == if at < head_size { state } else { before }
+    expect salvage(log[..at]) == before
+  }
+}
+
+test "a log that has lost its whole head is salvaged in full" {
+  var log = sample().0
+  overwrite(edit log, 0, [u8(0); head_size])
+  expect replay(log) is none
+  expect salvage(log) == replay(sample().0)?.state
+}
+
+test "no part of a batch that can't be replayed is salvaged, and nor is any after it" {
+  var log = sample().0
+  if each(true, false) {
+    add_batch(edit log, [Point { time: 3, value: 9 }, Point { time: 3, value: 0 }])
+  } else {
+    log.extend(frames.wrap("no batch", Place { file: 1, position: log.size }))
+  }
+
+  if each(true, false) { add_batch(edit log, [Point { time: 4, value: 9 }]) }
+  expect replay(log) is none
+  expect salvage(log) == replay(sample().0)?.state
+}

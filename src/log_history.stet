@@ -31,10 +31,9 @@ pub spec fn History.contents(self, marks: (Size, Size)) -> List<u8> {
 
 pub spec fn History.size(self) -> Int { head_size + @body().size }
 
-// The log has this snapshot and these batches, and then no whole batch. Its marks may be anything.
+// The log has this snapshot and these batches, and then no whole batch. Its head may be anything.
 pub spec fn History.is_in(self, log: [u8]) -> Bool {
   @size() <= log.size <= 1 << 48
-    and log.starts_with(signature)
     and log[head_size..@size()] == @body()
     and batch_at(log, @size(), @snapshot.generation) is none
 }
@@ -88,7 +87,7 @@ pub proof fn torn_batch_is_no_batch(
 
   require written < frame.size <= 1 << 48 and log == history.contents(marks) + frame[..written]
 
-  claim history.is_in(log)
+  claim log.starts_with(signature) and history.is_in(log)
 
   rest = log[history.size()..]
   place = Place { file: history.snapshot.generation, position: history.size() }
