@@ -91,6 +91,30 @@ acknowledged, and that copy counts as damaged.
 To restore one, use an empty folder. Every command refuses a log that's two or more files behind the
 sealed files beside it, and says which to move away. That can also happen to a slow backup.
 
+## Recovering a damaged log
+
+If the other commands say that `readings.log is damaged`, run `historian ARCHIVE recover`. None of
+them ever does so by itself. It helps when the log has lost its end or has a bad batch, as in a copy
+that tar made of a busy archive. It keeps the snapshot and every batch before the first that's
+damaged or missing, and gives up the rest, even though they were acknowledged.
+
+```console
+$ ./historian farm recover
+recovered; readings after these were given up, so send them again:
+signal,tolerance,max_gap_seconds,latest_time,latest_value
+inv-1,5,1200,2026-06-21T10:45:00Z,2000
+inv-2,5,1200,,
+```
+
+Send those readings again, from there or from anywhere earlier, **before any live ones,** which
+would make them late. The damaged log is kept as `readings.log.damaged-1`, or the next free number,
+and no sealed file is changed. If `recover` is interrupted, run it again. If it then prints `nothing
+to recover`, it had finished, and `signals` prints the same list.
+
+**A damaged snapshot still needs a backup,** and so does a log that's missing or too old for the
+sealed files. `recover` then changes nothing, and exits with 3. A run that ends normally leaves a log
+with only a snapshot. Nor does `recover` check or mend the sealed files.
+
 ## What's proved
 
 All of it is in exact arithmetic. The functions that the program runs claim to take the steps in

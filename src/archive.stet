@@ -12,6 +12,7 @@ pub const log_name = "readings.log"
 pub type Problem =
   | no_archive
   | lost_log
+  | lost_snapshot
   | outdated_log(first_unnamed: Text)
   | busy
   | damaged(file: Text)
@@ -40,22 +41,49 @@ pub fn Archive.open(path: Path) -> Archive {
 }
 
 pub fn Archive.read(take folder: io.Folder) -> Archive {
+  (contents, last_sealed) = find_log(folder)
+  log.Replayed { state, torn_bytes } = log.replay(contents) else fail Problem.damaged(log_name)
+  check_not_outdated(state, last_sealed)
+  Archive.of(folder, state, torn_bytes)
+}
+
+pub data Salvaged { archive: Archive, damaged_log: List<u8> }
+
+// The archive as it stood before the damage to its log, or none if `read` accepts that log.
+pub fn Archive.salvage(take folder: io.Folder) -> Salvaged? {
+  // A log that ends inside its head has no snapshot.
+  (contents, last_sealed) = find_log(folder) catch Problem.damaged(_) { fail Problem.lost_snapshot }
+  if log.replay(contents) is some(replayed) {
+    check_not_outdated(replayed.state, last_sealed)
+    return none
+  }
+
+  state = log.salvage(contents) else fail Problem.lost_snapshot
+  check_not_outdated(state, last_sealed)
+  Salvaged { archive: Archive.of(folder, state), damaged_log: contents }
+}
+
+fn Archive.of(take folder: io.Folder, take state: State, torn_bytes: Size = 0) -> Archive {
+  var ids = Map<Text, SignalId>()
+  for id, signal in state.signals { ids[signal.name] = id }
+  Archive { folder, state, torn_bytes, ids }
+}
+
+// Returns the log's contents, and the number of the last sealed file.
+fn find_log(folder: io.Folder) -> (List<u8>, Int) {
   // This comes before the log is read, since a writer may seal more files meanwhile.
   last_sealed = sealed.last_number(folder.list_names())
   file = folder.open(log_name) catch io.Error { reason: :missing, .. } {
     fail if last_sealed > 0 { Problem.lost_log } else { Problem.no_archive }
   }
 
-  contents = read_log(file) else fail Problem.damaged(log_name)
-  log.Replayed { state, torn_bytes } = log.replay(contents) else fail Problem.damaged(log_name)
+  (read_log(file) else fail Problem.damaged(log_name), last_sealed)
+}
 
-  // A file is sealed just before the log names it, so the log can be one behind, but no more.
+// A file is sealed just before the log names it, so the log can be one behind, but no more.
+fn check_not_outdated(state: State, last_sealed: Int) {
   next = state.sealed.size + 1
   if last_sealed > next { fail Problem.outdated_log(sealed.file_name(next)) }
-
-  var ids = Map<Text, SignalId>()
-  for id, signal in state.signals { ids[signal.name] = id }
-  Archive { folder, state, torn_bytes, ids }
 }
 
 // This ignores whatever a writer adds meanwhile, where `read_all` would start again. It reads the

@@ -13,6 +13,7 @@ pub type Command =
   | define(signals: Names, Define)  // add signals, and create the archive if it's new
   | ingest(file: cli.File?, Ingest)  // store signal,time,value lines from a file or standard input
   | seal  // move every finished line into a sealed file now
+  | recover  // carry on from a damaged log, giving up the readings from the damage on
   | points(signal: Text, During)  // list the kept points and the gaps
   | value(signal: Text, times: Instants)  // give the value at each time
   | energy(signals: List<Text>, During)  // give the energy and its error bound; by default, of all

@@ -21,6 +21,7 @@ claim never uses files except [
   KnownFile.write_at,
   KnownFile.sync,
   Writer.write_sealed_file,
+  writer.keep_damaged_log,
 ]
 
 // A path can come to lead to another archive, so an archive's files are only reached through its
@@ -76,6 +77,12 @@ fn run(path: Path, command: Command) -> u8 {
       var writer = Writer.open(path)
       writer.seal()
     }
+    :recover => if Writer.recover(path) is some(writer) {
+      Console.print("recovered; readings after these were given up, so send them again:")
+      queries.print_signals(writer.archive)
+    } else {
+      Console.print("nothing to recover")
+    }
     :points(name, during) => queries.print_points(Archive.open(path), name, during.period())
     :value(name, times) => queries.print_values(Archive.open(path), name, times.map(at => at.time))
     :energy(names, during) => {
@@ -102,6 +109,10 @@ fn report(problem: Problem) -> u8 {
     :unknown_signal(name) => io.report(bad_request, "historian: no signal is named {name}")
     :redefined(name) => io.report(bad_request, "historian: {name} already has other settings")
     :lost_log => io.report(storage_failed, "historian: the archive has sealed files, but no log")
+    :lost_snapshot => io.report(
+      storage_failed,
+      "historian: the snapshot in {log_name} is damaged, so the archive needs a backup",
+    )
     :outdated_log(file) => io.report(
       storage_failed,
       "historian: the log is older than the sealed files; restore a newer one, or move away {file} and those after it",

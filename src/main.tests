@@ -76,7 +76,7 @@ test "a bad name or setting is refused" with scenarios {
 
 test "a missing archive is reported, and a damaged one is left as it is" with scenarios {
   with_farm(() => {
-    expect run_command("typo {each("signals", "ingest", "seal")}")
+    expect run_command("typo {each("signals", "ingest", "seal", "recover")}")
       == failure(2, "there's no archive there; define a signal to create one")
     write_file("farm/readings.log", "rubbish")
     expect run_command("farm signals") == failure(3, "readings.log is damaged")
@@ -1127,6 +1127,135 @@ test "a torn batch is reported by whichever command drops it" with scenarios {
     expect run_command("farm {each("ingest", "seal", "define c --tolerance 1")}").stderr
       == "historian: dropped an unfinished batch from the end of the log\n"
     expect output("ingest") == "0 stored, 0 already held, 0 refused\n"
+  })
+}
+
+const recovered = "recovered; readings after these were given up, so send them again:\n"
+
+// Leaves a sealed file, and a killed run's log that has the rest of `batches()`. Returns where its
+// snapshot and each batch end, with what `signals` printed then.
+fn kill_with_batches() -> List<(Size, Text)> {
+  _ = output("ingest --seal-lines 1", batches()[..6].join(""))
+  process = start_command("farm ingest --ack")
+  var stages = List<(Size, Text)>()
+  for at, batch in ["\n\n"] + batches()[6..] {
+    process.type_text(batch)
+    expect becomes_true(1s, () => process.stdout().ends_with("line {2 * at + 2}\n"))
+    stages.push((contents_of("farm/readings.log").size, output("signals")))
+  }
+
+  process.signal(:kill)
+  stages
+}
+
+fn cut_log(to: Size) {
+  write_file("farm/readings.log", contents_of("farm/readings.log")[..to])
+}
+
+// Runs recover, which has to leave every file as it is.
+fn idle_recover() -> CommandResult {
+  before = files_in_farm()
+  outcome = run_command("farm recover")
+  expect files_in_farm() == before
+  outcome
+}
+
+const lost_snapshot = "the snapshot in readings.log is damaged, so the archive needs a backup"
+
+test "wherever a log is cut or changed, recover keeps all that's before, and a resend mends the rest"
+    with scenarios {
+  set_time_limit(120s)
+  is_cut = each(true, false)
+  with_farm(() => {
+    stages = kill_with_batches()
+    (intact, sealed_file) = (contents_of("farm/readings.log"), contents_of("farm/000001.lines"))
+    points = [output("points a"), output("points b")]
+    for at in 0..intact.size {
+      var damaged = copy intact
+      if is_cut { damaged.truncate(at) } else { damaged[at] ^= u8(1 << (at % 8)) }
+      write_file("farm/readings.log", damaged)
+
+      // Either mark can do without the other, and the head has no readings.
+      if not is_cut and log.mark_position(0) <= at < log.head_size {
+        expect idle_recover() == CommandResult { stdout: "nothing to recover\n" }
+        continue
+      }
+
+      whole_to = if not is_cut and at < log.head_size { intact.size } else { at }
+      (_, signals) = stages.last_where(((end, _)) => end <= whole_to) else {
+        expect idle_recover() == failure(3, lost_snapshot)
+        continue
+      }
+
+      expect run_command("farm ingest") == failure(3, "readings.log is damaged")
+      expect output("recover") == recovered + signals
+      expect output("signals") == signals
+      expect files_in_farm() == [sealed_file, contents_of("farm/readings.log"), damaged]
+      expect contents_of("farm/readings.log.damaged-1") == damaged
+      remove_file("farm/readings.log.damaged-1")
+
+      _ = output("ingest", batches().join(""))
+      expect [output("points a"), output("points b")] == points
+    }
+  })
+}
+
+test "recover keeps each damaged log under the next free number" with scenarios {
+  with_farm(() => {
+    stages = kill_with_batches()
+    intact = contents_of("farm/readings.log")
+    for number in 1..=3 {
+      write_file("farm/readings.log", intact[..stages[0].0 + number])
+      expect output("recover") == recovered + stages[0].1
+      expect idle_recover() == CommandResult { stdout: "nothing to recover\n" }
+    }
+
+    for number in 1..=3 {
+      expect contents_of("farm/readings.log.damaged-{number}") == intact[..stages[0].0 + number]
+    }
+  })
+}
+
+test "a log that the other commands accept is nothing to recover" with scenarios {
+  with_farm(() => {
+    _ = kill_with_batches()
+    if each(true, false) {
+      write_file("farm/readings.log", contents_of("farm/readings.log") + "torn".bytes)
+    }
+
+    if each(true, false) { write_file("farm/000002.lines", "left by a crash") }
+    if each(true, false) { remove_file("farm/000001.lines") }
+    expect idle_recover() == CommandResult { stdout: "nothing to recover\n" }
+  })
+}
+
+test "recover leaves alone a sealed file that the log doesn't name yet" with scenarios {
+  with_farm(() => {
+    stages = kill_with_batches()
+    cut_log(stages[2].0)
+    write_file("farm/000002.lines", "left by a crash")
+    expect output("recover") == recovered + stages[2].1
+    expect contents_of("farm/000002.lines") == "left by a crash".bytes
+  })
+}
+
+test "recover changes nothing if the log is missing or too old, or the archive is busy"
+    with scenarios {
+  with_farm(() => {
+    _ = kill_with_batches()
+    process = acknowledged(["", "a,20,1"])
+    if each(true, false) { cut_log(contents_of("farm/readings.log").size - 1) }
+    expect idle_recover() == failure(3, "the archive is busy with another writer")
+    process.signal(:kill)
+
+    write_file("farm/000003.lines", "sealed since")
+    expect idle_recover() == failure(
+      3,
+      "the log is older than the sealed files; restore a newer one, or move away 000002.lines and those after it",
+    )
+
+    remove_file("farm/readings.log")
+    expect idle_recover() == failure(3, "the archive has sealed files, but no log")
   })
 }
 

@@ -1,6 +1,6 @@
 // The one process that may change an archive.
 import io
-import ./archive { Archive, Problem, log_name }
+import ./archive { Archive, Problem, Salvaged, log_name }
 import ./door { Settings }
 import ./drawing { Chart }
 import ./open_log { OpenLog }
@@ -31,12 +31,34 @@ pub type Writer {
   }
 
 pub fn Writer.open(path: Path, limits: Limits = Limits {}) -> Writer {
-  folder = io.Folder.open_to_edit(path) catch io.Error { reason: :missing, .. } {
-    fail Problem.no_archive
-  }
-
+  folder = open_folder(path)
   lock = take_lock(folder)
-  Writer { archive: recover(folder), lock, limits }
+  Writer { archive: resume(folder), lock, limits }
+}
+
+// Replaces a damaged log with one that has what came before the damage. Returns none, and changes
+// nothing, if the log isn't damaged.
+pub fn Writer.recover(path: Path) -> Writer? {
+  folder = open_folder(path)
+  lock = take_lock(folder)
+
+  // A run that was killed may have replaced the log, and left its name unsynced.
+  folder.sync()
+
+  Salvaged { archive, damaged_log } = try Archive.salvage(folder)
+  keep_damaged_log(archive.folder, damaged_log)
+  var writer = Writer { archive, lock }
+  writer.replace_log()
+  writer
+}
+
+// It's copied and not renamed, so that a crash never leaves the archive without a log.
+fn keep_damaged_log(folder: io.Folder, contents: [u8]) {
+  folder.save_new(free_name(folder, "{log_name}.damaged"), contents)
+}
+
+fn open_folder(path: Path) -> io.Folder {
+  io.Folder.open_to_edit(path) catch io.Error { reason: :missing, .. } { fail Problem.no_archive }
 }
 
 pub spec fn Writer.chart(self) -> Chart { @archive.state.chart() }
@@ -51,11 +73,11 @@ pub fn Writer.open_or_create(path: Path) -> Writer {
   folder = io.Folder.open_or_create(path)
   lock = take_lock(folder)
   is_new = not folder.exists(log_name) and sealed.last_number(folder.list_names()) == 0
-  Writer { archive: if is_new { Archive.empty(folder) } else { recover(folder) }, lock }
+  Writer { archive: if is_new { Archive.empty(folder) } else { resume(folder) }, lock }
 }
 
 // A writer's first save replaces the log, and with it any trace of a torn batch.
-fn recover(take folder: io.Folder) -> Archive {
+fn resume(take folder: io.Folder) -> Archive {
   claim if succeeds and result.torn_bytes > 0 { Log.line called }
 
   // A run that was killed may have left its log's name unsynced. A power failure could then undo
@@ -172,10 +194,16 @@ fn Writer.write_sealed_file(edit self) {
 // A file that the log doesn't name is left from a crash, or else the log is from a backup, and the
 // file has the only copy of its lines. Those look the same, so it's kept.
 fn set_aside(folder: io.Folder, name: Str) {
+  new_name = free_name(folder, "{name}.unused")
+  folder.rename_new(name, new_name)
+  Log.line("historian: the log doesn't name {name}, so it's now {new_name}")
+}
+
+// The first of STEM-1, STEM-2 and so on that isn't in the folder.
+fn free_name(folder: io.Folder, stem: Str) -> Text {
   var count = 1
-  while folder.exists("{name}.unused-{count}") { count += 1 }
-  folder.rename_new(name, "{name}.unused-{count}")
-  Log.line("historian: the log doesn't name {name}, so it's now {name}.unused-{count}")
+  while folder.exists("{stem}-{count}") { count += 1 }
+  "{stem}-{count}"
 }
 
 fn Writer.replace_log(edit self) {
