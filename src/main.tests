@@ -1148,8 +1148,10 @@ fn kill_with_batches() -> List<(Size, Text)> {
   stages
 }
 
+// The cut is synced, so that a power failure can't undo it.
 fn cut_log(to: Size) {
   write_file("farm/readings.log", contents_of("farm/readings.log")[..to])
+  main_host().run_function(() => io.sync("farm/readings.log"))
 }
 
 // Runs recover, which has to leave every file as it is.
@@ -1256,6 +1258,52 @@ test "recover changes nothing if the log is missing or too old, or the archive i
 
     remove_file("farm/readings.log")
     expect idle_recover() == failure(3, "the archive has sealed files, but no log")
+  })
+}
+
+test "whatever fails during a recover, running it again finishes it" with scenarios {
+  with_farm(() => {
+    cut_log(kill_with_batches()[2].0 + 1)
+    check_all_or_nothing("farm recover", reads: ["farm signals", "farm points a"])
+  })
+}
+
+test "whatever fails during a recover, the damaged log is kept whole" with scenarios {
+  with_farm(() => {
+    stages = kill_with_batches()
+    cut_log(stages[2].0 + 1)
+    damaged = contents_of("farm/readings.log")
+
+    _ = simulate(() => run_command("farm recover"))
+    expect [recovered + stages[2].1, "nothing to recover\n"].has(output("recover"))
+    power_loss()
+    expect output("signals") == stages[2].1
+    expect contents_of("farm/readings.log.damaged-1") == damaged
+    expect (read_file_bytes("farm/readings.log.damaged-2") else damaged) == damaged
+  })
+}
+
+test "recover and another command at once act as if one ran after the other" with scenarios {
+  other = each("recover", "ingest more.csv", "signals")
+  with_farm(() => {
+    cut_log(kill_with_batches()[2].0 + 1)
+    write_file("more.csv", batches().join(""))
+    check_concurrent("farm recover", "farm {other}", reads: ["farm signals"], busy: ["busy"])
+  })
+}
+
+test "a log that was saved earlier can be recovered" with scenarios {
+  scenarios.run(main, autostart: false, () => {
+    for (name, contents) in each(format_1, format_2) { write_file("farm/{name}", contents) }
+
+    // This is in the last batch but one.
+    var damaged = contents_of("farm/readings.log")
+    damaged[damaged.size - 50] ^= 1
+    write_file("farm/readings.log", damaged)
+
+    expect output("recover").contains("\na,1,5,1970-01-01T00:00:15Z,4\n")
+    expect output("ingest", peak) == "2 stored, 7 already held, 0 refused\n"
+    expect output("points a") == peak_points
   })
 }
 

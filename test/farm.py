@@ -1,6 +1,6 @@
 #!/usr/bin/env python3
-# Runs a farm of 2,000 inverters through the built program, once calmly and once with real kills,
-# and checks what it stored with arithmetic of its own.
+# Runs a farm of 2,000 inverters through the built program: calmly, with real kills, and with a log
+# that's cut and recovered. It checks what it stored with arithmetic of its own.
 import bisect, math, os, random, subprocess, time
 from datetime import datetime
 from fractions import Fraction
@@ -19,6 +19,10 @@ def run(*arguments, **options):
 
 def rows(*arguments):
     return [line.split(",") for line in run(*arguments).splitlines()[1:]]
+
+
+def seconds_of(text):
+    return int(datetime.fromisoformat(text.replace("Z", "+00:00")).timestamp())
 
 
 def make_readings():
@@ -58,7 +62,7 @@ def check_signal(name, readings):
         if note == "gap":
             before_gaps.append(points[-1][0])
         else:
-            points.append((int(datetime.fromisoformat(at.replace("Z", "+00:00")).timestamp()), Fraction(value)))
+            points.append((seconds_of(at), Fraction(value)))
     assert len(points) * 10 < len(readings), f"{name} kept {len(points)} points"
 
     for at, value in readings:
@@ -74,20 +78,41 @@ def check_signal(name, readings):
     assert abs(Fraction(energy) - truth) <= Fraction(bound) <= TOLERANCE * SECONDS / 3600, name
 
 
+def ingest_with_recovery(lines):
+    """Cuts a killed run's log in its batches, recovers, and sends just what that says to send."""
+    run("cut", "ingest", "--seal-lines", "1", input=b"".join(lines[:200_000]))
+    process = subprocess.Popen([PROGRAM, "cut", "ingest", "--ack"], stdin=subprocess.PIPE, stdout=subprocess.PIPE)
+    for sent in range(10_000, 200_001, 10_000):
+        process.stdin.write(b"".join(lines[190_000 + sent : 200_000 + sent]))
+        process.stdin.flush()
+        while int(process.stdout.readline().split()[-1]) < sent:
+            pass
+    process.kill()
+    process.wait()
+    os.truncate("cut/readings.log", os.path.getsize("cut/readings.log") * 3 // 4)
+
+    listed = [line.split(",") for line in run("cut", "recover").splitlines()[2:]]
+    latest = {name.encode(): seconds_of(at) for name, _, _, at, _ in listed}
+    resent = [line for line in lines if int(line.split(b",")[1]) > latest[line.split(b",")[0]]]
+    assert 200_000 < len(lines) - len(resent) < 400_000
+    assert run("cut", "ingest", input=b"".join(resent)) == f"{len(resent)} stored, 0 already held, 0 refused\n"
+
+
 lines, sampled = make_readings()
 with open("readings.csv", "wb") as file:
     file.writelines(lines)
-for archive in ["calm", "killed"]:
+for archive in ["calm", "killed", "cut"]:
     run(archive, "define", *NAMES, "--tolerance", str(TOLERANCE), "--max-gap", f"{MAX_GAP}s")
 
 assert run("calm", "ingest", "readings.csv") == f"{len(lines)} stored, 0 already held, 0 refused\n"
 ingest_with_kills(lines)
+ingest_with_recovery(lines)
 assert len(os.listdir("killed")) > 2, "the run with kills sealed too little"
 
-for archive in ["calm", "killed"]:
+for archive in ["calm", "killed", "cut"]:
     assert run(archive, "verify", "readings.csv") == f"{len(lines)} within tolerance, 0 not\n"
 assert run("killed", "ingest", "readings.csv") == f"0 stored, {len(lines)} already held, 0 refused\n"
-assert run("calm", "energy") == run("killed", "energy")
+assert run("calm", "energy") == run("killed", "energy") == run("cut", "energy")
 for name in SAMPLE:
-    assert run("calm", "points", name) == run("killed", "points", name)
+    assert run("calm", "points", name) == run("killed", "points", name) == run("cut", "points", name)
     check_signal(name, sampled[name])

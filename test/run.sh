@@ -55,3 +55,16 @@ signal,tolerance,max_gap_seconds,latest_time,latest_value
 inv-1,5,1200,2026-06-21T12:15:00Z,800
 inv-2,5,1200,,
 END
+
+echo 'nothing to recover' | expect_output recover
+
+# With its first byte changed, the log is refused, but it has lost nothing.
+"$PROGRAM" farm signals > signals
+printf X | dd of=farm/readings.log conv=notrunc 2> /dev/null
+cp farm/readings.log damaged
+{
+  echo 'recovered; readings after these were given up, so send them again:'
+  cat signals
+} | expect_output recover
+cmp damaged farm/readings.log.damaged-1
+expect_output signals < signals
