@@ -56,8 +56,8 @@ None.
 - A reading that isn't its signal's newest never changes a line. It counts as already held if the
   stored line is sure to stay within its tolerance, and otherwise it's refused.
 - A reading that could only be checked in a sealed file that's damaged, missing or unreadable is
-  refused, with the file's name. `ingest` carries on, and exits with 3 even if it refused other lines
-  too. It tries the file again within a second or so, in case it has been restored.
+  refused, with the file's name. `ingest` carries on, and exits with 3 even if it refused other
+  lines too. It tries the file again within a second or so, in case it has been restored.
 - A reading more than `--max-ahead` (5m) past the machine's clock is refused, since it would make
   all of its signal's later readings late. It may be stored when it's sent later, as an exception to
   rules 3 and 10.

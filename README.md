@@ -86,7 +86,7 @@ of each sealed file.
 To back up a live archive, copy the log first and then the sealed files. Check that `energy`, with no
 signal or period, exits with 0 on the copy, since that reads every line of every file. A tool that
 settles on the log's size before it reads, as tar does, can miss a batch that has just been
-acknowledged, and that copy counts as damaged.
+acknowledged, and that copy counts as damaged. Run `recover` on it, and check it again.
 
 To restore one, use an empty folder. Every command refuses a log that's two or more files behind the
 sealed files beside it, and says which to move away. That can also happen to a slow backup.
@@ -112,8 +112,8 @@ and no sealed file is changed. If `recover` is interrupted, run it again. If it 
 to recover`, it had finished, and `signals` prints the same list.
 
 **A damaged snapshot still needs a backup,** and so does a log that's missing or too old for the
-sealed files. `recover` then changes nothing, and exits with 3. A run that ends normally leaves a log
-with only a snapshot. Nor does `recover` check or mend the sealed files.
+sealed files. `recover` then changes nothing, and exits with 3. A run that ends normally leaves a
+log with only a snapshot. Nor does `recover` check or mend the sealed files.
 
 ## What's proved
 
@@ -129,7 +129,7 @@ src/drawing.stet, and src/guarantees.stet proves the rules of any run of those s
 
 **A kill and restart**
 - Whenever `ingest` acknowledges readings, it has written and synced a log that replays to exactly
-  the state in memory.
+  the state in memory. It has also called for each line that it refused to be named.
 - With a batch cut short after it, or with torn marks, that log gives the same state or is reported
   as damaged. That it isn't reported is only tested.
 - Sending the readings again, from where the log ends or from anywhere earlier, gives the same kept
@@ -140,8 +140,15 @@ src/drawing.stet, and src/guarantees.stet proves the rules of any run of those s
   once, and writes only through that.
 - Whatever has happened to a log, nothing that an intact mark covers is dropped as a torn write.
 
-These stop at the calls that write and read a file. They say what bytes are written and when they're
-synced, and not what a disk does in a crash, or that the same file is opened again.
+**Recovery**
+- No other command salvages a damaged log, and `recover` only writes if the log was refused.
+- If a log's snapshot and first batches are intact, and no whole batch comes next, `recover` saves
+  exactly the state after those, whatever has become of the rest. Sending the readings again then
+  goes as it does after a kill. This leaves out logs from before there were marks.
+- The damaged log is saved under another name, and synced, before it's replaced.
+
+The last two groups stop at the calls that write and read a file. They say what bytes are written
+and when they're synced, and not what a disk does in a crash, or that the same file is opened again.
 
 **The answers,** given the signal's lines that overlap the period, in order
 - A value, though it's rounded, is within the tolerance of any reading that its line is near, and
@@ -162,7 +169,11 @@ Finding those lines, and passing on the right period, tolerance and limit, is on
 - That commands can run at the same time, and that archives in each saved format can be read.
 - That no point is kept before it has to be, against a plain model.
 - That a stored reading which is sent again counts as already held. It's proved to change nothing.
-- Reading the input, `--max-ahead`, and the counts and line numbers that `ingest` prints.
+- Reading the input, `--max-ahead`, and the counts and line numbers that `ingest` prints, including
+  that each line which isn't stored or held counts as refused.
+- That a lost sealed file costs only the readings that need it, and that refusing those is quick.
+- That `recover` goes ahead when it should, what it prints, and that a second run finishes an
+  interrupted one. It's tried on logs that are cut or changed at each byte.
 - Finding a signal's lines among the files, and printing the answers in the right units. Generated
   runs with kills, resends and seals compare those with the model's.
 - That damage is reported, including a file or a batch from another place or another archive. That

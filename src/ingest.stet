@@ -24,8 +24,13 @@ pub fn run(edit writer: Writer, take feed: Feed, max_ahead: Duration, acknowledg
   claim before acknowledge(_, _) { last Writer.commit returned _ }
   claim if succeeds { writer.is_saved() }
 
+  // No acknowledgement gets ahead of a refusal.
+  claim before acknowledge(_, _) { are_refusals_named([]) }
+
   var tally = Tally {}, finder = Finder.new(), retried = Clock.monotonic()
   while feed.next_rows(writer.archive) is some(rows) {
+    invariant if acknowledges { are_refusals_named([]) }
+
     if Clock.monotonic() - retried >= retry_interval {
       finder.forget_blind_spots()
       retried = Clock.monotonic()
@@ -34,6 +39,8 @@ pub fn run(edit writer: Writer, take feed: Feed, max_ahead: Duration, acknowledg
     horizon = Clock.now() + max_ahead
     var refused_lines = List<Int>()
     for row in rows {
+      invariant if acknowledges { are_refusals_named(refused_lines) }
+
       outcome: Outcome = match row.content {
         :flawed(flaw) => :refused(flaw.message)
 
@@ -63,6 +70,13 @@ pub fn run(edit writer: Writer, take feed: Feed, max_ahead: Duration, acknowledg
 
   writer.checkpoint()
   tally
+}
+
+// Each line that has been refused so far has been named, unless it's one of these.
+spec fn are_refusals_named(waiting: [Int]) -> Bool {
+  every Tally.refuse(_, number, _) returned _ {
+    waiting.has(number) or any name_refused(named) returned _ { named.has(number) }
+  }
 }
 
 fn offer(edit writer: Writer, edit finder: Finder, reading: Reading) -> Outcome {

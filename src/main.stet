@@ -6,6 +6,7 @@ import ./arguments { Arguments, Command }
 import ./feed { Feed }
 import ./ingest
 import ./known_file { KnownFile }
+import ./log
 import ./queries
 import ./verify
 import ./writer { Writer }
@@ -58,6 +59,9 @@ const storage_failed: u8 = 3
 fn run(path: Path, command: Command) -> u8 {
   // A command stays with the folder that it first opened. `open_or_create` calls `open_to_edit`.
   claim io.Folder.open_to_read.calls.size + io.Folder.open_to_edit.calls.size <= 1
+
+  // No other command carries on from a damaged log.
+  claim if command is not :recover { log.salvage never called }
 
   match command {
     :define(names, options) => {

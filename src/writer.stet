@@ -3,6 +3,7 @@ import io
 import ./archive { Archive, Problem, Salvaged, log_name }
 import ./door { Settings }
 import ./drawing { Chart }
+import ./log
 import ./open_log { OpenLog }
 import ./sealed
 import ./state { Name, Reading, Signal }
@@ -39,6 +40,37 @@ pub fn Writer.open(path: Path, limits: Limits = Limits {}) -> Writer {
 // Replaces a damaged log with one that has what came before the damage. Returns none, and changes
 // nothing, if the log isn't damaged.
 pub fn Writer.recover(path: Path) -> Writer? {
+  claim never uses files except [
+    files.read,
+    open_folder,
+    take_lock,
+    io.Folder.sync,
+    keep_damaged_log,
+    Writer.replace_log,
+  ]
+
+  // Nothing is written unless the log was refused, and can be salvaged.
+  claim before keep_damaged_log(_, contents) {
+    (any log.replay(refused) returned none { refused == contents })
+      and any log.salvage(damaged) returned some(_) { damaged == contents }
+  }
+
+  // The damaged log isn't replaced until it has a durable copy.
+  claim before Writer.replace_log(_) {
+    any log.salvage(damaged) returned _ {
+      any io.Folder.save_new(_, _, contents, _, durable) returned _ {
+        durable and contents == damaged
+      }
+    }
+  }
+
+  // The new log has all that was salvaged.
+  claim if succeeds and result is some(writer) {
+    writer.is_saved() and any log.salvage(_) returned some(state) {
+      writer.chart() == Chart { ..state.chart(), generation: state.generation + 1 }
+    }
+  }
+
   folder = open_folder(path)
   lock = take_lock(folder)
 
