@@ -29,8 +29,6 @@ pub fn run(edit writer: Writer, take feed: Feed, max_ahead: Duration, acknowledg
 
   var tally = Tally {}, finder = Finder.new(), retried = Clock.monotonic()
   while feed.next_rows(writer.archive) is some(rows) {
-    invariant if acknowledges { are_refusals_named([]) }
-
     if Clock.monotonic() - retried >= retry_interval {
       finder.forget_blind_spots()
       retried = Clock.monotonic()
