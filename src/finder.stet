@@ -48,17 +48,9 @@ pub fn Finder.finished_line_at(edit self, archive: Archive, id: SignalId, time: 
       }
   }
 
-  unsealed = archive.state.signals[id].track.finished
-  if unsealed.first() is some(first) and first.from.time <= time { return search(unsealed, time) }
-
-  if @sealed_files != archive.state.sealed.size {
-    self = Finder { sealed_files: archive.state.sealed.size }
-  }
-
-  if not (@windows.get(id) is some(window) and window.period.has(time)) {
-    @windows[id] = read_window(archive, id, time)
-  }
-
+  @drop_if_outdated(archive)
+  if @lines_at_hand(archive, id, time) is some(lines) { return search(lines, time) }
+  @windows[id] = read_window(archive, id, time)
   search(@windows[id].lines, time)
 }
 
@@ -78,20 +70,37 @@ pub fn Finder.surviving_line_at(edit self, archive: Archive, id: SignalId, time:
       }
   }
 
+  @drop_if_outdated(archive)
+  if @lines_at_hand(archive, id, time) is some(lines) { return search(lines, time) }
   if @blind_spots.get(id)?.last_where(each => each.period.has(time)) is some(spot) { fail spot }
 
-  @finished_line_at(archive, id, time) catch _ {
-    @windows[id] = read_narrow_window(archive, id, time) catch spot {
+  @windows[id] = read_window(archive, id, time) catch _ {
+    read_narrow_window(archive, id, time) catch spot {
       @blind_spots.get_or_insert(id, []).push(spot)
       fail spot
     }
-
-    search(@windows[id].lines, time)
   }
+
+  search(@windows[id].lines, time)
 }
 
 // For when the files may have been restored.
 pub fn Finder.forget_blind_spots(edit self) { @blind_spots.clear() }
+
+fn Finder.drop_if_outdated(edit self, archive: Archive) {
+  if @sealed_files != archive.state.sealed.size {
+    self = Finder { sealed_files: archive.state.sealed.size }
+  }
+}
+
+// The finished lines to search for this time, or none if they'd have to be read. It's inline
+// because every resent reading comes this way.
+inline fn Finder.lines_at_hand(self, archive: Archive, id: SignalId, time: Time) -> [Line]? {
+  unsealed = archive.state.signals[id].track.finished
+  if unsealed.first() is some(first) and first.from.time <= time { return unsealed[..] }
+  window = try @windows.get(id)
+  if window.period.has(time) { window.lines[..] } else { none }
+}
 
 // Reads the first of the signal's sealed blocks that doesn't end before the time. The window starts
 // just after the earlier blocks, so that it serves for the whole of a gap.
