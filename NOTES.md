@@ -1,7 +1,10 @@
 # Notes
 
 ## Open questions
-None.
+- Should a row be `final` when a default `--from` or `--to` cut it short? It is, if it meets the
+  ticket's rule. Its figures for those two times never change, but the defaults move when any signal
+  gets an earlier or a later reading, so the same command may then print a longer period in its
+  place. For billing, give both ends.
 
 ## Rules that must always hold
 1. Every reading that was accepted lies within its signal's tolerance of the stored line, exactly.
@@ -15,6 +18,10 @@ None.
 9. Only `recover` gives up saved readings, and never one from before the damage.
 10. After `recover`, sending the readings again gives the same kept points as an undamaged run.
 11. Every reading that an acknowledgement covers is safe on disk, or was named as refused before it.
+12. A report's periods run from `--from` to `--to` with no hole and no overlap, whatever the clocks
+    do, and none has zero length.
+13. A signal's row that's marked final never changes, whatever is ingested or sealed later.
+14. In every row of a report, the energy of the original readings is within the error bound.
 
 ## Other rules
 - An outage is a silence between two readings of a signal that's longer than its `max-gap`. An
@@ -68,3 +75,14 @@ None.
 - Being exactly at a limit isn't being above it, and an outage ends a stretch.
 - A question may see readings that are written but not acknowledged yet. One that meets a damaged
   file stops there, as `verify` does, so its output is incomplete unless it exits with 0.
+- A reading that starts a signal, or follows an outage, is kept at once, so it makes the rows that
+  end by then final.
+- A row that's final only because of unacknowledged readings reopens if a power failure loses them.
+  A `(total)` row can change even if it's final, when a signal that it would include is defined.
+- If the clocks go back across midnight, the repeated time belongs to the new day. A date that a
+  zone skipped starts and ends at the same instant, and has no period.
+- `report` compares `--from` and `--to` as instants, so `--from 2026-06-02 --to 2026-06-01` are
+  equal. A date whose start or end would be outside 1970 to 9999 in UTC is a bad request.
+- A zone's name is case-sensitive, and a fixed offset is `+HH:MM` or `-HH:MM`, up to 23:59.
+- RFC 3339 can't show an offset's seconds, as Liberia had until 1972, or a local year of 10000. Such
+  a time is printed with its offset cut to whole minutes, or in UTC, and is still the exact instant.
