@@ -11,7 +11,7 @@ const doubled_area_per_hour = 2 * 3_600_000
 
 // Adds up one signal's lines.
 pub type Meter {
-  period: Period,
+  pub readonly period: Period,
   tolerance: Tolerance,
   least: i128 = 0,
   most: i128 = 0,

@@ -1,0 +1,32 @@
+// One signal's energy and peak in each of a report's periods, from one pass over its lines.
+import ./energy { Meter }
+import ./lines { Line }
+import ./units { Period, Tolerance, Value }
+
+pub type Row {
+  pub readonly meter: Meter,
+  pub readonly peak: Value? = none,  // None if the whole period is a gap.
+}
+
+fn Row.add(edit self, line: Line) {
+  @meter.add(line)
+  part = line.period().within(@meter.period) else return
+  highest = line.value_at(if line.from.value < line.to.value { part.to } else { part.from })
+  @peak = max(@peak else highest, highest)
+}
+
+pub type Ledger { pub readonly rows: List<Row> }
+
+// Each period has to start where the one before it ends.
+pub fn Ledger.new(periods: [Period], tolerance: Tolerance) -> Ledger {
+  Ledger { rows: periods.map(period => Row { meter: Meter.new(period, tolerance) }) }
+}
+
+// Adds the line to each row that it overlaps, even if that's only at one end.
+pub fn Ledger.add(edit self, line: Line) {
+  var at = @rows.partition_point(row => row.meter.period.to < line.from.time)
+  while at < @rows.size and @rows[at].meter.period.from <= line.to.time {
+    @rows[at].add(line)
+    at += 1
+  }
+}
