@@ -17,6 +17,8 @@ pub type Problem =
   | busy
   | damaged(file: Text)
   | unknown_signal(Text)
+  | no_match(prefix: Text)
+  | too_many_periods
   | redefined(Text)
 
 pub type Archive {

@@ -1,6 +1,9 @@
 // The command line. The comments on these types are its --help.
 import cli
+import time { Date }
+import ./calendar { Calendar, Step }
 import ./door { Settings }
+import ./yields { Request }
 import ./state { Name }
 import ./units { Period, Time, Value, max_time, parse_time, parse_value, time_text, value_text }
 import ./writer { Limits }
@@ -17,6 +20,7 @@ pub type Command =
   | points(signal: Text, During)  // list the kept points and the gaps
   | value(signal: Text, times: Instants)  // give the value at each time
   | energy(signals: List<Text>, During)  // give the energy and its error bound; by default, of all
+  | report(signals: List<Text>, Report)  // give the yield by local period; NAME* is a prefix
   | above(signal: Text, limit: Amount, During)  // list the stretches spent above a limit
   | verify(file: cli.File?)  // check readings against the stored lines
   | signals  // list the signals, with the latest reading of each
@@ -57,6 +61,86 @@ pub During is cli.Cli { from as "--from TIME", to as "--to TIME" }
 
 pub fn During.period(self) -> Period {
   Period { from: @from?.time else 0, to: @to?.time else max_time }
+}
+
+pub data Report {
+  step: StepName,   // 5m, 10m, 15m, 30m, hour, day or month
+  zone: ZoneName?,  // an IANA name, or an offset such as +05:30; by default, UTC
+  from: Bound?,     // a time, or the start of a local date; by default, the archive's first
+  to: Bound?,       // a time, or the end of a local date; by default, the archive's latest
+  totals: Bool,     // print only the (total) rows
+}
+  where is_time(start(from, zone)), "--from must be from 1970 to 9999, in UTC",
+    is_time(end(to, zone)), "--to must be from 1970 to 9999, in UTC",
+    (start(from, zone) else 0) <= (end(to, zone) else max_time), "--from is after --to"
+
+pub Report is cli.Cli {
+  step as "--by STEP", zone as "--zone ZONE", from as "--from TIME", to as "--to TIME"
+}
+
+pub fn Report.request(self) -> Request {
+  Request {
+    calendar: calendar_of(@zone),
+    step: @step.step,
+    from: start(@from, @zone).map(at => Time(at)),
+    to: end(@to, @zone).map(at => Time(at)),
+    only_totals: @totals,
+  }
+}
+
+fn calendar_of(zone: ZoneName?) -> Calendar { zone?.calendar else Calendar.utc() }
+
+fn start(from: Bound?, zone: ZoneName?) -> Int? {
+  match try from {
+    :instant(at) => at
+    :date(date) => calendar_of(zone).start_of(date)
+  }
+}
+
+fn end(to: Bound?, zone: ZoneName?) -> Int? {
+  match try to {
+    :instant(at) => at
+    :date(date) => calendar_of(zone).end_of(date)
+  }
+}
+
+fn is_time(given: Int?) -> Bool {
+  if given is some(at) { 0 <= at <= max_time } else { true }
+}
+
+pub data StepName { step: Step }
+
+pub StepName is Shown, FromText {
+  misfit = "must be a step of 5m, 10m, 15m, 30m, hour, day or month"
+  fn text(self) -> Text { @step.word }
+  fn read(text: Str) -> StepName? {
+    StepName { step: try Step.all.first_where(step => step.word == text) }
+  }
+}
+
+pub data ZoneName { name: Text, calendar: Calendar }
+
+pub ZoneName is Shown, FromText {
+  misfit = "must be a known time zone such as Europe/Madrid, or an offset such as +05:30"
+  fn text(self) -> Text { @name }
+  fn read(text: Str) -> ZoneName? { ZoneName { name: text, calendar: try Calendar.named(text) } }
+}
+
+pub type Bound = instant(Time) | date(Date)
+
+pub Bound is Shown, FromText {
+  misfit = "must be a date that exists, or RFC 3339 or seconds since 1970, in whole milliseconds, from 1970 to 9999"
+
+  fn text(self) -> Text {
+    match self {
+      :instant(at) => time_text(at)
+      :date(date) => "{date}"
+    }
+  }
+
+  fn read(text: Str) -> Bound? {
+    if Date.parse(text) is some(date) { :date(date) } else { :instant(try parse_time(text)) }
+  }
 }
 
 pub data Instant { time: Time }

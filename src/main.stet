@@ -10,6 +10,7 @@ import ./log
 import ./queries
 import ./verify
 import ./writer { Writer }
+import ./yields
 
 // Nothing changes a file in a way that the claims about the log and about sealing don't cover.
 claim never uses files except [
@@ -92,6 +93,7 @@ fn run(path: Path, command: Command) -> u8 {
     :energy(names, during) => {
       queries.print_energy(Archive.open(path), names, during.from?.time, during.to?.time)
     }
+    :report(names, options) => yields.print_report(Archive.open(path), names, options.request())
     :above(name, limit, during) => {
       queries.print_stretches(Archive.open(path), name, limit.value, during.period())
     }
@@ -111,6 +113,8 @@ fn report(problem: Problem) -> u8 {
     :no_archive =>
       io.report(bad_request, "historian: there's no archive there; define a signal to create one")
     :unknown_signal(name) => io.report(bad_request, "historian: no signal is named {name}")
+    :no_match(prefix) => io.report(bad_request, "historian: no signal begins with {prefix}")
+    :too_many_periods => io.report(bad_request, "historian: that's more than a million periods")
     :redefined(name) => io.report(bad_request, "historian: {name} already has other settings")
     :lost_log => io.report(storage_failed, "historian: the archive has sealed files, but no log")
     :lost_snapshot => io.report(

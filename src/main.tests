@@ -1325,3 +1325,179 @@ test "two commands at once act as if one ran after the other" with scenarios {
     check_concurrent(first.arguments, second.arguments, reads: reads, busy: ["busy"])
   })
 }
+
+// Readings around the changes of the clocks in Santiago and in Madrid.
+const autumn = """
+  west/1,2026-09-05T16:00:00Z,-30
+  west/1,2026-09-06T08:00:00Z,-14
+  west/1,2026-09-06T16:00:00Z,-54
+  west/1,2026-09-30T20:00:00Z,60
+  west/1,2026-10-01T12:00:00Z,60
+  east/1,2026-10-23T22:00:00Z,100
+  east/1,2026-10-24T22:00:00Z,100
+  east/1,2026-10-25T00:00:00Z,100
+  east/1,2026-10-25T02:00:00Z,500
+  east/1,2026-10-25T23:00:00Z,500
+  east/1,2026-10-26T11:00:00Z,500
+  east/2,2026-10-24T10:00:00Z,0
+  east/2,2026-10-24T12:00:00Z,600
+  east/2,2026-10-24T14:00:00Z,0
+  east/2,2026-10-26T10:00:00Z,40
+
+  """
+
+fn with_autumn(scene: fn()) {
+  scenarios.run(main, autostart: false, () => {
+    _ = output("define east/2 east/1 west/1 --tolerance 2 --max-gap 24h")
+    expect output("ingest", autumn) == "15 stored, 0 already held, 0 refused\n"
+    if each(false, true) { _ = output("seal") }
+    scene()
+  })
+}
+
+test "a daily report has each chosen signal once, and then their totals" with scenarios {
+  with_autumn(() => {
+    printed =
+      output("report east/1 east/* --by day --zone Europe/Madrid --from 2026-10-24 --to 2026-10-26")
+    expect printed == """
+      signal,from,to,energy,error_bound,covered_seconds,missing_seconds,peak,final
+      east/1,2026-10-24T00:00:00+02:00,2026-10-25T00:00:00+02:00,2400,48,86400,0,100,yes
+      east/1,2026-10-25T00:00:00+02:00,2026-10-26T00:00:00+01:00,11300,50,90000,0,500,no
+      east/1,2026-10-26T00:00:00+01:00,2026-10-27T00:00:00+01:00,6000,24,43200,43200,500,no
+      east/2,2026-10-24T00:00:00+02:00,2026-10-25T00:00:00+02:00,1200,8,14400,72000,600,yes
+      east/2,2026-10-25T00:00:00+02:00,2026-10-26T00:00:00+01:00,0,0,0,90000,,yes
+      east/2,2026-10-26T00:00:00+01:00,2026-10-27T00:00:00+01:00,0,0,0,86400,40,no
+      (total),2026-10-24T00:00:00+02:00,2026-10-25T00:00:00+02:00,3600,56,100800,72000,,yes
+      (total),2026-10-25T00:00:00+02:00,2026-10-26T00:00:00+01:00,11300,50,90000,90000,,no
+      (total),2026-10-26T00:00:00+01:00,2026-10-27T00:00:00+01:00,6000,24,43200,129600,,no
+
+      """
+  })
+}
+
+test "an hourly report has both of a repeated hour, and is cut short at its ends" with scenarios {
+  with_autumn(() => {
+    printed = output(
+      "report east/1 --by hour --zone Europe/Madrid --from 2026-10-24T23:30:00Z --to 2026-10-25T03:15:00+01:00"
+    )
+    expect printed == """
+      signal,from,to,energy,error_bound,covered_seconds,missing_seconds,peak,final
+      east/1,2026-10-25T01:30:00+02:00,2026-10-25T02:00:00+02:00,50,1,1800,0,100,yes
+      east/1,2026-10-25T02:00:00+02:00,2026-10-25T02:00:00+01:00,200,2,3600,0,300,yes
+      east/1,2026-10-25T02:00:00+01:00,2026-10-25T03:00:00+01:00,400,2,3600,0,500,yes
+      east/1,2026-10-25T03:00:00+01:00,2026-10-25T03:15:00+01:00,125,0.5,900,0,500,no
+
+      """
+  })
+}
+
+test "a day starts when the calendar reaches it, and one chosen signal has no total"
+    with scenarios {
+  with_autumn(() => {
+    printed =
+      output("report west/* --by day --zone America/Santiago --from 2026-09-05 --to 2026-09-06")
+    expect printed == """
+      signal,from,to,energy,error_bound,covered_seconds,missing_seconds,peak,final
+      west/1,2026-09-05T00:00:00-04:00,2026-09-06T01:00:00-03:00,-288,24,43200,43200,-18,yes
+      west/1,2026-09-06T01:00:00-03:00,2026-09-07T00:00:00-03:00,-336,24,43200,39600,-14,yes
+
+      """
+  })
+}
+
+test "a report is in UTC by default, and covers the whole archive" with scenarios {
+  with_autumn(() => {
+    printed = output("report --by month --totals")
+    expect printed == """
+      signal,from,to,energy,error_bound,covered_seconds,missing_seconds,peak,final
+      (total),2026-09-05T16:00:00Z,2026-10-01T00:00:00Z,-384,56,100800,6465600,,no
+      (total),2026-10-01T00:00:00Z,2026-10-26T11:00:00Z,21620,154,277200,6321600,,no
+
+      """
+  })
+}
+
+test "steps are counted from local midnight" with scenarios {
+  with_autumn(() => {
+    printed = output(
+      "report east/2 --by 30m --zone +05:45 --from 2026-10-24T11:30:00Z --to 2026-10-24T12:45:00Z"
+    )
+    expect printed == """
+      signal,from,to,energy,error_bound,covered_seconds,missing_seconds,peak,final
+      east/2,2026-10-24T17:15:00+05:45,2026-10-24T17:30:00+05:45,121.875,0.5,900,0,525,yes
+      east/2,2026-10-24T17:30:00+05:45,2026-10-24T18:00:00+05:45,281.25,1,1800,0,600,yes
+      east/2,2026-10-24T18:00:00+05:45,2026-10-24T18:30:00+05:45,225,1,1800,0,525,yes
+
+      """
+  })
+}
+
+// The first column of a report that has one period.
+fn reported(arguments: Str) -> List<Text> {
+  rows("report {arguments} --by day --from 0 --to 1").map(row => "{row.cut(',').0}")
+}
+
+test "signals are reported in the order that they're chosen, and else as defined" with scenarios {
+  with_autumn(() => {
+    expect reported("") == ["east/2", "east/1", "west/1", "(total)"]
+    expect reported("*") == reported("")
+    expect reported("west/1 * east/2") == ["west/1", "east/2", "east/1", "(total)"]
+    expect reported("east/1 east/1* east/1") == ["east/1"]
+    expect reported("east/1 --totals") == ["(total)"]
+    expect run_command("farm energy east/*").exit_code == 2
+  })
+}
+
+test "a report of a whole archive has a total, even if there's only one signal" with scenarios {
+  scenarios.run(main, autostart: false, () => {
+    _ = output("define a --tolerance 1")
+    expect reported("") == ["a", "(total)"] and reported("*") == ["a"]
+  })
+}
+
+const report_header =
+  "signal,from,to,energy,error_bound,covered_seconds,missing_seconds,peak,final\n"
+
+test "a report of no time has only its header" with scenarios {
+  with_farm(() => {
+    expect output("report --by day {each("", "--from 2026-06-01", "--to 5")}") == report_header
+    _ = output("ingest", peak)
+    ends = each(
+      "--from 3 --to 3",
+      "--from 18",
+      "--from 2026-06-02 --to 2026-06-01",
+      "--from 2011-12-30 --to 2011-12-30 --zone Pacific/Apia",
+    )
+    expect output("report --by day {ends}") == report_header
+  })
+}
+
+test "a bad request for a report says why, and prints nothing else" with scenarios {
+  with_farm(() => {
+    (arguments, reason) = each(
+      ("", "--by"),
+      ("--by week", "step"),
+      ("--by five_minutes", "step"),
+      ("a --by day --zone Europe/Madird", "zone"),
+      ("--by day --zone +24:00", "zone"),
+      ("a c --by day", "no signal is named c"),
+      ("a *b --by day", "no signal is named"),
+      ("a c* --by day", "no signal begins with c"),
+      ("--by day --from 2026-02-29", "date"),
+      ("--by day --to 2026-13-01", "date"),
+      ("--by day --from 2 --to 1", "--from is after --to"),
+      ("--by day --from 2026-06-03 --to 2026-06-01", "--from is after --to"),
+      (
+        "--by day --zone -08:00 --from 2026-06-01 --to 2026-06-01T07:59:59Z",
+        "--from is after --to",
+      ),
+      ("--by day --zone +01:00 --from 1970-01-01", "--from must be from 1970"),
+      ("--by day --to 9999-12-31", "--to must be from 1970 to 9999"),
+      ("--by day --to 1969-12-30", "--to must be from 1970"),
+      ("--by 5m --from 0 --to 300000000.001", "more than a million periods"),
+    )
+    outcome = run_command("farm report {arguments}")
+    expect (outcome.exit_code, outcome.stdout) == (2, "")
+    expect outcome.stderr.contains(reason)
+  })
+}

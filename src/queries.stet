@@ -60,16 +60,16 @@ pub fn print_energy(archive: Archive, names: [Text], from: Time?, to: Time?) {
   for id in ids {
     var meter = Meter.new(period, all[id].track.settings.tolerance)
     archive.each_line(id, period, line => meter.add(line))
-    Console.print(energy_row(all[id].name, meter.energy()))
+    Console.print("{all[id].name},{energy_columns(meter.energy())}")
     total = total.plus(meter.energy())
   }
 
-  if names.is_empty() or ids.size > 1 { Console.print(energy_row("(total)", total)) }
+  if names.is_empty() or ids.size > 1 { Console.print("(total),{energy_columns(total)}") }
 }
 
-fn energy_row(name: Str, energy: Energy) -> Text {
+pub fn energy_columns(energy: Energy) -> Text {
   amounts = "{value_text(energy.estimate)},{value_text(energy.error_bound)}"
-  "{name},{amounts},{seconds_text(energy.covered)},{seconds_text(energy.missing)}"
+  "{amounts},{seconds_text(energy.covered)},{seconds_text(energy.missing)}"
 }
 
 pub fn print_stretches(archive: Archive, name: Str, limit: Value, period: Period) {

@@ -42,6 +42,11 @@ pub fn Track.start(self) -> Time? { @finished.first()?.from.time else @door?.lin
 
 pub fn Track.latest(self) -> Point? { @door?.line.to }
 
+// Whether there's a kept point at or after this time. The last one is where the open line starts.
+pub fn Track.is_final_at(self, time: Time) -> Bool {
+  @door is some(door) and door.line.from.time >= time
+}
+
 pub fn Track.is_new(self, time: Time) -> Bool {
   if @latest() is some(latest) { time > latest.time } else { true }
 }

@@ -1,0 +1,74 @@
+// The report of each signal's yield, and of their total, by local period.
+import ./archive { Archive, Problem }
+import ./calendar { Calendar, Step }
+import ./energy { Energy }
+import ./ledger { Ledger }
+import ./queries { energy_columns }
+import ./state { SignalId }
+import ./units { Time, value_text }
+
+const max_periods = 1_000_000
+
+pub data Request { calendar: Calendar, step: Step, from: Time?, to: Time?, only_totals: Bool }
+
+data Total { energy: Energy = Energy {}, is_final: Bool = true }
+
+pub fn print_report(archive: Archive, names: [Text], request: Request) {
+  ids = choose(archive, names)
+  whole = archive.state.period_between(request.from, request.to)
+  calendar = request.calendar
+  periods = calendar.split(whole, request.step, max_periods) else fail Problem.too_many_periods
+  times = periods.map(period => "{calendar.time_text(period.from)},{calendar.time_text(period.to)}")
+
+  Console.print("signal,from,to,energy,error_bound,covered_seconds,missing_seconds,peak,final")
+  var totals = List.filled(periods.size, Total {})
+  for id in ids {
+    signal = archive.state.signals[id]
+    var ledger = Ledger.new(periods, signal.track.settings.tolerance)
+    archive.each_line(id, whole, line => ledger.add(line))
+    for at, row in ledger.rows {
+      (energy, is_final) = (row.meter.energy(), signal.track.is_final_at(periods[at].to))
+      if not request.only_totals {
+        print_row(signal.name, times[at], energy, row.peak, is_final)
+      }
+
+      edit total = totals[at]
+      total = Total { energy: total.energy.plus(energy), is_final: total.is_final and is_final }
+    }
+  }
+
+  if request.only_totals or names.is_empty() or ids.size > 1 {
+    for at, total in totals {
+      print_row("(total)", times[at], total.energy, none, total.is_final)
+    }
+  }
+}
+
+// The signals that the names stand for, each in its first place.
+fn choose(archive: Archive, names: [Text]) -> List<SignalId> {
+  if names.is_empty() { return beginning_with(archive, "") }
+  var ids = Set<SignalId>()
+  for name in names {
+    if name.strip_suffix("*") is some(prefix) {
+      found = beginning_with(archive, prefix)
+      if found.is_empty() { fail Problem.no_match(prefix) }
+      ids.extend(found)
+    } else {
+      ids.add(archive.id_of(name))
+    }
+  }
+
+  ids.keys()
+}
+
+fn beginning_with(archive: Archive, prefix: Str) -> List<SignalId> {
+  all = archive.state.signals
+  List.filled_by(all.size, id => Size(id)).filter(id => all[id].name.starts_with(prefix))
+}
+
+fn print_row(name: Str, times: Str, energy: Energy, peak: Int?, is_final: Bool) {
+  peak_text = peak.map(value => value_text(value)) else ""
+  Console.print(
+    "{name},{times},{energy_columns(energy)},{peak_text},{if is_final { "yes" } else { "no" }}"
+  )
+}
