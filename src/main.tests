@@ -13,7 +13,7 @@ import ./model { Walk, model_lines }
 import ./sealed
 import ./state { Reading }
 import ./stretches { Stretches }
-import ./units { Period, seconds_text, time_text, value_text }
+import ./units { Period, parse_time, parse_value, seconds_text, time_text, value_text }
 
 // What a command on the archive "farm" prints. It has to succeed.
 fn output(arguments: Str, input: Str = "") -> Text {
@@ -1499,5 +1499,146 @@ test "a bad request for a report says why, and prints nothing else" with scenari
     outcome = run_command("farm report {arguments}")
     expect (outcome.exit_code, outcome.stdout) == (2, "")
     expect outcome.stderr.contains(reason)
+  })
+}
+
+fn fields(row: Str) -> List<Text> { row.split(',').map(field => "{field}") }
+
+const minute = 60_000
+
+// A walk's readings, a minute to each of its milliseconds, so that they fill several periods.
+fn slow_lines(name: Str, walk: Walk) -> List<Text> {
+  whole_readings(walk).map(at => reading_line(name, Point { ..at, time: at.time * minute }))
+}
+
+fn define_slow(name: Str, walk: Walk) {
+  _ = output("define {name} --tolerance {walk.tolerance} --max-gap {walk.max_gap}m")
+}
+
+// The row that the other questions give for the signal, between these whole minutes.
+fn row_by_hand(name: Str, from: Int, to: Int) -> Text {
+  energy = rows("energy {name} --from {from * 60} --to {to * 60}")[0].cut(',').1 else ""
+
+  // Every line starts and ends on a whole minute, so its highest value is on one too.
+  times = List.filled_by(to - from + 1, at => "{(from + at) * 60}")
+  values = rows("value {name} {times.join(" ")}").filter_map(row => parse_value(fields(row)[1]))
+  highest = values.max().map(value => value_text(value)) else ""
+
+  kept = rows("points {name}").filter(row => row.ends_with(","))
+  is_final = kept.any(row => parse_time(fields(row)[0]) is some(at) and at >= to * minute)
+  ends = "{time_text(from * minute)},{time_text(to * minute)}"
+  "{name},{ends},{energy},{highest},{if is_final { "yes" } else { "no" }}"
+}
+
+test "every row of a report is what energy, value and points say of its period" (
+  c: ShortWalk,
+  d: ShortWalk,
+  per_run: RunLength,
+  from: Early,
+  length: Early,
+) with scenarios {
+  set_time_limit(120s)
+  with_farm(() => {
+    for (name, walk) in [("c", c), ("d", d)] {
+      define_slow(name, walk)
+      for part in slow_lines(name, walk).chunks(per_run + 5) {
+        _ = output("ingest --seal-lines 3", part.join(""))
+      }
+    }
+
+    var of_c = List<Text>(), of_d = List<Text>(), totals = List<Text>(), start: Int = from
+    for end in from + 1..=from + length {
+      if end % 10 != 0 and end != from + length { continue }
+      (row_c, row_d) = (row_by_hand("c", start, end), row_by_hand("d", start, end))
+      sums = rows("energy c d --from {start * 60} --to {end * 60}")[2].cut(',').1 else ""
+      final = if row_c.ends_with("yes") and row_d.ends_with("yes") { "yes" } else { "no" }
+      totals.push("(total),{time_text(start * minute)},{time_text(end * minute)},{sums},,{final}")
+      of_c.push(row_c)
+      of_d.push(row_d)
+      start = end
+    }
+
+    request = "report d c --by 10m --from {from * 60} --to {(from + length) * 60}"
+    expect rows(request) == of_d + of_c + totals
+    expect rows("{request} --totals") == totals
+  })
+}
+
+test "a final row never changes, whatever is ingested or sealed later" (
+  walk: ShortWalk,
+  per_run: RunLength,
+) with scenarios {
+  set_time_limit(120s)
+  with_farm(() => {
+    define_slow("c", walk)
+    var settled = List<Text>()
+    for run, part in slow_lines("c", walk).chunks(per_run).list() {
+      // The last line is late, and far from anything that's stored.
+      _ = run_command("farm ingest", input: part.join("") + "c,0,1000\n")
+      if run % 3 == 1 { _ = output("seal") }
+      now = rows("report c --by 5m --from 0 --to 7200")
+      expect now[..settled.size] == settled
+      settled = now.filter(row => row.ends_with("yes"))
+    }
+  })
+}
+
+test "a row stays open until the next turning point, and recover can reopen it" with scenarios {
+  with_farm(() => {
+    process = acknowledged(["a,298,0", "a,300,0", "a,302,0"])
+    request = "report a --by 5m --from 298 --to 300"
+    row = "a,1970-01-01T00:04:58Z,1970-01-01T00:05:00Z,0,0.000556,2,0,0"
+    expect rows(request) == ["{row},no"]
+
+    size = contents_of("farm/readings.log").size
+    process.type_text("a,303,50\n")
+    expect becomes_true(1s, () => process.stdout().ends_with("saved through line 4\n"))
+    expect rows(request) == ["{row},yes"]
+
+    process.signal(:kill)
+    cut_log(size)
+    _ = output("recover")
+    expect rows(request) == ["{row},no"]
+  })
+}
+
+test "a report changes nothing, and stops at a damaged file only if it needs it" with scenarios {
+  with_farm(() => {
+    _ = output("ingest --seal-lines 1", peak)
+    before = files_in_farm()
+    _ = output("report --by 5m")
+    expect files_in_farm() == before
+
+    write_file("farm/000001.lines", "not a sealed file\n")
+    expect run_command("farm report --by 5m {each("", "--totals")}")
+      == CommandResult { ..failure(3, "000001.lines is damaged"), stdout: report_header }
+    expect rows("report a --by 5m --from 15").size == 1
+  })
+}
+
+test "a report during an ingest that seals sees the archive as it was after some batch"
+    with scenarios {
+  with_farm(() => {
+    _ = output("define twin --tolerance 1")
+    readings = ["1,0", "2,100", "3,0", "4,200", "5,0"]
+    request = "--by 5m --from 0 --to 3"
+    possible = readings.map(reading => {
+      _ = output("ingest", "twin,{reading}\n")
+      output("report twin {request}").replace("twin", "a")
+    })
+
+    writer = acknowledged(["a,{readings[0]}"], "farm ingest --log-bytes 1 --seal-lines 1")
+    reader = simulate(only: [], () => {
+      process = start_command("farm report a {request}")
+      for reading in readings[1..] {
+        writer.type_text("a,{reading}\n")
+        wait(100ms)
+      }
+
+      _ = process.wait_for_exit(1m)
+      process
+    })
+
+    expect reader.stderr() == "" and possible.has(reader.stdout())
   })
 }
