@@ -47,10 +47,44 @@ pub fn Calendar.end_of(self, date: Date) -> Int {
   if date.plus_days(1) is some(next) { @start_of(next) } else { @start_of(date) + 24 * 60 * minute }
 }
 
+// The parts run from one end of the whole to the other, each starting where the last one ended.
+pub spec fn fills(parts: [Period], whole: Period) -> Bool {
+  (parts.first()?.from else whole.to) == whole.from
+    and (parts.last()?.to else whole.from) == whole.to
+    and (every part in parts { whole.from <= part.from < part.to <= whole.to })
+    and every i in 1..parts.size { parts[i - 1].to == parts[i].from }
+}
+
 // Cuts the period wherever a step starts. Returns none if that makes more than `limit` parts.
 pub fn Calendar.split(self, whole: Period, step: Step, limit: Size) -> List<Period>? {
+  claim if result is some(parts) { fills(parts, whole) and parts.size <= limit }
+
+  // There's no hole: each millisecond is in a part.
+  claim if result is some(parts) {
+    every at in whole.from..whole.to {
+      any part in parts { part.from <= at < part.to }
+    }
+  }
+
+  // There's no overlap, even between parts that aren't neighbors.
+  claim if result is some(parts) {
+    every j in 0..parts.size {
+      every i in 0..j { parts[i].to <= parts[j].from }
+    }
+  }
+
   var parts = List<Period>(), from = whole.from
   while from < whole.to {
+    invariant whole.from <= from <= whole.to and parts.size <= limit
+    invariant fills(parts, Period { from: whole.from, to: from })
+    invariant every at in whole.from..from {
+      any part in parts { part.from <= at < part.to }
+    }
+
+    invariant every j in 0..parts.size {
+      every i in 0..j { parts[i].to <= parts[j].from }
+    }
+
     if parts.size == limit { return none }
     to = min(@next_start(step, from), whole.to)
     parts.push(Period { from, to })
@@ -61,6 +95,8 @@ pub fn Calendar.split(self, whole: Period, step: Step, limit: Size) -> List<Peri
 }
 
 fn Calendar.next_start(self, step: Step, after: Time) -> Int {
+  claim result > after
+
   if step.length is some(length) { return @next_multiple(length, after) }
 
   // If the clocks have gone back across midnight, the date that they show has already ended.
@@ -75,8 +111,13 @@ fn Calendar.next_start(self, step: Step, after: Time) -> Int {
 
 // The next instant at which the clocks show a whole number of these lengths since midnight.
 fn Calendar.next_multiple(self, length: Int, after: Time) -> Int {
+  require length > 0
+  claim result > after
+
   var from = after + 1
   loop {
+    invariant from > after
+
     found = from + (-from - @offset_at(from)).floor_mod(length)
     change = @zone.next_change(Moment.from_ms(from))?.ms() else return found
     if found < change { return found }
