@@ -12,11 +12,11 @@ const doubled_area_per_hour = 2 * 3_600_000
 // Adds up one signal's lines.
 pub type Meter {
   pub readonly period: Period,
-  tolerance: Tolerance,
+  pub readonly tolerance: Tolerance,
   least: i128 = 0,
   most: i128 = 0,
   covered: Int = 0,
-  added: ProofOnly<List<Line>> = proof_only([]),
+  pub readonly added: ProofOnly<List<Line>> = proof_only([]),
 }
   claim Totals { least: @least, most: @most, covered: @covered }
     == totals(@added, @period, @tolerance)

@@ -42,8 +42,33 @@ pub fn Line.height_at(self, time: Time) -> (i128, Int) {
 }
 
 // The height, rounded to the nearest millionth.
+pub spec fn Line.rounded_height(self, time: Int) -> Int {
+  opaque
+  (2 * @scaled_height(time) + @scale()).floor_div(2 * @scale())
+}
+
+pub proof fn ends_are_exact(line: Line) {
+  claim line.rounded_height(line.from.time) == line.from.value
+  claim line.rounded_height(line.to.time) == line.to.value
+
+  prove line.scaled_height(line.from.time) == line.from.value * line.scale()
+  prove line.scaled_height(line.to.time) == line.to.value * line.scale()
+}
+
+pub proof fn rounding_keeps_order(line: Line, earlier: Int, later: Int) {
+  require earlier <= later
+  claim if line.from.value < line.to.value {
+    line.rounded_height(earlier) <= line.rounded_height(later)
+  } else {
+    line.rounded_height(earlier) >= line.rounded_height(later)
+  }
+
+  mul_monotonic(earlier, later, (line.to.value - line.from.value).abs())
+}
+
 pub fn Line.value_at(self, time: Time) -> Value {
   require @covers(time)
+  claim result == @rounded_height(time)
   claim -@scale() <= 2 * (result * @scale() - @scaled_height(time)) <= @scale()
 
   // Rounding never takes the answer outside a reading's tolerance.

@@ -27,7 +27,7 @@ pub fn print_report(archive: Archive, names: [Text], request: Request) {
     var ledger = Ledger.new(periods, signal.track.settings.tolerance)
     archive.each_line(id, whole, line => ledger.add(line))
     for at, row in ledger.rows {
-      (energy, is_final) = (row.meter.energy(), signal.track.is_final_at(periods[at].to))
+      (energy, is_final) = (ledger.energy(at), signal.track.is_final_at(periods[at].to))
       if not request.only_totals {
         print_row(signal.name, times[at], energy, row.peak, is_final)
       }
