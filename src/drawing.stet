@@ -19,6 +19,10 @@ pub spec fn Drawing.accepts(self, reading: Point) -> Bool {
   if @door is some(door) { reading.time > door.line.to.time } else { true }
 }
 
+pub spec fn Drawing.is_final_at(self, time: Int) -> Bool {
+  @door is some(door) and time <= door.line.from.time
+}
+
 // A line is near this reading: a finished one, or the open one however far the door swings.
 pub spec fn Drawing.holds(self, reading: Point) -> Bool {
   (@door is some(door) and door.holds(reading, @settings.tolerance))

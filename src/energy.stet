@@ -2,7 +2,8 @@
 part true_energy
 
 import ./door { Settings }
-import ./guarantees { drawn, is_in_order }
+import ./drawing { Drawing }
+import ./guarantees { drawn, is_in_order, kept_for_good }
 import ./lines { Line, Point }
 import ./units { Millis, Period, Tolerance }
 

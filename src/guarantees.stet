@@ -73,6 +73,19 @@ pub proof fn held_for_good(drawing: Drawing, reading: Point, later: [Point]) {
   if later.size > 0 { held_for_good(drawing, reading, later[..later.size - 1]) }
 }
 
+// Whatever follows, the finished lines stay, and the others start at the last kept point or later.
+pub proof fn kept_for_good(drawing: Drawing, kept: Point, later: [Point]) {
+  require drawing.door is some(door) and door.line.from == kept
+
+  spec found = drawing.after_all(later).lines()
+  spec count = drawing.finished.size
+  claim drawing.after_all(later).is_final_at(kept.time)
+  claim count < found.size and found[..count] == drawing.finished and found[count].from == kept
+  claim every i in count..found.size { found[i].from == kept or kept.time < found[i].from.time }
+
+  if later.size > 0 { kept_for_good(drawing, kept, later[..later.size - 1]) }
+}
+
 // A run is killed with some of its readings in the log, and the sender starts again from there or
 // from anywhere earlier. That ends just as an uninterrupted run does.
 pub proof fn restart_changes_nothing(

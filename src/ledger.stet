@@ -1,7 +1,8 @@
 // One signal's energy and peak in each of a report's periods, from one pass over its lines.
 import ./door { Settings }
-import ./energy { Energy, Meter, true_area, true_time }
-import ./guarantees { drawn, is_in_order }
+import ./drawing { Drawing }
+import ./energy { Energy, Meter, final_energy_stays, true_area, true_time }
+import ./guarantees { drawn, is_in_order, kept_for_good }
 import ./lines { Line, Point, ends_are_exact, rounding_keeps_order }
 import ./units { Millis, Period, Tolerance, Value }
 
@@ -158,4 +159,56 @@ proof fn none_is_left_out(found: [Line], whole: Period, part: Period) {
   claim overlapping(overlapping(found, whole), part) == overlapping(found, part)
 
   if found.size > 0 { none_is_left_out(found[..found.size - 1], whole, part) }
+}
+
+// A final row stays final, and has the same figures, whatever readings follow. Sealing makes no
+// difference to the lines or the door, by `sealing_changes_nothing`.
+pub proof fn final_rows_never_change(drawing: Drawing, later: [Point], before: Row, after: Row) {
+  spec period = before.meter.period
+  spec found = drawing.after_all(later).lines()
+
+  require drawing.is_final_at(period.to)
+  require after.meter.period == period, after.meter.tolerance == before.meter.tolerance
+  require before.meter.added == overlapping(drawing.lines(), period)
+  require after.meter.added == overlapping(found, period)
+
+  claim drawing.after_all(later).is_final_at(period.to)
+  claim after.meter.energy() == before.meter.energy()
+  claim after.peak == before.peak
+
+  final_energy_stays(drawing, later, before.meter, after.meter)
+  if drawing.door is some(door) {
+    kept_for_good(drawing, door.line.from, later)
+    peak_is_no_lower(before, drawing.lines(), after, found, drawing.finished.size)
+    peak_is_no_lower(after, found, before, drawing.lines(), drawing.finished.size)
+  }
+}
+
+// The lines are the same up to a kept point that's at or after the period's end.
+proof fn peak_is_no_lower(row: Row, found: [Line], other: Row, others: [Line], count: Int) {
+  spec period = row.meter.period
+
+  require other.meter.period == period
+  require row.meter.added == overlapping(found, period)
+  require other.meter.added == overlapping(others, period)
+  require 0 <= count < found.size, count < others.size, found[..count] == others[..count]
+
+  spec kept = others[count].from
+
+  require period.to <= kept.time
+  require every i in count..found.size { found[i].from == kept or kept.time < found[i].from.time }
+
+  claim if row.peak is some(peak) { other.peak is some(higher) and peak <= higher }
+
+  ends_are_exact(others[count])
+  prove every i in 0..found.size {
+    every time: Int {
+      if is_during(found[i], period, time) {
+        other.peak is some(higher) and found[i].rounded_height(time) <= higher
+      }
+    }
+  } by {
+    ends_are_exact(found[i])
+    prove if found[i].period().overlaps(period) { other.meter.added.has(others[min(i, count)]) }
+  }
 }

@@ -44,6 +44,13 @@ pub fn Track.latest(self) -> Point? { @door?.line.to }
 
 // Whether there's a kept point at or after this time. The last one is where the open line starts.
 pub fn Track.is_final_at(self, time: Time) -> Bool {
+  claim result == @drawing().is_final_at(time)
+
+  // A line starts at a kept point, so the end of the open one doesn't count.
+  claim if result {
+    any line in @drawing().lines() { time <= line.from.time }
+  }
+
   @door is some(door) and door.line.from.time >= time
 }
 

@@ -284,3 +284,35 @@ proof fn others_have_no_share(found: [Line], period: Period, tolerance: Toleranc
     others_have_no_share(found[..found.size - 1], period, tolerance)
   }
 }
+
+// Once a point is kept at or after a period's end, no reading changes that period's energy.
+pub proof fn final_energy_stays(drawing: Drawing, later: [Point], before: Meter, after: Meter) {
+  spec period = before.period
+  spec found = drawing.after_all(later).lines()
+
+  require drawing.is_final_at(period.to)
+  require after.period == period, after.tolerance == before.tolerance
+  require before.added == drawing.lines().filter(line => line.period().overlaps(period))
+  require after.added == found.filter(line => line.period().overlaps(period))
+
+  claim after.energy() == before.energy()
+
+  if drawing.door is some(door) { kept_for_good(drawing, door.line.from, later) }
+  others_have_no_share(drawing.lines(), period, before.tolerance)
+  others_have_no_share(found, period, before.tolerance)
+  later_ones_have_no_share(drawing.lines(), drawing.finished.size, period, before.tolerance)
+  later_ones_have_no_share(found, drawing.finished.size, period, before.tolerance)
+  prove after.least == before.least
+    and after.most == before.most
+    and after.covered == before.covered
+}
+
+proof fn later_ones_have_no_share(found: [Line], count: Int, period: Period, tolerance: Tolerance) {
+  require 0 <= count <= found.size
+  require every i in count..found.size { period.to <= found[i].from.time }
+  claim totals(found, period, tolerance) == totals(found[..count], period, tolerance)
+
+  if found.size > count {
+    later_ones_have_no_share(found[..found.size - 1], count, period, tolerance)
+  }
+}
