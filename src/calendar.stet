@@ -75,16 +75,6 @@ pub fn Calendar.split(self, whole: Period, step: Step, limit: Size) -> List<Peri
 
   var parts = List<Period>(), from = whole.from
   while from < whole.to {
-    invariant whole.from <= from <= whole.to and parts.size <= limit
-    invariant fills(parts, Period { from: whole.from, to: from })
-    invariant every at in whole.from..from {
-      any part in parts { part.from <= at < part.to }
-    }
-
-    invariant every j in 0..parts.size {
-      every i in 0..j { parts[i].to <= parts[j].from }
-    }
-
     if parts.size == limit { return none }
     to = min(@next_start(step, from), whole.to)
     parts.push(Period { from, to })

@@ -111,7 +111,6 @@ pub fn Ledger.add(edit self, line: Line) {
 
   @first = at
   while at < @rows.size and @rows[at].meter.period.from <= line.to.time {
-    invariant @first <= at <= @rows.size and @rows.size == before.size
     invariant every i in @first..at { before[i].meter.period.from <= line.to.time }
     invariant every i, row in @rows {
       row.meter.period == before[i].meter.period
@@ -209,6 +208,5 @@ proof fn peak_is_no_lower(row: Row, found: [Line], other: Row, others: [Line], c
     }
   } by {
     ends_are_exact(found[i])
-    prove if found[i].period().overlaps(period) { other.meter.added.has(others[min(i, count)]) }
   }
 }

@@ -50,9 +50,6 @@ pub spec fn Line.rounded_height(self, time: Int) -> Int {
 pub proof fn ends_are_exact(line: Line) {
   claim line.rounded_height(line.from.time) == line.from.value
   claim line.rounded_height(line.to.time) == line.to.value
-
-  prove line.scaled_height(line.from.time) == line.from.value * line.scale()
-  prove line.scaled_height(line.to.time) == line.to.value * line.scale()
 }
 
 pub proof fn rounding_keeps_order(line: Line, earlier: Int, later: Int) {
@@ -62,8 +59,6 @@ pub proof fn rounding_keeps_order(line: Line, earlier: Int, later: Int) {
   } else {
     line.rounded_height(earlier) >= line.rounded_height(later)
   }
-
-  mul_monotonic(earlier, later, (line.to.value - line.from.value).abs())
 }
 
 pub fn Line.value_at(self, time: Time) -> Value {

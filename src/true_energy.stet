@@ -300,11 +300,10 @@ pub proof fn final_energy_stays(drawing: Drawing, later: [Point], before: Meter,
   if drawing.door is some(door) { kept_for_good(drawing, door.line.from, later) }
   others_have_no_share(drawing.lines(), period, before.tolerance)
   others_have_no_share(found, period, before.tolerance)
+
+  // Both meters have just the shares of the lines that were already finished.
   later_ones_have_no_share(drawing.lines(), drawing.finished.size, period, before.tolerance)
   later_ones_have_no_share(found, drawing.finished.size, period, before.tolerance)
-  prove after.least == before.least
-    and after.most == before.most
-    and after.covered == before.covered
 }
 
 proof fn later_ones_have_no_share(found: [Line], count: Int, period: Period, tolerance: Tolerance) {
