@@ -75,6 +75,38 @@ On a small machine, `ingest` took 17 s and 44 MB for 72 million readings: 5,000 
 hours, on smooth curves with a little noise. Their 1.9 GB of CSV became 7 MB, and the whole farm's
 energy took 0.07 s.
 
+## Reporting the yield
+
+`report` gives each signal's energy and peak in every local `5m`, `10m`, `15m`, `30m`, `hour`, `day`
+or `month`.
+
+```console
+$ ./historian farm report inv-1 --by day --zone Europe/Madrid --from 2026-06-20 --to 2026-06-21
+signal,from,to,energy,error_bound,covered_seconds,missing_seconds,peak,final
+inv-1,2026-06-20T00:00:00+02:00,2026-06-21T00:00:00+02:00,0,0,0,86400,,yes
+inv-1,2026-06-21T00:00:00+02:00,2026-06-22T00:00:00+02:00,1825,5,3600,82800,3000,no
+```
+
+- **`--zone`** is an IANA name or an offset such as `-08:00`, and is UTC by default. The zones' rules
+  are built in, so if a country changes its own, build the program again with a newer Stet. A day
+  may have 23 or 25 hours. A repeated hour gives two periods, and a skipped one none.
+- **`--from` and `--to`** take a time, or a local date, which is then included whole. They cut the
+  first and last periods short, and there may be up to a million periods. For billing, give both,
+  since the defaults are the archive's first and latest readings, which move.
+- **Signals** may be chosen by prefix, as in `'east/*'`, and no name means all. With no name or
+  several signals, a `(total)` row for each period follows. `--totals` prints only those.
+- **The figures** are what `energy` prints for that period. `peak` is the greatest `value` in it,
+  both ends included, and is empty if it's all a gap.
+- **A row is `final`** once its signal has a kept point at or after its end. Nothing that's ingested
+  or sealed later changes it. A row may stay open until the signal's next turning point, often at
+  sunrise, since a flat night is one line. `seal` doesn't close it. **Giving up saved readings can
+  reopen one,** as `recover` or restoring a backup does. So can a power failure that loses readings
+  which a running `ingest` hadn't yet acknowledged.
+
+With 14 million readings from 5,000 inverters, a month by day took 0.44 s, and its `energy` 0.40 s.
+With 9 million from 2,000, a year's daily totals took 0.32 s, against 0.24 s. Each signal's period
+costs a little even if it's empty: 100 signals in a million periods took 29 s and 257 MB.
+
 ## The files
 
 `readings.log` has a snapshot, with every signal's door and its unsealed lines, and then the raw
@@ -162,6 +194,18 @@ and when they're synced, and not what a disk does in a crash, or that the same f
 
 Finding those lines, and passing on the right period, tolerance and limit, is only tested.
 
+**A report,** given the signal's lines that overlap it
+- The periods run from its start to its end with no hole and no overlap, whatever the clocks do, and
+  none has zero length. Where they're cut is only tested.
+- Each row adds up just the lines that `energy` would. The original readings' energy is within its
+  bound, and the covered and missing times are exact.
+- The peak is the greatest rounded value of those lines at any millisecond of the period, and
+  there's none just if they cover none of it.
+- Once a signal has a kept point at or after a period's end, it always has, and no later reading
+  changes that period's energy, bound, times or peak.
+
+Finding those lines, and printing each row with its own signal, times and `final`, is only tested.
+
 ## What's only tested
 
 - That the files survive a real crash. A simulation tries kills, power failures and a failing disk
@@ -176,6 +220,8 @@ Finding those lines, and passing on the right period, tolerance and limit, is on
   interrupted one. It's tried on logs that are cut or changed at each byte.
 - Finding a signal's lines among the files, and printing the answers in the right units. Generated
   runs with kills, resends and seals compare those with the model's.
+- Where a report's periods start, against a model that watches the clock and against Python's time
+  zones. Also its dates, its limit on periods, its choice of signals and its `(total)` rows.
 - That damage is reported, including a file or a batch from another place or another archive. That
   rests on 32-bit checksums, which are checked on every read. NOTES.md has the exceptions.
 - That a log which is missing, or older than the sealed files, is reported.

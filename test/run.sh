@@ -45,6 +45,12 @@ signal,energy,error_bound,covered_seconds,missing_seconds
 inv-1,1825,5,3600,7200
 END
 
+expect_output report inv-1 --by day --zone Europe/Madrid --from 2026-06-20 --to 2026-06-21 <<END
+signal,from,to,energy,error_bound,covered_seconds,missing_seconds,peak,final
+inv-1,2026-06-20T00:00:00+02:00,2026-06-21T00:00:00+02:00,0,0,0,86400,,yes
+inv-1,2026-06-21T00:00:00+02:00,2026-06-22T00:00:00+02:00,1825,5,3600,82800,3000,no
+END
+
 expect_output above inv-1 2500 <<END
 from,to,seconds
 2026-06-21T10:22:30.001Z,2026-06-21T10:37:29.999Z,899.998
