@@ -1,13 +1,13 @@
 # Notes
 
 ## Open questions
-- Should a row be `final` when a default `--from` or `--to` cut it short? It is, if it meets the
-  ticket's rule. Its figures for those two times never change, but the defaults move when any signal
-  gets an earlier or a later reading, so the same command may then print a longer period in its
-  place. For billing, give both ends.
+- Should a signal whose tolerance is 0 take a value that isn't a whole number of millionths? It
+  doesn't: the reading would become the latest point, rounded, and the line would then miss it,
+  against rule 1. So `ingest` refuses it and says why. A tolerance of 0.000001 takes every value.
 
 ## Rules that must always hold
 1. Every reading that was accepted lies within its signal's tolerance of the stored line, exactly.
+   Here and in rules 5 and 14, a reading is its value as it was written, with all of its digits.
 2. No line crosses an outage, and there's no gap where there was no outage.
 3. A kill and restart gives the same kept points as an uninterrupted run.
 4. A reading that was reported as saved is never lost, even if the power fails.
@@ -56,7 +56,13 @@
   `define` fails as busy.
 - `ingest` reports each line that it refuses, and carries on. It skips blank lines and the header
   `signal,time,value`.
-- A time or a value with too many places is refused, and never rounded.
+- A time, a tolerance or a limit with too many places is refused, and never rounded.
+- A reading's value may have any number of places, and any exponent. A point has the nearest
+  millionth, and an exact half goes away from zero. `verify`, the limit of a trillion and the test
+  for already held all go by the value as it was written.
+- A line stays within the tolerance of the millionths on both sides of a stored reading. So it may
+  end early if it would come within a millionth of missing one that has more places.
+- A row that a default `--from` or `--to` cut short may be final, since it names its own two times.
 - A leap second counts as the second after it, so a reading at that next second is late.
 - A last line with no newline is refused, since a sender that died may have cut its number short.
   `--ack` names it, and no acknowledgement covers it.
