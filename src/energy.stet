@@ -3,6 +3,7 @@ part true_energy
 
 import ./door { Settings }
 import ./drawing { Drawing }
+import ./fractions { Fraction, bounds_add_up, scaled, unscaled }
 import ./guarantees { drawn, is_in_order, kept_for_good }
 import ./lines { Line, Point }
 import ./units { Millis, Period, Tolerance }

@@ -1,17 +1,6 @@
 // The energy of the original readings, and the proof that a Meter's range has it.
 part of energy
 
-pub spec data Fraction { top: Int, bottom: Int } where bottom > 0
-
-pub spec fn Fraction.plus(self, other: Fraction) -> Fraction {
-  Fraction { top: @top * other.bottom + other.top * @bottom, bottom: @bottom * other.bottom }
-}
-
-// It's from `least / scale` to `most / scale`.
-spec fn Fraction.is_between(self, least: Int, most: Int, scale: Int) -> Bool {
-  least * @bottom <= @top * scale <= most * @bottom
-}
-
 // The exact area, doubled, under straight lines through the readings, with outages left out.
 pub spec fn true_area(readings: [Point], max_gap: Int, period: Period) -> Fraction {
   if readings.size < 2 { return Fraction { top: 0, bottom: 1 } }
@@ -251,29 +240,6 @@ proof fn areas_add_up(line: Line, first: Period, second: Period, raised_by: Int)
   require first.to == second.from
   claim scaled_area(line, first, raised_by) + scaled_area(line, second, raised_by)
     == scaled_area(line, Period { from: first.from, to: second.to }, raised_by)
-}
-
-proof fn bounds_add_up(
-  a: Fraction,
-  a_least: Int,
-  a_most: Int,
-  b: Fraction,
-  b_least: Int,
-  b_most: Int,
-  scale: Int,
-) {
-  require a.is_between(a_least, a_most, scale), b.is_between(b_least, b_most, scale)
-  claim a.plus(b).is_between(a_least + b_least, a_most + b_most, scale)
-}
-
-proof fn scaled(area: Fraction, least: Int, most: Int, scale: Int) {
-  require area.is_between(least, most, 1), scale > 0
-  claim area.is_between(least * scale, most * scale, scale)
-}
-
-proof fn unscaled(area: Fraction, least: Int, most: Int, scale: Int, low: Int, high: Int) {
-  require area.is_between(least, most, scale), scale > 0, low * scale <= least, most <= high * scale
-  claim area.is_between(low, high, 1)
 }
 
 proof fn others_have_no_share(found: [Line], period: Period, tolerance: Tolerance) {

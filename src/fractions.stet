@@ -1,0 +1,35 @@
+// Exact fractions, for proofs.
+
+pub spec data Fraction { top: Int, bottom: Int } where bottom > 0
+
+pub spec fn Fraction.plus(self, other: Fraction) -> Fraction {
+  Fraction { top: @top * other.bottom + other.top * @bottom, bottom: @bottom * other.bottom }
+}
+
+// It's from `least / scale` to `most / scale`.
+pub spec fn Fraction.is_between(self, least: Int, most: Int, scale: Int) -> Bool {
+  least * @bottom <= @top * scale <= most * @bottom
+}
+
+pub proof fn bounds_add_up(
+  a: Fraction,
+  a_least: Int,
+  a_most: Int,
+  b: Fraction,
+  b_least: Int,
+  b_most: Int,
+  scale: Int,
+) {
+  require a.is_between(a_least, a_most, scale), b.is_between(b_least, b_most, scale)
+  claim a.plus(b).is_between(a_least + b_least, a_most + b_most, scale)
+}
+
+pub proof fn scaled(area: Fraction, least: Int, most: Int, scale: Int) {
+  require area.is_between(least, most, 1), scale > 0
+  claim area.is_between(least * scale, most * scale, scale)
+}
+
+pub proof fn unscaled(area: Fraction, least: Int, most: Int, scale: Int, low: Int, high: Int) {
+  require area.is_between(least, most, scale), scale > 0, low * scale <= least, most <= high * scale
+  claim area.is_between(low, high, 1)
+}
