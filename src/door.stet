@@ -4,8 +4,11 @@
 // the hinge allows a range of slopes, those that pass within its tolerance, and the door is the
 // range that they all allow. The line moves on to a new reading only if its slope would then be
 // inside the door. Slopes are fractions, compared by cross-multiplying, so nothing is rounded.
+//
+// A reading that's between two millionths allows only the slopes that are near both, so the line is
+// near it whatever its other digits were.
 import bytes { Bytes }
-import ./lines { Line, Point }
+import ./lines { Line, Original, Point, Rounded }
 import ./units { Millis, Tolerance, max_value }
 
 pub data Settings {
@@ -31,12 +34,15 @@ pub fn Door.new(first: Point) -> Door {
 }
 
 // Moves on to the next reading, and returns the line that this finishes, if any.
-pub fn Door.add(edit self, reading: Point, settings: Settings) -> Line? {
-  require reading.time > @line.to.time
+pub fn Door.add(edit self, reading: Rounded, settings: Settings) -> Line? {
+  require reading.point.time > @line.to.time, reading.fits(settings.tolerance)
 
   // The new reading is held, and an earlier one stays held until a line near it is finished.
-  claim @holds(reading, settings.tolerance)
-  claim every earlier: Point {
+  claim every original: Original {
+    if reading.spans(original) { @holds(original, settings.tolerance) }
+  }
+
+  claim every earlier: Original {
     if (old self).holds(earlier, settings.tolerance) {
       @holds(earlier, settings.tolerance)
         or (result is some(line) and line.passes_near(earlier, settings.tolerance))
@@ -44,21 +50,21 @@ pub fn Door.add(edit self, reading: Point, settings: Settings) -> Line? {
   }
 
   // The lines break at an outage, and nowhere else.
-  claim @line.to == reading
+  claim @line.to == reading.point
   claim if result is some(line) { line == old @line }
-  claim if reading.time - old @line.to.time > settings.max_gap {
-    result is not none and @line.from == reading
+  claim if reading.point.time - old @line.to.time > settings.max_gap {
+    result is not none and @line.from == reading.point
   } else {
     @line.from == if result is none { old @line.from } else { old @line.to }
   }
 
   open = @line
-  if reading.time - open.to.time > settings.max_gap {
-    self = Door.new(reading)
+  if reading.point.time - open.to.time > settings.max_gap {
+    self = Door.new(reading.point)
     return open
   }
 
-  longer = Line { from: open.from, to: reading }
+  longer = Line { from: open.from, to: reading.point }
   allowed = slopes_near(open.from, reading, settings.tolerance)
   slopes = @slopes else {
     self = Door { line: longer, slopes: allowed }
@@ -71,7 +77,7 @@ pub fn Door.add(edit self, reading: Point, settings: Settings) -> Line? {
   }
 
   self = Door {
-    line: Line { from: open.to, to: reading },
+    line: Line { from: open.to, to: reading.point },
     slopes: slopes_near(open.to, reading, settings.tolerance),
   }
 
@@ -79,8 +85,8 @@ pub fn Door.add(edit self, reading: Point, settings: Settings) -> Line? {
 }
 
 // The door after `add`, and what that returns, for claims to call.
-pub fn Door.after(self, reading: Point, settings: Settings) -> (Door, Line?) {
-  require reading.time > @line.to.time
+pub fn Door.after(self, reading: Rounded, settings: Settings) -> (Door, Line?) {
+  require reading.point.time > @line.to.time, reading.fits(settings.tolerance)
   claim never panics
   claim terminates
 
@@ -90,24 +96,31 @@ pub fn Door.after(self, reading: Point, settings: Settings) -> (Door, Line?) {
 }
 
 // Whether the open line is near this reading, and will be however far the door swings.
-pub fn Door.holds(self, reading: Point, tolerance: Tolerance) -> Bool {
+pub fn Door.holds(self, reading: Original, tolerance: Tolerance) -> Bool {
   claim if result { @line.passes_near(reading, tolerance) }
 
-  hinge = @line.from
-  if reading.time == hinge.time { return (reading.value - hinge.value).abs() <= tolerance }
   if not @line.covers(reading.time) { return false }
-  slopes = @slopes else panic("a line with a length has slopes")
-  allowed = slopes_near(hinge, reading, tolerance)
-  allowed.low.is_at_most(slopes.low) and slopes.high.is_at_most(allowed.high)
+  Slopes { low, high } = @slopes else return @line.is_near(reading, tolerance)
+  hinge = @line.from
+  wait = reading.time - hinge.time
+  reading.value.times(low.run).1 <= low.scaled_height(hinge.value + tolerance, wait)
+    and high.scaled_height(hinge.value - tolerance, wait) <= reading.value.times(high.run).0
 }
 
-// The slopes of the lines from the hinge that pass within the tolerance of the reading.
-fn slopes_near(hinge: Point, reading: Point, tolerance: Tolerance) -> Slopes {
-  require hinge.time < reading.time
+// The height that it reaches this long after the start, multiplied by its run.
+fn Slope.scaled_height(self, start: Int, wait: Millis) -> i128 {
+  i128(start) * @run + i128(@rise) * wait
+}
 
-  rise = reading.value - hinge.value
-  run = reading.time - hinge.time
-  Slopes { low: Slope { rise: rise - tolerance, run }, high: Slope { rise: rise + tolerance, run } }
+// The slopes of the lines from the hinge that are sure to pass within the tolerance of the reading.
+fn slopes_near(hinge: Point, reading: Rounded, tolerance: Tolerance) -> Slopes {
+  require hinge.time < reading.point.time
+
+  run = reading.point.time - hinge.time
+  Slopes {
+    low: Slope { rise: reading.ceiling() - tolerance - hinge.value, run },
+    high: Slope { rise: reading.floor() + tolerance - hinge.value, run },
+  }
 }
 
 fn is_inside(line: Line, slopes: Slopes) -> Bool {

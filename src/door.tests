@@ -4,7 +4,10 @@ import ./units { max_time, max_value }
 fn kept_times(values: [Int], tolerance: Tolerance) -> List<Int> {
   var door = Door.new(Point { time: 0, value: values[0] }), times: List<Int> = [0]
   for time in 1..values.size {
-    finished = door.add(Point { time, value: values[time] }, Settings { tolerance, max_gap: 1 })
+    finished = door.add(
+      Rounded { point: Point { time, value: values[time] } },
+      Settings { tolerance, max_gap: 1 },
+    )
     if finished is some(line) { times.push(line.to.time) }
   }
 
@@ -30,16 +33,17 @@ test "a silence is an outage once it's longer than the limit" {
   (a, b, c) =
     (Point { time: 0, value: 1 }, Point { time: 10, value: 1 }, Point { time: 21, value: 1 })
   var door = Door.new(a)
-  expect door.add(b, settings) is none
-  expect door.add(c, settings) == Line { from: a, to: b }
+  expect door.add(Rounded { point: b }, settings) is none
+  expect door.add(Rounded { point: c }, settings) == Line { from: a, to: b }
   expect door.line == Line { from: c, to: c }
 }
 
 test "the largest times, values and tolerances don't overflow" {
   settings = Settings { tolerance: each(0, max_value), max_gap: max_time }
   var door = Door.new(Point { time: 0, value: -max_value })
-  _ = door.add(Point { time: max_time - 1, value: max_value }, settings)
-  expect door.add(Point { time: max_time, value: -max_value }, settings) is not none
+  _ = door.add(Rounded { point: Point { time: max_time - 1, value: max_value } }, settings)
+  expect door.add(Rounded { point: Point { time: max_time, value: -max_value } }, settings)
+    is not none
 }
 
 test "a smooth day of a reading a second needs few points" {

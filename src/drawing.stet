@@ -1,7 +1,7 @@
 // What readings do to a signal and to a whole archive, for proofs. The functions that take readings
 // claim to do exactly this, and guarantees.stet proves the rules of it.
 import ./door { Door, Settings }
-import ./lines { Line, Point }
+import ./lines { Line, Original, Rounded }
 import ./state { Reading, SealedFile }
 
 // All that's in a Track.
@@ -15,8 +15,9 @@ pub spec fn Drawing.lines(self) -> List<Line> {
   if @door is some(door) { @finished + [door.line] } else { @finished }
 }
 
-pub spec fn Drawing.accepts(self, reading: Point) -> Bool {
-  if @door is some(door) { reading.time > door.line.to.time } else { true }
+pub spec fn Drawing.accepts(self, reading: Rounded) -> Bool {
+  reading.fits(@settings.tolerance)
+    and if @door is some(door) { reading.point.time > door.line.to.time } else { true }
 }
 
 pub spec fn Drawing.is_final_at(self, time: Int) -> Bool {
@@ -24,25 +25,28 @@ pub spec fn Drawing.is_final_at(self, time: Int) -> Bool {
 }
 
 // A line is near this reading: a finished one, or the open one however far the door swings.
-pub spec fn Drawing.holds(self, reading: Point) -> Bool {
+pub spec fn Drawing.holds(self, reading: Original) -> Bool {
   (@door is some(door) and door.holds(reading, @settings.tolerance))
     or any line in @finished { line.passes_near(reading, @settings.tolerance) }
 }
 
-pub spec fn Drawing.after(self, reading: Point) -> Drawing {
-  claim if @accepts(reading) { result.holds(reading) }
-  claim every earlier: Point {
+pub spec fn Drawing.after(self, reading: Rounded) -> Drawing {
+  claim every original: Original {
+    if @accepts(reading) and reading.spans(original) { result.holds(original) }
+  }
+
+  claim every earlier: Original {
     if @holds(earlier) { result.holds(earlier) }
   }
 
   if not @accepts(reading) { return self }
-  door = @door else return Drawing { ..self, door: Door.new(reading) }
+  door = @door else return Drawing { ..self, door: Door.new(reading.point) }
   (next, ended) = door.after(reading, @settings)
   finished = if ended is some(line) { @finished + [line] } else { @finished }
   Drawing { ..self, finished, door: next }
 }
 
-pub spec fn Drawing.after_all(self, readings: [Point]) -> Drawing {
+pub spec fn Drawing.after_all(self, readings: [Rounded]) -> Drawing {
   claim result.settings == @settings
 
   last = readings.last() else return self
@@ -60,13 +64,16 @@ pub spec data Chart {
 }
 
 pub spec fn Chart.accepts(self, reading: Reading) -> Bool {
-  @drawings.get(reading.signal) is some(drawing) and drawing.accepts(reading.point)
+  @drawings.get(reading.signal) is some(drawing) and drawing.accepts(reading.rounded())
 }
 
 // A reading goes to its own signal, and nothing else changes.
 pub spec fn Chart.after(self, reading: Reading) -> Chart {
   drawing = @drawings.get(reading.signal) else return self
-  Chart { ..self, drawings: @drawings.with_item_at(reading.signal, drawing.after(reading.point)) }
+  Chart {
+    ..self,
+    drawings: @drawings.with_item_at(reading.signal, drawing.after(reading.rounded())),
+  }
 }
 
 pub spec fn Chart.after_all(self, readings: [Reading]) -> Chart {

@@ -4,8 +4,8 @@ part true_energy
 import ./door { Settings }
 import ./drawing { Drawing }
 import ./fractions { Fraction, bounds_add_up, scaled, unscaled }
-import ./guarantees { drawn, is_in_order, kept_for_good }
-import ./lines { Line, Point }
+import ./guarantees { are_storable, drawn, kept_for_good }
+import ./lines { Line, Original, Rounded }
 import ./units { Millis, Period, Tolerance }
 
 // Areas are in millionths times milliseconds, and doubled, so that a trapezoid's is a whole number.
@@ -56,9 +56,10 @@ pub fn Meter.add(edit self, line: Line) {
 pub fn Meter.energy(self) -> Energy {
   // Given the lines that some readings are stored as, or those that overlap the period, the
   // readings' own energy is within the bound, and the times are theirs.
-  claim every readings: List<Point>, max_gap: Millis {
+  claim every readings: List<Original>, max_gap: Millis {
     found = drawn(readings, Settings { tolerance: @tolerance, max_gap }).lines()
-    if is_in_order(readings) and @added == found.filter(line => line.period().overlaps(@period)) {
+    if are_storable(readings, @tolerance)
+        and @added == found.filter(line => line.period().overlaps(@period)) {
       result.has(true_area(readings, max_gap, @period))
         and result.covered == true_time(readings, max_gap, @period)
         and result.covered + result.missing == @period.length()
@@ -81,9 +82,10 @@ pub fn Meter.energy(self) -> Energy {
   most = ceil_div(@most, doubled_area_per_hour)
   estimate = (least + most).floor_div(2)
   missing = @period.length() - @covered
-  prove every readings: List<Point>, max_gap: Millis {
+  prove every readings: List<Original>, max_gap: Millis {
     found = drawn(readings, Settings { tolerance: @tolerance, max_gap }).lines()
-    if is_in_order(readings) and @added == found.filter(line => line.period().overlaps(@period)) {
+    if are_storable(readings, @tolerance)
+        and @added == found.filter(line => line.period().overlaps(@period)) {
       true_area(readings, max_gap, @period).is_between(
         (2 * estimate - most) * doubled_area_per_hour,
         most * doubled_area_per_hour,
@@ -176,27 +178,11 @@ fn ceil_div(n: i128, divisor: Int) -> i128 { -(-n).floor_div(divisor) }
 
 // Why that range is enough: if a line is near two readings, then at every time between them it's
 // within the tolerance of the straight line that joins them.
-pub proof fn near_between_readings(line: Line, joining: Line, time: Int, tolerance: Tolerance) {
+pub proof fn near_between_readings(line: Line, joining: Join, time: Int, tolerance: Tolerance) {
   require line.passes_near(joining.from, tolerance), line.passes_near(joining.to, tolerance)
   require joining.from.time <= time <= joining.to.time
-  claim (joining.scaled_height(time) - tolerance * joining.scale()) * line.scale()
-    <= line.scaled_height(time) * joining.scale()
-    <= (joining.scaled_height(time) + tolerance * joining.scale()) * line.scale()
 
-  // Each height is a weighted mean of those at the two readings.
-  (first, last) = (joining.from, joining.to)
-  (before, after) = (time - first.time, last.time - time)
-  (at_first, at_last) = (line.scaled_height(first.time), line.scaled_height(last.time))
-  if first.time < last.time {
-    prove line.scaled_height(time) * joining.scale() == at_first * after + at_last * before
-    prove joining.scaled_height(time) == first.value * after + last.value * before
-
-    // The line isn't too low at either reading, so it isn't between them.
-    mul_monotonic((first.value - tolerance) * line.scale(), at_first, after)
-    mul_monotonic((last.value - tolerance) * line.scale(), at_last, before)
-
-    // Nor is it too high.
-    mul_monotonic(at_first, (first.value + tolerance) * line.scale(), after)
-    mul_monotonic(at_last, (last.value + tolerance) * line.scale(), before)
-  }
+  spec room = tolerance * line.scale()
+  claim joining.height(time)
+    .is_between(line.scaled_height(time) - room, line.scaled_height(time) + room, line.scale())
 }

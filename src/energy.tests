@@ -1,4 +1,5 @@
 import ./door
+import ./lines { Point }
 import ./model { Walk }
 import ./runs { lines_through }
 import ./units { all_time, max_time, max_value }

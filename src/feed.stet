@@ -1,8 +1,9 @@
 // Readings as they come in, one `signal,time,value` on each line.
 import io
 import ./archive { Archive }
-import ./lines { Point }
-import ./state { Reading }
+import ./lines { Original }
+import ./numeral { Numeral }
+import ./state { SignalId }
 import ./units { parse_time, parse_value }
 
 const header = "signal,time,value"
@@ -19,7 +20,7 @@ pub table Flaw   | message: LogLine {
   unfinished     | "the line has no newline, so it may have been cut short"
 }
 
-pub type Content = reading(Reading) | flawed(Flaw)
+pub type Content = reading(SignalId, Original) | flawed(Flaw)
 pub data Row { line_number: Int, content: Content }
 
 pub type Feed { reader: io.Reader, pub readonly lines_read: Int = 0 }
@@ -68,5 +69,5 @@ fn parse(line: [u8], archive: Archive) -> Content {
   signal = archive.find(name.trim()) else return :flawed(:unknown_signal)
   time = parse_time(time_field.trim()) else return :flawed(:bad_time)
   value = parse_value(value_field.trim()) else return :flawed(:bad_value)
-  :reading(Reading { signal, point: Point { time, value } })
+  :reading(signal, Original { time, value: Numeral { millionths: value } })
 }

@@ -6,6 +6,20 @@ pub spec fn Fraction.plus(self, other: Fraction) -> Fraction {
   Fraction { top: @top * other.bottom + other.top * @bottom, bottom: @bottom * other.bottom }
 }
 
+pub spec fn Fraction.plus_whole(self, whole: Int) -> Fraction {
+  Fraction { top: @top + whole * @bottom, bottom: @bottom }
+}
+
+pub spec fn Fraction.times(self, factor: Int) -> Fraction {
+  Fraction { top: @top * factor, bottom: @bottom }
+}
+
+pub spec fn Fraction.over(self, divisor: Int) -> Fraction {
+  require divisor > 0
+
+  Fraction { top: @top, bottom: @bottom * divisor }
+}
+
 // It's from `least / scale` to `most / scale`.
 pub spec fn Fraction.is_between(self, least: Int, most: Int, scale: Int) -> Bool {
   least * @bottom <= @top * scale <= most * @bottom

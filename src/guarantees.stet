@@ -1,38 +1,50 @@
 // What holds of a whole run of readings, where the program's own claims are about one step.
 import ./door { Settings }
 import ./drawing { Chart, Drawing }
-import ./lines { Line, Point }
+import ./lines { Line, Original, Point, Rounded }
 import ./state { Reading }
+import ./units { Tolerance }
+
+pub spec data Sent { signal: Size, original: Original }
 
 // However the signals' readings are mixed, and whichever come late, each signal is drawn from just
-// those of its own that were the newest when they came.
-pub proof fn signals_are_apart(chart: Chart, readings: [Reading], id: Size, settings: Settings) {
+// those of its own that were the newest when they came, and could be rounded within its tolerance.
+pub proof fn signals_are_apart(chart: Chart, sent: [Sent], id: Size, settings: Settings) {
   require chart.drawings.get(id) == Drawing.blank(settings)
-  claim chart.after_all(readings).drawings[id] == drawn(accepted(readings, id), settings)
-  claim is_in_order(accepted(readings, id))
 
-  if readings.size > 0 {
-    signals_are_apart(chart, readings[..readings.size - 1], id, settings)
+  spec own = accepted(sent, id, settings.tolerance)
+  claim chart.after_all(sent.map(each => Reading.of(each.signal, each.original))).drawings[id]
+    == drawn(own, settings)
+  claim are_storable(own, settings.tolerance)
+
+  if sent.size > 0 {
+    signals_are_apart(chart, sent[..sent.size - 1], id, settings)
   }
 }
 
-spec fn accepted(readings: [Reading], id: Size) -> List<Point> {
-  last = readings.last() else return []
-  earlier = accepted(readings[..readings.size - 1], id)
-  is_late = earlier.last() is some(latest) and last.point.time <= latest.time
-  if last.signal != id or is_late { earlier } else { earlier + [last.point] }
+spec fn accepted(sent: [Sent], id: Size, tolerance: Tolerance) -> List<Original> {
+  Sent { signal, original } = sent.last() else return []
+  earlier = accepted(sent[..sent.size - 1], id, tolerance)
+  is_late = earlier.last() is some(latest) and original.time <= latest.time
+  is_refused = is_late or not original.rounded().fits(tolerance)
+  if signal != id or is_refused { earlier } else { earlier + [original] }
 }
 
-pub spec fn is_in_order(readings: [Point]) -> Bool {
-  every i in 1..readings.size { readings[i - 1].time < readings[i].time }
+// They're in order of time, and each can be rounded within the tolerance.
+pub spec fn are_storable(readings: [Original], tolerance: Tolerance) -> Bool {
+  (every i in 1..readings.size { readings[i - 1].time < readings[i].time })
+    and every reading in readings { reading.rounded().fits(tolerance) }
 }
 
-pub spec fn drawn(readings: [Point], settings: Settings) -> Drawing {
-  Drawing.blank(settings).after_all(readings)
+pub spec fn drawn(readings: [Original], settings: Settings) -> Drawing {
+  claim result.settings == settings
+
+  last = readings.last() else return Drawing.blank(settings)
+  drawn(readings[..readings.size - 1], settings).after(last.rounded())
 }
 
-pub proof fn lines_keep_the_rules(readings: [Point], settings: Settings) {
-  require is_in_order(readings)
+pub proof fn lines_keep_the_rules(readings: [Original], settings: Settings) {
+  require are_storable(readings, settings.tolerance)
 
   spec found = drawn(readings, settings).lines()
 
@@ -53,8 +65,10 @@ pub proof fn lines_keep_the_rules(readings: [Point], settings: Settings) {
   // Each line starts where the last one ended or after an outage, so a time has only one value.
   claim every i in 1..found.size { follows(found[i - 1], found[i], settings.max_gap) }
 
-  // Every kept point is one of the readings.
-  claim every line in found { readings.has(line.from) and readings.has(line.to) }
+  // Every kept point is one of the readings, rounded.
+  claim every line in found {
+    has_point(readings, line.from) and has_point(readings, line.to)
+  }
 
   lines_are_in_order(readings, settings)
   readings_are_held(readings, settings)
@@ -63,7 +77,7 @@ pub proof fn lines_keep_the_rules(readings: [Point], settings: Settings) {
 
 // A reading that was stored, or counted as already held, stays within the tolerance whatever
 // follows.
-pub proof fn held_for_good(drawing: Drawing, reading: Point, later: [Point]) {
+pub proof fn held_for_good(drawing: Drawing, reading: Original, later: [Rounded]) {
   require drawing.holds(reading)
   claim drawing.after_all(later).holds(reading)
   claim any line in drawing.after_all(later).lines() {
@@ -74,7 +88,7 @@ pub proof fn held_for_good(drawing: Drawing, reading: Point, later: [Point]) {
 }
 
 // Whatever follows, the finished lines stay, and the others start at the last kept point or later.
-pub proof fn kept_for_good(drawing: Drawing, kept: Point, later: [Point]) {
+pub proof fn kept_for_good(drawing: Drawing, kept: Point, later: [Rounded]) {
   require drawing.door is some(door) and door.line.from == kept
 
   spec found = drawing.after_all(later).lines()
@@ -105,7 +119,7 @@ pub proof fn restart_changes_nothing(
 }
 
 // A restart may seal at other times, and that makes no difference to the lines.
-pub proof fn sealing_changes_nothing(drawing: Drawing, later: [Point]) {
+pub proof fn sealing_changes_nothing(drawing: Drawing, later: [Rounded]) {
   spec sealed = drawing.after_seal().after_all(later)
   claim drawing.after_all(later)
     == Drawing { ..sealed, finished: drawing.finished + sealed.finished }
@@ -128,13 +142,13 @@ proof fn refusals_change_nothing(chart: Chart, readings: [Reading]) {
   }
 }
 
-proof fn lines_are_in_order(readings: [Point], settings: Settings) {
-  require is_in_order(readings)
+proof fn lines_are_in_order(readings: [Original], settings: Settings) {
+  require are_storable(readings, settings.tolerance)
 
   spec drawing = drawn(readings, settings)
   claim if drawing.door is some(door) {
-    readings.last() == door.line.to
-      and readings.has(door.line.from)
+    readings.last()?.rounded().point == door.line.to
+      and has_point(readings, door.line.from)
       and if drawing.finished.last() is some(last) { follows(last, door.line, settings.max_gap) }
   } else {
     readings.size == 0 and drawing.finished.size == 0
@@ -144,8 +158,8 @@ proof fn lines_are_in_order(readings: [Point], settings: Settings) {
   claim every line in drawing.finished {
     drawing.door is some(door)
       and line.to.time <= door.line.from.time
-      and readings.has(line.from)
-      and readings.has(line.to)
+      and has_point(readings, line.from)
+      and has_point(readings, line.to)
   }
 
   claim every i in 1..drawing.finished.size {
@@ -155,8 +169,8 @@ proof fn lines_are_in_order(readings: [Point], settings: Settings) {
   if readings.size > 0 { lines_are_in_order(readings[..readings.size - 1], settings) }
 }
 
-proof fn readings_are_held(readings: [Point], settings: Settings) {
-  require is_in_order(readings)
+proof fn readings_are_held(readings: [Original], settings: Settings) {
+  require are_storable(readings, settings.tolerance)
   claim every reading in readings { drawn(readings, settings).holds(reading) }
 
   if readings.size > 0 {
@@ -166,8 +180,8 @@ proof fn readings_are_held(readings: [Point], settings: Settings) {
   }
 }
 
-proof fn breaks_are_outages(readings: [Point], settings: Settings) {
-  require is_in_order(readings)
+proof fn breaks_are_outages(readings: [Original], settings: Settings) {
+  require are_storable(readings, settings.tolerance)
 
   spec drawing = drawn(readings, settings)
   claim every i in 1..readings.size {
@@ -187,11 +201,15 @@ proof fn breaks_are_outages(readings: [Point], settings: Settings) {
   }
 }
 
-spec fn avoids(line: Line, earlier: Point, later: Point) -> Bool {
+spec fn has_point(readings: [Original], point: Point) -> Bool {
+  any reading in readings { reading.rounded().point == point }
+}
+
+spec fn avoids(line: Line, earlier: Original, later: Original) -> Bool {
   line.to.time <= earlier.time or later.time <= line.from.time
 }
 
-spec fn spans(line: Line, earlier: Point, later: Point) -> Bool {
+spec fn spans(line: Line, earlier: Original, later: Original) -> Bool {
   line.from.time <= earlier.time and later.time <= line.to.time
 }
 

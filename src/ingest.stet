@@ -3,7 +3,8 @@ import io
 import ./archive { Archive }
 import ./feed { Feed }
 import ./finder { Finder }
-import ./state { Reading }
+import ./lines { Original }
+import ./state { Reading, SignalId }
 import ./writer { Writer }
 
 pub data Tally {
@@ -43,11 +44,11 @@ pub fn run(edit writer: Writer, take feed: Feed, max_ahead: Duration, acknowledg
         :flawed(flaw) => :refused(flaw.message)
 
         // One reading from a broken clock would make all of its signal's later ones late.
-        :reading(reading) if reading.point.time > horizon.ms() => {
+        :reading(_, reading) if reading.time > horizon.ms() => {
           :refused("the time is further in the future than --max-ahead allows")
         }
 
-        :reading(reading) => offer(edit writer, edit finder, reading)
+        :reading(id, reading) => offer(edit writer, edit finder, id, reading)
       }
 
       match outcome {
@@ -77,22 +78,23 @@ spec fn are_refusals_named(waiting: [Int]) -> Bool {
   }
 }
 
-fn offer(edit writer: Writer, edit finder: Finder, reading: Reading) -> Outcome {
-  // A reading is stored if it's its signal's newest. Any other changes nothing.
-  claim (result is :stored) == (old writer).chart().accepts(reading)
-  claim writer.chart() == (old writer).chart().after(reading)
+fn offer(edit writer: Writer, edit finder: Finder, id: SignalId, reading: Original) -> Outcome {
+  // A reading is stored if it's its signal's newest, and can be rounded within the tolerance. Any
+  // other changes nothing.
+  claim (result is :stored) == (old writer).chart().accepts(Reading.of(id, reading))
+  claim writer.chart() == (old writer).chart().after(Reading.of(id, reading))
 
   // Unless it's refused, one of its signal's lines is near it for good: in memory, or in a sealed
   // file.
   claim if result is :stored | :already_held {
-    drawing = writer.chart().drawings[reading.signal]
-    drawing.holds(reading.point) or any line in finder.sealed_lines(reading.signal) {
-      line.passes_near(reading.point, drawing.settings.tolerance)
+    drawing = writer.chart().drawings[id]
+    drawing.holds(reading) or any line in finder.sealed_lines(id) {
+      line.passes_near(reading, drawing.settings.tolerance)
     }
   }
 
-  if writer.add(reading) { return :stored }
-  is_resent = is_held(writer.archive, edit finder, reading) catch spot {
+  if writer.add(Reading.of(id, reading)) { return :stored }
+  is_resent = is_held(writer.archive, edit finder, id, reading) catch spot {
     return :unchecked("the reading can't be checked: {spot.reason}")
   }
 
@@ -102,12 +104,12 @@ fn offer(edit writer: Writer, edit finder: Finder, reading: Reading) -> Outcome 
 
 // Whether the stored line is within the tolerance of this reading, and always will be. That's so of
 // every reading that was stored, so a sender that isn't sure can send them again.
-fn is_held(archive: Archive, edit finder: Finder, reading: Reading) -> Bool {
-  track = archive.state.signals[reading.signal].track
-  (point, tolerance) = (reading.point, track.settings.tolerance)
-  if track.door is some(door) and door.holds(point, tolerance) { return true }
-  line = finder.surviving_line_at(archive, reading.signal, point.time) else return false
-  line.is_near(point, tolerance)
+fn is_held(archive: Archive, edit finder: Finder, id: SignalId, reading: Original) -> Bool {
+  track = archive.state.signals[id].track
+  tolerance = track.settings.tolerance
+  if track.door is some(door) and door.holds(reading, tolerance) { return true }
+  line = finder.surviving_line_at(archive, id, reading.time) else return false
+  line.is_near(reading, tolerance)
 }
 
 fn Tally.refuse(edit self, line_number: Int, reason: LogLine) {

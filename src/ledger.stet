@@ -2,8 +2,8 @@
 import ./door { Settings }
 import ./drawing { Drawing }
 import ./energy { Energy, Meter, final_energy_stays, true_area, true_time }
-import ./guarantees { drawn, is_in_order, kept_for_good }
-import ./lines { Line, Point, ends_are_exact, rounding_keeps_order }
+import ./guarantees { are_storable, drawn, kept_for_good }
+import ./lines { Line, Original, Rounded, ends_are_exact, rounding_keeps_order }
 import ./units { Millis, Period, Tolerance, Value }
 
 pub type Row {
@@ -133,9 +133,11 @@ pub fn Ledger.energy(self, at: Size) -> Energy {
   // the row's bound, and the times are theirs.
   spec period = @rows[at].meter.period
   spec tolerance = @rows[at].meter.tolerance
-  claim every readings: List<Point>, max_gap: Millis, whole: Period {
+  claim every readings: List<Original>, max_gap: Millis, whole: Period {
     found = drawn(readings, Settings { tolerance, max_gap }).lines()
-    if is_in_order(readings) and is_part_of(period, whole) and @added == overlapping(found, whole) {
+    if are_storable(readings, tolerance)
+        and is_part_of(period, whole)
+        and @added == overlapping(found, whole) {
       result.has(true_area(readings, max_gap, period))
         and result.covered == true_time(readings, max_gap, period)
         and result.covered + result.missing == period.length()
@@ -162,7 +164,7 @@ proof fn none_is_left_out(found: [Line], whole: Period, part: Period) {
 
 // A final row stays final, and has the same figures, whatever readings follow. Sealing makes no
 // difference to the lines or the door, by `sealing_changes_nothing`.
-pub proof fn final_rows_never_change(drawing: Drawing, later: [Point], before: Row, after: Row) {
+pub proof fn final_rows_never_change(drawing: Drawing, later: [Rounded], before: Row, after: Row) {
   spec period = before.meter.period
   spec found = drawing.after_all(later).lines()
 

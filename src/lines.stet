@@ -1,8 +1,33 @@
 // The straight lines that a signal is stored as.
+import ./numeral { Numeral, Side }
 import ./units { Period, Time, Tolerance, Value }
 
-// A reading. Those that lines start and end at are the kept points.
+// A reading, to the nearest millionth. Those that lines start and end at are the kept points.
 pub data Point { time: Time, value: Value }
+
+// A reading as it was written, which is what the tolerance is a promise about.
+pub data Original { time: Time, value: Numeral }
+
+// All that the door and the log need of a reading.
+pub data Rounded { point: Point, side: Side = 0 }
+
+pub fn Original.rounded(self) -> Rounded {
+  (value, side) = @value.rounded()
+  Rounded { point: Point { time: @time, value }, side }
+}
+
+// The original value, rounded down and rounded up.
+pub fn Rounded.floor(self) -> Int { @point.value + min(@side, 0) }
+pub fn Rounded.ceiling(self) -> Int { @point.value + max(@side, 0) }
+
+// The original has this time, and a value from the floor to the ceiling.
+pub spec fn Rounded.spans(self, original: Original) -> Bool {
+  original.time == @point.time and original.value.exact().is_between(@floor(), @ceiling(), 1)
+}
+
+// Whether a line may end at its point. Rounding moves a value by at most half a millionth, which is
+// too far only for a tolerance of 0.
+pub fn Rounded.fits(self, tolerance: Tolerance) -> Bool { @side == 0 or tolerance > 0 }
 
 // A reading with an outage on both sides is a line of no length.
 pub data Line { from: Point, to: Point } where from.time < to.time or from == to
@@ -19,18 +44,20 @@ pub spec fn Line.scaled_height(self, time: Int) -> Int {
 }
 
 // The line covers the reading's time, and its exact height there is within the tolerance.
-pub spec fn Line.passes_near(self, reading: Point, tolerance: Int) -> Bool {
+pub spec fn Line.passes_near(self, reading: Original, tolerance: Int) -> Bool {
+  (height, room) = (@scaled_height(reading.time), tolerance * @scale())
   @from.time <= reading.time <= @to.time
-    and (reading.value - tolerance) * @scale() <= @scaled_height(reading.time)
-    and @scaled_height(reading.time) <= (reading.value + tolerance) * @scale()
+    and reading.value.exact().is_between(height - room, height + room, @scale())
 }
 
-pub fn Line.is_near(self, reading: Point, tolerance: Tolerance) -> Bool {
+pub fn Line.is_near(self, reading: Original, tolerance: Tolerance) -> Bool {
   claim result == @passes_near(reading, tolerance)
 
   if not @covers(reading.time) { return false }
   (height, scale) = @height_at(reading.time)
-  i128(reading.value - tolerance) * scale <= height <= i128(reading.value + tolerance) * scale
+  (low, high) = reading.value.times(scale)
+  room = i128(tolerance) * scale
+  high - room <= height <= low + room
 }
 
 // The exact height, as a numerator and a denominator.
@@ -68,7 +95,7 @@ pub fn Line.value_at(self, time: Time) -> Value {
 
   // Rounding never takes the answer outside a reading's tolerance.
   claim every value: Value, tolerance: Tolerance {
-    if @passes_near(Point { time, value }, tolerance) {
+    if @passes_near(Original { time, value: Numeral { millionths: value } }, tolerance) {
       value - tolerance <= result <= value + tolerance
     }
   }

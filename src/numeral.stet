@@ -1,4 +1,5 @@
 // A reading's value as it was written, which may have any number of places.
+import ./fractions { Fraction }
 import ./units { Millis, Value, max_time, max_value, parse_value }
 
 // A digit has the sign of its number.
@@ -8,6 +9,17 @@ pub data Numeral {
   millionths: Value,         // The value, cut off after its sixth place.
   digits: List<Digit> = [],  // The places after that.
 } where digits.is_empty() or -max_value < millionths < max_value
+
+// The exact value, in millionths.
+pub spec fn Numeral.exact(self) -> Fraction { after_point(@digits).plus_whole(@millionths) }
+
+// What these digits are worth after a decimal point.
+spec fn after_point(digits: [Digit]) -> Fraction {
+  claim -result.bottom < result.top < result.bottom
+
+  first = digits.first() else return Fraction { top: 0, bottom: 1 }
+  after_point(digits[1..]).plus_whole(first).over(10)
+}
 
 // Whether a value is below (-1), at (0) or above (1) the millionth that it's rounded to. It's a
 // number, and not a variant, so that it takes only one byte in the log.

@@ -1,7 +1,8 @@
 // All that an archive knows, apart from the lines in its sealed files.
 import bytes { Bytes }
 import ./drawing { Chart }
-import ./lines { Point }
+import ./lines { Original, Point, Rounded }
+import ./numeral { Side }
 import ./track { Track }
 import ./units { Period, Time, max_time }
 
@@ -18,8 +19,16 @@ pub type SignalId = Size
 
 pub data Signal { name: Name, track: Track }
 
-pub data Reading { signal: SignalId, point: Point }
+// The log keeps the side, or a replay would open the door wider than the run that wrote it did.
+pub data Reading { signal: SignalId, point: Point, side: Side = 0 }
 pub Reading is Bytes
+
+pub fn Reading.of(signal: SignalId, original: Original) -> Reading {
+  Rounded { point, side } = original.rounded()
+  Reading { signal, point, side }
+}
+
+pub fn Reading.rounded(self) -> Rounded { Rounded { point: @point, side: @side } }
 
 pub data SealedFile {
   period: Period,  // All of its lines are within this.
@@ -45,19 +54,20 @@ pub spec fn State.chart(self) -> Chart {
   }
 }
 
-// Returns false, and changes nothing, unless the reading is its signal's newest.
+// Returns false, and changes nothing, unless the reading is its signal's newest, and its point is
+// within the tolerance.
 pub fn State.add(edit self, reading: Reading) -> Bool {
   claim result or identical(self, old self)
   claim result == (old self).chart().accepts(reading)
   claim @chart() == (old self).chart().after(reading)
 
   edit signal = @signals.get(reading.signal) else return false
-  if not signal.track.is_new(reading.point.time) { return false }
-  signal.track.add(reading.point)
+  if not signal.track.accepts(reading.rounded()) { return false }
+  signal.track.add(reading.rounded())
   true
 }
 
-// Stops at the first reading that isn't its signal's newest, and returns false.
+// Stops at the first reading that isn't accepted, and returns false.
 pub fn State.add_all(edit self, readings: [Reading]) -> Bool {
   claim result == (old self).chart().accepts_all(readings)
   claim if result { @chart() == (old self).chart().after_all(readings) }

@@ -2,7 +2,7 @@
 import bytes { Bytes }
 import ./door { Door, Settings }
 import ./drawing { Drawing }
-import ./lines { Line, Point }
+import ./lines { Line, Point, Rounded }
 import ./packing
 import ./units { Time }
 
@@ -58,14 +58,18 @@ pub fn Track.is_new(self, time: Time) -> Bool {
   if @latest() is some(latest) { time > latest.time } else { true }
 }
 
-pub fn Track.add(edit self, reading: Point) {
-  require @is_new(reading.time)
+pub fn Track.accepts(self, reading: Rounded) -> Bool {
+  @is_new(reading.point.time) and reading.fits(@settings.tolerance)
+}
+
+pub fn Track.add(edit self, reading: Rounded) {
+  require @accepts(reading)
   claim @drawing() == (old self).drawing().after(reading)
 
   if edit @door is some(door) {
     if door.add(reading, @settings) is some(line) { @finished.push(line) }
   } else {
-    @door = Door.new(reading)
+    @door = Door.new(reading.point)
   }
 }
 

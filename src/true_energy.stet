@@ -1,19 +1,32 @@
 // The energy of the original readings, and the proof that a Meter's range has it.
 part of energy
 
+// The straight line between two readings, as they were written.
+pub spec data Join { from: Original, to: Original } where from.time < to.time
+
+spec fn Join.period(self) -> Period { Period { from: @from.time, to: @to.time } }
+
+spec fn Join.height(self, time: Int) -> Fraction {
+  @from.value.exact()
+    .times(@to.time - time)
+    .plus(@to.value.exact().times(time - @from.time))
+    .over(@to.time - @from.time)
+}
+
+spec fn Join.doubled_area(self, part: Period) -> Fraction {
+  @height(part.from).plus(@height(part.to)).times(part.to - part.from)
+}
+
 // The exact area, doubled, under straight lines through the readings, with outages left out.
-pub spec fn true_area(readings: [Point], max_gap: Int, period: Period) -> Fraction {
+pub spec fn true_area(readings: [Original], max_gap: Int, period: Period) -> Fraction {
   if readings.size < 2 { return Fraction { top: 0, bottom: 1 } }
   earlier = true_area(readings[..readings.size - 1], max_gap, period)
   joining = last_join(readings, max_gap) else return earlier
-  earlier.plus(Fraction {
-    top: scaled_area(joining, clipped(joining.period(), period), 0),
-    bottom: joining.scale(),
-  })
+  earlier.plus(joining.doubled_area(clipped(joining.period(), period)))
 }
 
 // How much of the period those lines cover.
-pub spec fn true_time(readings: [Point], max_gap: Int, period: Period) -> Int {
+pub spec fn true_time(readings: [Original], max_gap: Int, period: Period) -> Int {
   if readings.size < 2 { return 0 }
   earlier = true_time(readings[..readings.size - 1], max_gap, period)
   joining = last_join(readings, max_gap) else return earlier
@@ -21,9 +34,9 @@ pub spec fn true_time(readings: [Point], max_gap: Int, period: Period) -> Int {
 }
 
 // The line between the last two readings, unless that's an outage.
-spec fn last_join(readings: [Point], max_gap: Int) -> Line? {
+spec fn last_join(readings: [Original], max_gap: Int) -> Join? {
   [.., from, to] = readings else return none
-  if 0 < to.time - from.time <= max_gap { Line { from, to } } else { none }
+  if 0 < to.time - from.time <= max_gap { Join { from, to } } else { none }
 }
 
 // The part of a span that's in the period. It has no length if they don't overlap.
@@ -68,14 +81,14 @@ spec fn totals(found: [Line], period: Period, tolerance: Tolerance) -> Totals {
 }
 
 // The range has the readings' area, and the time is theirs.
-spec fn Totals.accounts_for(self, readings: [Point], max_gap: Int, period: Period) -> Bool {
+spec fn Totals.accounts_for(self, readings: [Original], max_gap: Int, period: Period) -> Bool {
   opaque
   true_area(readings, max_gap, period).is_between(@least, @most, 1)
     and @covered == true_time(readings, max_gap, period)
 }
 
 // The index of the reading that the open line starts at.
-spec fn hinge(readings: [Point], settings: Settings) -> Int {
+spec fn hinge(readings: [Original], settings: Settings) -> Int {
   claim 0 <= result and (result < readings.size or readings.size == 0)
 
   if readings.size < 2 { return 0 }
@@ -86,13 +99,13 @@ spec fn hinge(readings: [Point], settings: Settings) -> Int {
 }
 
 // The open line holds every reading since the hinge, and there's no outage among them.
-proof fn open_line_is_near(readings: [Point], settings: Settings) {
-  require is_in_order(readings), readings.size > 0
+proof fn open_line_is_near(readings: [Original], settings: Settings) {
+  require are_storable(readings, settings.tolerance), readings.size > 0
 
   spec start = hinge(readings, settings)
   claim drawn(readings, settings).door is some(door)
-    and door.line.from == readings[start]
-    and door.line.to == readings[readings.size - 1]
+    and door.line.from == readings[start].rounded().point
+    and door.line.to == readings[readings.size - 1].rounded().point
     and every i in start..readings.size { door.holds(readings[i], settings.tolerance) }
   claim every i in start + 1..readings.size {
     readings[i].time - readings[i - 1].time <= settings.max_gap
@@ -101,8 +114,8 @@ proof fn open_line_is_near(readings: [Point], settings: Settings) {
   if readings.size > 1 { open_line_is_near(readings[..readings.size - 1], settings) }
 }
 
-proof fn lines_account_for_readings(readings: [Point], settings: Settings, period: Period) {
-  require is_in_order(readings)
+proof fn lines_account_for_readings(readings: [Original], settings: Settings, period: Period) {
+  require are_storable(readings, settings.tolerance)
 
   spec drawing = drawn(readings, settings)
   spec start = hinge(readings, settings)
@@ -122,9 +135,9 @@ proof fn lines_account_for_readings(readings: [Point], settings: Settings, perio
 }
 
 // The readings from `start` on are all near the line, with no outage among them.
-spec fn runs_along(line: Line, readings: [Point], start: Int, settings: Settings) -> Bool {
+spec fn runs_along(line: Line, readings: [Original], start: Int, settings: Settings) -> Bool {
   0 <= start < readings.size
-    and line.from == readings[start]
+    and line.from == readings[start].rounded().point
     and (every i in start..readings.size { line.passes_near(readings[i], settings.tolerance) })
     and every i in start + 1..readings.size {
       0 < readings[i].time - readings[i - 1].time <= settings.max_gap
@@ -134,12 +147,13 @@ spec fn runs_along(line: Line, readings: [Point], start: Int, settings: Settings
 proof fn one_more_line(
   before: Totals,
   line: Line,
-  readings: [Point],
+  readings: [Original],
   start: Int,
   settings: Settings,
   period: Period,
 ) {
-  require runs_along(line, readings, start, settings), readings.last() == line.to
+  require runs_along(line, readings, start, settings)
+  require line.to == readings[readings.size - 1].rounded().point
   require before.accounts_for(readings[..start + 1], settings.max_gap, period)
   claim before.plus(share(line, clipped(line.period(), period), settings.tolerance))
     .accounts_for(readings, settings.max_gap, period)
@@ -160,7 +174,7 @@ proof fn one_more_line(
 // The readings along a line add its area so far, give or take the tolerance.
 proof fn along_one_line(
   line: Line,
-  readings: [Point],
+  readings: [Original],
   start: Int,
   settings: Settings,
   period: Period,
@@ -183,7 +197,7 @@ proof fn along_one_line(
   if readings.size > start + 1 {
     earlier = readings[..readings.size - 1]
     along_one_line(line, earlier, start, settings, period, least, most)
-    joining = Line { from: readings[readings.size - 2], to: readings[readings.size - 1] }
+    joining = Join { from: readings[readings.size - 2], to: readings[readings.size - 1] }
     step = clipped(joining.period(), period)
     before = Period { from: part.from, to: step.from }
     areas_are_near(line, joining, step, tolerance)
@@ -195,7 +209,7 @@ proof fn along_one_line(
       true_area(earlier, settings.max_gap, period),
       least * line.scale() + scaled_area(line, before, -tolerance),
       most * line.scale() + scaled_area(line, before, tolerance),
-      Fraction { top: scaled_area(joining, step, 0), bottom: joining.scale() },
+      joining.doubled_area(step),
       scaled_area(line, step, -tolerance),
       scaled_area(line, step, tolerance),
       line.scale(),
@@ -205,10 +219,11 @@ proof fn along_one_line(
   }
 }
 
-proof fn areas_are_near(line: Line, joining: Line, part: Period, tolerance: Tolerance) {
+proof fn areas_are_near(line: Line, joining: Join, part: Period, tolerance: Tolerance) {
   require line.passes_near(joining.from, tolerance), line.passes_near(joining.to, tolerance)
-  require part.from == part.to or (joining.covers(part.from) and joining.covers(part.to))
-  claim Fraction { top: scaled_area(joining, part, 0), bottom: joining.scale() }.is_between(
+  require part.from == part.to
+    or (joining.period().has(part.from) and joining.period().has(part.to))
+  claim joining.doubled_area(part).is_between(
     scaled_area(line, part, -tolerance),
     scaled_area(line, part, tolerance),
     line.scale(),
@@ -218,21 +233,6 @@ proof fn areas_are_near(line: Line, joining: Line, part: Period, tolerance: Tole
     // The heights are near at both ends of the part.
     near_between_readings(line, joining, part.from, tolerance)
     near_between_readings(line, joining, part.to, tolerance)
-    heights = line.scaled_height(part.from) + line.scaled_height(part.to)
-    true_heights =
-      (joining.scaled_height(part.from) + joining.scaled_height(part.to)) * line.scale()
-
-    // Both bounds still hold when they're multiplied by its length.
-    mul_monotonic(
-      (heights - 2 * tolerance * line.scale()) * joining.scale(),
-      true_heights,
-      part.to - part.from,
-    )
-    mul_monotonic(
-      true_heights,
-      (heights + 2 * tolerance * line.scale()) * joining.scale(),
-      part.to - part.from,
-    )
   }
 }
 
@@ -252,7 +252,7 @@ proof fn others_have_no_share(found: [Line], period: Period, tolerance: Toleranc
 }
 
 // Once a point is kept at or after a period's end, no reading changes that period's energy.
-pub proof fn final_energy_stays(drawing: Drawing, later: [Point], before: Meter, after: Meter) {
+pub proof fn final_energy_stays(drawing: Drawing, later: [Rounded], before: Meter, after: Meter) {
   spec period = before.period
   spec found = drawing.after_all(later).lines()
 

@@ -2,7 +2,8 @@
 import ./archive { Archive }
 import ./feed { Feed }
 import ./finder { Finder }
-import ./state { Reading }
+import ./lines { Original }
+import ./state { SignalId }
 
 pub data Tally { passed: Int = 0, failed: Int = 0 }
 
@@ -12,7 +13,7 @@ pub fn run(archive: Archive, take feed: Feed) -> Tally {
     for row in rows {
       fault: LogLine? = match row.content {
         :flawed(flaw) => flaw.message
-        :reading(reading) => fault_of(archive, edit finder, reading)
+        :reading(id, reading) => fault_of(archive, edit finder, id, reading)
       }
 
       if fault is some(reason) {
@@ -27,13 +28,8 @@ pub fn run(archive: Archive, take feed: Feed) -> Tally {
   tally
 }
 
-fn fault_of(archive: Archive, edit finder: Finder, reading: Reading) -> LogLine? {
-  line = finder.line_at(archive, reading.signal, reading.point.time)
-    else return "no line is stored at that time"
-  tolerance = archive.state.signals[reading.signal].track.settings.tolerance
-  if line.is_near(reading.point, tolerance) {
-    none
-  } else {
-    "the stored line is outside the tolerance"
-  }
+fn fault_of(archive: Archive, edit finder: Finder, id: SignalId, reading: Original) -> LogLine? {
+  line = finder.line_at(archive, id, reading.time) else return "no line is stored at that time"
+  tolerance = archive.state.signals[id].track.settings.tolerance
+  if line.is_near(reading, tolerance) { none } else { "the stored line is outside the tolerance" }
 }

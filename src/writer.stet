@@ -156,8 +156,8 @@ pub fn Writer.define(edit self, names: [Name], settings: Settings) {
   @checkpoint()
 }
 
-// Returns false, and changes nothing, unless the reading is its signal's newest. It isn't saved
-// until the next commit.
+// Returns false, and changes nothing, unless its signal accepts the reading. It isn't saved until
+// the next commit.
 pub fn Writer.add(edit self, reading: Reading) -> Bool {
   // A new reading reaches its own signal, and leaves the others alone.
   claim result == (old self).chart().accepts(reading)
