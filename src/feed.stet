@@ -4,7 +4,7 @@ import ./archive { Archive }
 import ./lines { Original }
 import ./numeral { Numeral }
 import ./state { SignalId }
-import ./units { parse_time, parse_value }
+import ./units { parse_time }
 
 const header = "signal,time,value"
 const byte_order_mark: [u8] = [0xef, 0xbb, 0xbf]
@@ -16,7 +16,7 @@ pub table Flaw   | message: LogLine {
   malformed      | "expected signal,time,value"
   unknown_signal | "no signal has that name"
   bad_time       | "the time must be RFC 3339 or seconds since 1970, in whole milliseconds, from 1970 to 9999"
-  bad_value      | "the value must be a number of at most 6 places, within a trillion of 0"
+  bad_value      | "the value must be a number within a trillion of 0"
   unfinished     | "the line has no newline, so it may have been cut short"
 }
 
@@ -68,6 +68,6 @@ fn parse(line: [u8], archive: Archive) -> Content {
   (time_field, some(value_field)) = rest.cut(',') else return :flawed(:malformed)
   signal = archive.find(name.trim()) else return :flawed(:unknown_signal)
   time = parse_time(time_field.trim()) else return :flawed(:bad_time)
-  value = parse_value(value_field.trim()) else return :flawed(:bad_value)
-  :reading(signal, Original { time, value: Numeral { millionths: value } })
+  value = Numeral.parse(value_field.trim()) else return :flawed(:bad_value)
+  :reading(signal, Original { time, value })
 }

@@ -94,6 +94,10 @@ fn offer(edit writer: Writer, edit finder: Finder, id: SignalId, reading: Origin
   }
 
   if writer.add(Reading.of(id, reading)) { return :stored }
+  if writer.archive.state.signals[id].track.is_new(reading.time) {
+    return :refused("a tolerance of 0 can't hold a value of more than 6 places")
+  }
+
   is_resent = is_held(writer.archive, edit finder, id, reading) catch spot {
     return :unchecked("the reading can't be checked: {spot.reason}")
   }
