@@ -1757,3 +1757,39 @@ test "an old reading is held or verified by all of its digits" with scenarios {
     expect run_command("farm verify", input: "{edge}4\n").exit_code == if is_open { 0 } else { 1 }
   })
 }
+
+test "values between millionths give the model's lines, however their runs are killed and resent" (
+  walk: ShortWalk,
+  runs: Runs,
+) with scenarios {
+  set_time_limit(120s)
+  settings = Settings { tolerance: walk.tolerance % 2 + 1, max_gap: walk.max_gap + 2 }
+  readings = walk.readings().map(at => Point { ..at, value: 3 * at.value })
+  lines = readings.map(at => "c,{seconds_text(at.time)},{at.value}e-7")
+  with_farm(() => {
+    _ = output("define c --tolerance {settings.tolerance}e-6 --max-gap {settings.max_gap}ms")
+    send_in_runs(lines, runs)
+    (unsealed, files) = lines_by_file("c")
+    expect files.flat_map(file => file) + unsealed == model_lines(readings, settings, parts: 10)
+
+    input = lines.map(line => "{line}\n").join("")
+    expect output("verify", input) == "{lines.size} within tolerance, 0 not\n"
+    expect output("ingest", input) == "0 stored, {lines.size} already held, 0 refused\n"
+  })
+}
+
+test "after a kill or a recovery, the door is as narrow as the written values left it"
+    with scenarios {
+  with_farm(() => {
+    sign = each("", "-")
+    acknowledged(["a,0,0", "a,1,{sign}1.0000000000000002"]).signal(:kill)
+    if each(true, false) {
+      write_file("farm/readings.log", concat(["X", contents_of("farm/readings.log")[1..]]))
+      expect output("recover").starts_with(recovered)
+    }
+
+    // A flat line would be near 1, but not near the reading.
+    _ = output("ingest", "a,2,0\n")
+    expect rows("value a 1") == ["1970-01-01T00:00:01Z,{sign}1"]
+  })
+}
