@@ -12,6 +12,9 @@ const byte_order_mark: [u8] = [0xef, 0xbb, 0xbf]
 // A file is read in pieces of this size. From a pipe, a piece is whatever has arrived.
 const file_piece_bytes = 1 << 20
 
+// Few lines are shorter than this, so a piece's list of rows seldom has to grow.
+const short_line_bytes = 16
+
 pub table Flaw   | message: LogLine {
   malformed      | "expected signal,time,value"
   unknown_signal | "no signal has that name"
@@ -39,6 +42,7 @@ pub fn Feed.next_rows(edit self, archive: Archive) -> List<Row>? {
   }
 
   var rows = List<Row>()
+  rows.reserve(min(size, file_piece_bytes) / short_line_bytes)
   for whole in @reader.buffered()[..size].split('\n') {
     @lines_read += 1
     line = (whole.strip_prefix(byte_order_mark) else whole).trim()

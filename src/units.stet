@@ -39,18 +39,41 @@ type Thousandths = Decimal(3)
 
 const digit = ascii_set_where(c => c.is_digit())
 
-// Never rounds, since the tolerance is a promise about the reading as it was written.
+// Never rounds. A reading's value may have more places, and is a Numeral.
 pub fn parse_value(text: Str) -> Value? { Value.of((try Millionths.read(text)).units) }
 
 // Reads an RFC 3339 timestamp, or a number of seconds since 1970. Never rounds.
 pub fn parse_time(text: Str) -> Time? {
-  if Thousandths.read(text) is some(seconds) { return Time.of(seconds.units) }
+  if text.get(4) != '-' or text.get(7) != '-' {
+    return Time.of(try (plain_millis(text.bytes) else Thousandths.read(text)?.units))
+  }
+
   (seconds, nanoseconds) = (try time.Timestamp.read(text)).to_parts()
 
   // The text is what counts, since a Timestamp drops any digits after the ninth.
-  fraction = text.cut('.').1 else ""
+  fraction = text["1970-01-01T00:00:00".size..].strip_prefix(".") else ""
   if fraction[..fraction.skip(0, digit)].trim_end_chars("0").size > 3 { return none }
   Time.of(seconds * 1000 + nanoseconds / 1_000_000)
+}
+
+// A fast path for seconds that are up to 12 digits, and perhaps a point and up to 3 more.
+fn plain_millis(text: [u8]) -> Int? {
+  var units = 0, point = 0
+  while point < min(text.size, 12) and text[point].is_digit() {
+    units = units * 10 + (text[point] - '0')
+    point += 1
+  }
+
+  if point == 0 or text.size > point + 4 { return none }
+  if point == text.size { return units * 1000 }
+  if text[point] != '.' { return none }
+  for place in 1..=3 {
+    byte = text.get(point + place) else '0'
+    if not byte.is_digit() { return none }
+    units = units * 10 + (byte - '0')
+  }
+
+  units
 }
 
 pub fn time_text(at: Time) -> Text { time.Timestamp.of(Moment.from_ms(at)).text() }

@@ -50,3 +50,23 @@ test "however a time is written, it may have zeros past its milliseconds, and no
   expect parse_time("{exact}{end}") == at
   expect parse_time("{exact}{each(1, 9)}{end}") is none
 }
+
+// `parse_time` without its shortcuts.
+fn plainly_parsed_time(text: Str) -> Time? {
+  if Thousandths.read(text) is some(seconds) { return Time.of(seconds.units) }
+  (seconds, nanoseconds) = (try time.Timestamp.read(text)).to_parts()
+  fraction = text.cut('.').1 else ""
+  if fraction[..fraction.skip(0, digit)].trim_end_chars("0").size > 3 { return none }
+  Time.of(seconds * 1000 + nanoseconds / 1_000_000)
+}
+
+test "the shortcuts change no time, however it's misspelled" (at: Time, is_stamp: Bool, cut: u8) {
+  text = if is_stamp { time_text(at) } else { seconds_text(at) }
+  from = Int(cut) % (text.size + 1)
+  for to in from..=text.size {
+    for typo in ["", "0", "7", ".", ",", "-", "+", "+00", " ", "e", "e-1"] {
+      misspelled = "{text[..from]}{typo}{text[to..]}"
+      expect parse_time(misspelled) == plainly_parsed_time(misspelled)
+    }
+  }
+}
