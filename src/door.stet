@@ -7,7 +7,10 @@
 //
 // A reading that's between two millionths allows only the slopes that are near both, so the line is
 // near it whatever its other digits were.
+part door_lemmas
+
 import bytes { Bytes }
+import ./fractions { Fraction, order_carries_on, scaled }
 import ./lines { Line, Original, Point, Rounded }
 import ./units { Millis, Tolerance, max_value }
 
@@ -40,12 +43,21 @@ pub fn Door.add(edit self, reading: Rounded, settings: Settings) -> Line? {
   // The new reading is held, and an earlier one stays held until a line near it is finished.
   claim every original: Original {
     if reading.spans(original) { @holds(original, settings.tolerance) }
+  } by {
+    if reading.spans(original) { latest_is_held(self, reading, original, settings.tolerance) }
   }
 
   claim every earlier: Original {
     if (old self).holds(earlier, settings.tolerance) {
-      @holds(earlier, settings.tolerance)
-        or (result is some(line) and line.passes_near(earlier, settings.tolerance))
+      if result is some(line) {
+        line.passes_near(earlier, settings.tolerance)
+      } else {
+        @holds(earlier, settings.tolerance)
+      }
+    }
+  } by {
+    if result is none {
+      narrower_holds_more(old self, self, earlier, settings.tolerance)
     }
   }
 
@@ -102,9 +114,27 @@ pub fn Door.holds(self, reading: Original, tolerance: Tolerance) -> Bool {
   if not @line.covers(reading.time) { return false }
   Slopes { low, high } = @slopes else return @line.is_near(reading, tolerance)
   hinge = @line.from
-  wait = reading.time - hinge.time
-  reading.value.times(low.run).1 <= low.scaled_height(hinge.value + tolerance, wait)
-    and high.scaled_height(hinge.value - tolerance, wait) <= reading.value.times(high.run).0
+  spec own = slope_of(@line)
+  proof steeper_is_higher(low, own, hinge, reading, tolerance)
+  proof steeper_is_higher(own, high, hinge, reading, tolerance)
+  proof near_by_its_slope(@line, reading, tolerance)
+  low.is_high_enough(hinge, reading, tolerance) and high.is_low_enough(hinge, reading, tolerance)
+}
+
+// A line from the hinge with this slope is at most the tolerance below the reading.
+fn Slope.is_high_enough(self, hinge: Point, reading: Original, tolerance: Tolerance) -> Bool {
+  require hinge.time <= reading.time
+  claim result == reading.value.exact().is_at_most(@height(hinge, reading.time, tolerance))
+
+  reading.value.times(@run).1 <= @scaled_height(hinge.value + tolerance, reading.time - hinge.time)
+}
+
+// It's at most the tolerance above the reading.
+fn Slope.is_low_enough(self, hinge: Point, reading: Original, tolerance: Tolerance) -> Bool {
+  require hinge.time <= reading.time
+  claim result == @height(hinge, reading.time, -tolerance).is_at_most(reading.value.exact())
+
+  @scaled_height(hinge.value - tolerance, reading.time - hinge.time) <= reading.value.times(@run).0
 }
 
 // The height that it reaches this long after the start, multiplied by its run.

@@ -1,9 +1,9 @@
 // The energy over a period, as a range that the original readings' energy is sure to be in.
 part true_energy
 
-import ./door { Settings }
+import ./door { Settings, hinge_is_held }
 import ./drawing { Drawing }
-import ./fractions { Fraction, bounds_add_up, scaled, unscaled }
+import ./fractions { Fraction, bounds_add_up, bounds_divide, bounds_multiply, scaled, unscaled }
 import ./guarantees { are_storable, drawn, kept_for_good }
 import ./lines { Line, Original, Rounded }
 import ./units { Millis, Period, Tolerance }
@@ -185,4 +185,26 @@ pub proof fn near_between_readings(line: Line, joining: Join, time: Int, toleran
   spec room = tolerance * line.scale()
   claim joining.height(time)
     .is_between(line.scaled_height(time) - room, line.scaled_height(time) + room, line.scale())
+
+  // Each height is a weighted mean of those at the two readings.
+  (first, last) = (joining.from.value.exact(), joining.to.value.exact())
+  (before, after) = (time - joining.from.time, joining.to.time - time)
+  (at_first, at_last) = (line.scaled_height(joining.from.time), line.scaled_height(joining.to.time))
+  height = line.scaled_height(time)
+  prove height * (before + after) == at_first * after + at_last * before
+
+  // The line is near at both readings, so it's near in that mean.
+  bounds_multiply(first, at_first - room, at_first + room, line.scale(), after)
+  bounds_multiply(last, at_last - room, at_last + room, line.scale(), before)
+  bounds_add_up(
+    first.times(after),
+    (at_first - room) * after,
+    (at_first + room) * after,
+    last.times(before),
+    (at_last - room) * before,
+    (at_last + room) * before,
+    line.scale(),
+  )
+  sum = first.times(after).plus(last.times(before))
+  bounds_divide(sum, height - room, height + room, line.scale(), before + after)
 }

@@ -25,6 +25,33 @@ pub spec fn Fraction.is_between(self, least: Int, most: Int, scale: Int) -> Bool
   least * @bottom <= @top * scale <= most * @bottom
 }
 
+pub spec fn Fraction.has_floor(self, floor: Int) -> Bool {
+  floor * @bottom <= @top < (floor + 1) * @bottom
+}
+
+pub spec fn Fraction.has_ceiling(self, ceiling: Int) -> Bool {
+  (ceiling - 1) * @bottom < @top <= ceiling * @bottom
+}
+
+pub spec fn Fraction.is_at_most(self, other: Fraction) -> Bool {
+  opaque
+  @top * other.bottom <= other.top * @bottom
+}
+
+pub proof fn order_carries_on(a: Fraction, b: Fraction, c: Fraction) {
+  claim if a.is_at_most(b) and b.is_at_most(c) { a.is_at_most(c) }
+}
+
+pub proof fn bounds_multiply(a: Fraction, least: Int, most: Int, scale: Int, factor: Int) {
+  require a.is_between(least, most, scale), factor >= 0
+  claim a.times(factor).is_between(least * factor, most * factor, scale)
+}
+
+pub proof fn bounds_divide(a: Fraction, least: Int, most: Int, scale: Int, divisor: Int) {
+  require a.is_between(least * divisor, most * divisor, scale), divisor > 0
+  claim a.over(divisor).is_between(least, most, scale)
+}
+
 pub proof fn bounds_add_up(
   a: Fraction,
   a_least: Int,

@@ -12,6 +12,8 @@ pub data Original { time: Time, value: Numeral }
 pub data Rounded { point: Point, side: Side = 0 }
 
 pub fn Original.rounded(self) -> Rounded {
+  claim result.spans(self)
+
   (value, side) = @value.rounded()
   Rounded { point: Point { time: @time, value }, side }
 }

@@ -27,6 +27,14 @@ pub type Side = Int where -1 <= it <= 1
 
 // Returns the nearest millionth. An exact half goes away from zero.
 pub fn Numeral.rounded(self) -> (Value, Side) {
+  claim never panics
+  claim terminates
+
+  spec value = @exact()
+  claim 2 * (value.top - result.0 * value.bottom).abs() <= value.bottom
+  claim 2 * (value.top.abs() - result.0.abs() * value.bottom) < value.bottom
+  claim result.1 == (value.top - result.0 * value.bottom).sign()
+
   if @digits.is_empty() { return (@millionths, 0) }
   (low, high) = @times(2)
   nearest = Value(if low >= 0 { (low + 1) / 2 } else { (high - 1) / 2 })
@@ -36,8 +44,16 @@ pub fn Numeral.rounded(self) -> (Value, Side) {
 // The exact product in millionths, rounded down and rounded up. That's enough to compare the value
 // with any fraction that has this denominator.
 pub fn Numeral.times(self, scale: Millis) -> (i128, i128) {
+  claim never panics
+  claim terminates
+  claim @exact().times(scale).has_floor(result.0) and @exact().times(scale).has_ceiling(result.1)
+
   var low = 0, high = 0
-  for digit in reverse @digits {
+  for at, digit in reverse @digits {
+    invariant -scale <= low <= high <= scale
+    invariant after_point(@digits[at..]).times(scale).has_floor(low)
+    invariant after_point(@digits[at..]).times(scale).has_ceiling(high)
+
     low = (digit * scale + low).floor_div(10)
     high = (digit * scale + high).ceil_div(10)
   }

@@ -111,7 +111,12 @@ proof fn open_line_is_near(readings: [Original], settings: Settings) {
     readings[i].time - readings[i - 1].time <= settings.max_gap
   }
 
-  if readings.size > 1 { open_line_is_near(readings[..readings.size - 1], settings) }
+  if readings.size > 1 {
+    open_line_is_near(readings[..readings.size - 1], settings)
+    if drawn(readings, settings).door is some(door) {
+      hinge_is_held(door, readings[start], settings.tolerance)
+    }
+  }
 }
 
 proof fn lines_account_for_readings(readings: [Original], settings: Settings, period: Period) {
@@ -233,6 +238,28 @@ proof fn areas_are_near(line: Line, joining: Join, part: Period, tolerance: Tole
     // The heights are near at both ends of the part.
     near_between_readings(line, joining, part.from, tolerance)
     near_between_readings(line, joining, part.to, tolerance)
+    (first, last) = (joining.height(part.from), joining.height(part.to))
+    (at_first, at_last) = (line.scaled_height(part.from), line.scaled_height(part.to))
+    room = tolerance * line.scale()
+    bounds_add_up(
+      first,
+      at_first - room,
+      at_first + room,
+      last,
+      at_last - room,
+      at_last + room,
+      line.scale(),
+    )
+
+    // Both bounds still hold when they're multiplied by its length.
+    heights = at_first + at_last
+    bounds_multiply(
+      first.plus(last),
+      heights - 2 * room,
+      heights + 2 * room,
+      line.scale(),
+      part.to - part.from,
+    )
   }
 }
 
