@@ -2,6 +2,7 @@
 import ./door { Settings }
 import ./drawing { Chart, Drawing }
 import ./lines { Line, Original, Point, Rounded }
+import ./numeral { Numeral }
 import ./state { Reading }
 import ./units { Tolerance }
 
@@ -73,6 +74,41 @@ pub proof fn lines_keep_the_rules(readings: [Original], settings: Settings) {
   lines_are_in_order(readings, settings)
   readings_are_held(readings, settings)
   breaks_are_outages(readings, settings)
+}
+
+// The value that's given for a stored reading's time is within its tolerance, though it's rounded.
+pub proof fn values_are_near(readings: [Original], settings: Settings, index: Size) {
+  require are_storable(readings, settings.tolerance), index < readings.size
+
+  spec reading = readings[index]
+  claim any line in drawn(readings, settings).lines() {
+    line.covers(reading.time)
+      and is_within(reading, line.rounded_height(reading.time), settings.tolerance)
+  }
+
+  // One line is near the millionths on both sides, and rounding can't take it away from either.
+  (time, rounded, tolerance) = (reading.time, reading.rounded(), settings.tolerance)
+  floor = Original { time, value: Numeral { millionths: rounded.floor() } }
+  ceiling = Original { time, value: Numeral { millionths: rounded.ceiling() } }
+  held_together(readings, settings, index, floor, ceiling)
+  prove every line: Line {
+    if line.passes_near(floor, tolerance) and line.passes_near(ceiling, tolerance) {
+      is_within(reading, line.rounded_height(time), tolerance)
+    }
+  } by {
+    prove rounded.ceiling() - tolerance <= line.value_at(time) <= rounded.floor() + tolerance
+  }
+}
+
+// A reading is only refused for its places if its own point would be outside the tolerance.
+pub proof fn only_a_miss_is_refused(reading: Original, tolerance: Tolerance) {
+  claim reading.rounded().fits(tolerance)
+    == is_within(reading, reading.rounded().point.value, tolerance)
+  claim reading.rounded().fits(tolerance) or tolerance == 0
+}
+
+spec fn is_within(reading: Original, value: Int, tolerance: Int) -> Bool {
+  reading.value.exact().is_between(value - tolerance, value + tolerance, 1)
 }
 
 // A reading that was stored, or counted as already held, stays within the tolerance whatever
@@ -178,6 +214,28 @@ proof fn readings_are_held(readings: [Original], settings: Settings) {
     readings_are_held(earlier, settings)
     lines_are_in_order(earlier, settings)
   }
+}
+
+proof fn held_together(
+  readings: [Original],
+  settings: Settings,
+  index: Size,
+  a: Original,
+  b: Original,
+) {
+  require are_storable(readings, settings.tolerance), index < readings.size
+  require readings[index].rounded().spans(a), readings[index].rounded().spans(b)
+
+  spec drawing = drawn(readings, settings)
+  spec tolerance = settings.tolerance
+  claim (drawing.door is some(door) and door.holds(a, tolerance) and door.holds(b, tolerance))
+    or any line in drawing.finished {
+      line.passes_near(a, tolerance) and line.passes_near(b, tolerance)
+    }
+
+  earlier = readings[..readings.size - 1]
+  lines_are_in_order(earlier, settings)
+  if index < earlier.size { held_together(earlier, settings, index, a, b) }
 }
 
 proof fn breaks_are_outages(readings: [Original], settings: Settings) {
