@@ -10,7 +10,7 @@
 part door_lemmas
 
 import bytes { Bytes }
-import ./fractions { Fraction, order_carries_on, scaled }
+import ./fractions { Fraction, scaled }
 import ./lines { Line, Original, Point, Rounded }
 import ./units { Millis, Tolerance, max_value }
 

@@ -31,13 +31,6 @@ proof fn steeper_is_higher(
   claim if high.is_low_enough(hinge, reading, tolerance) {
     low.is_low_enough(hinge, reading, tolerance)
   }
-
-  (time, value) = (reading.time, reading.value.exact())
-  mul_monotonic(low.rise * high.run, high.rise * low.run, time - hinge.time)
-  prove low.height(hinge, time, tolerance).is_at_most(high.height(hinge, time, tolerance))
-  prove low.height(hinge, time, -tolerance).is_at_most(high.height(hinge, time, -tolerance))
-  order_carries_on(value, low.height(hinge, time, tolerance), high.height(hinge, time, tolerance))
-  order_carries_on(low.height(hinge, time, -tolerance), high.height(hinge, time, -tolerance), value)
 }
 
 proof fn near_by_its_slope(line: Line, reading: Original, tolerance: Tolerance) {

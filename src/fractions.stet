@@ -38,10 +38,6 @@ pub spec fn Fraction.is_at_most(self, other: Fraction) -> Bool {
   @top * other.bottom <= other.top * @bottom
 }
 
-pub proof fn order_carries_on(a: Fraction, b: Fraction, c: Fraction) {
-  claim if a.is_at_most(b) and b.is_at_most(c) { a.is_at_most(c) }
-}
-
 pub proof fn bounds_multiply(a: Fraction, least: Int, most: Int, scale: Int, factor: Int) {
   require a.is_between(least, most, scale), factor >= 0
   claim a.times(factor).is_between(least * factor, most * factor, scale)
