@@ -48,7 +48,14 @@ inv-2,5,1200,,
 ```
 
 - **Readings** are lines of `signal,time,value`, from a file or standard input. A time is RFC 3339 or
-  seconds since 1970, to the millisecond. A value has up to 6 places, and is within a trillion of 0.
+  seconds since 1970, to the millisecond.
+- **A reading's value** may have any number of places and an exponent, as in `1003.3000000000001` or
+  `4.547473508864641e-13`. As it's written, it has to be within a trillion of 0, and `NaN` and `inf`
+  are refused. A point has the nearest millionth, with an exact half going away from zero, and
+  nothing is printed with more than 6 places. The tolerance, the energy's bound and `verify` still
+  go by the value as it was written. `--tolerance` and the limit for `above` have at most 6 places.
+- **With a tolerance of 0,** a new reading that would have to be rounded is refused, since its point
+  would miss it. Give such a feed a tolerance of at least 0.000001.
 - **A silence longer than `--max-gap`** (5s by default) is an outage. Set the tolerance to at least
   twice the size of the noise, or most of the points that are kept will be noise.
 - **A reading more than `--max-ahead`** (5m by default) past the machine's clock is refused. One
@@ -113,7 +120,9 @@ costs a little even if it's empty: 100 signals in a million periods took 29 s an
 readings since. It's replaced by a new snapshot when those reach 8 MiB, and when a run ends. If
 500,000 lines are finished by then, they're first sealed into `000001.lines`, `000002.lines` and so
 on, which never change. The log also records how much of itself has been synced, and a fingerprint
-of each sealed file.
+of each sealed file. Of a value with more than 6 places, it keeps the nearest millionth, and which
+side of that the value was on. Builds from before such values can't read these batches, so let a
+run end normally, or run `seal`, before you go back to one.
 
 To back up a live archive, copy the log first and then the sealed files. Check that `energy`, with no
 signal or period, exits with 0 on the copy, since that reads every line of every file. A tool that
@@ -150,14 +159,17 @@ log with only a snapshot. Nor does `recover` check or mend the sealed files.
 ## What's proved
 
 All of it is in exact arithmetic. The functions that the program runs claim to take the steps in
-src/drawing.stet, and src/guarantees.stet proves the rules of any run of those steps.
+src/drawing.stet, and src/guarantees.stet proves the rules of any run of those steps. A reading here
+has all of its digits. Getting those from its text is only tested.
 
 **The lines**
-- A reading is stored if it's its signal's newest. It goes to that signal, and changes no other.
+- A reading is stored if it's its signal's newest, unless rounding would take it outside the
+  tolerance, which only happens if that's 0. It goes to that signal, and changes no other.
 - Every stored reading lies within the tolerance of a line, and stays so. So does one that counts as
   already held, where that line may be one that was read from a sealed file.
 - No line crosses an outage, and there's no gap where there was no outage.
-- The lines are in order and don't overlap, and every kept point is one of the readings.
+- The lines are in order and don't overlap, and every kept point is one of the readings, rounded to
+  the nearest millionth, with an exact half going away from zero.
 
 **A kill and restart**
 - Whenever `ingest` acknowledges readings, it has written and synced a log that replays to exactly
@@ -183,8 +195,9 @@ The last two groups stop at the calls that write and read a file. They say what 
 and when they're synced, and not what a disk does in a crash, or that the same file is opened again.
 
 **The answers,** given the signal's lines that overlap the period, in order
-- A value, though it's rounded, is within the tolerance of any reading that its line is near, and
-  `verify`'s comparison of a reading with a line is exact.
+- A value, though it's rounded, is within the tolerance of the reading that was stored for its time,
+  and of any other of up to 6 places that its line is near. `verify`'s comparison of a reading with
+  a line is exact.
 - The exact energy under straight lines through the stored readings, with outages left out, is
   within the bound, and the covered and missing times are exact. A total's bound holds too. A
   signal's bound is at most its tolerance plus a millionth, times the hours covered, plus two
@@ -211,7 +224,8 @@ Finding those lines, and printing each row with its own signal, times and `final
 - That the files survive a real crash. A simulation tries kills, power failures and a failing disk
   at each file operation, and test/farm.py kills the real program.
 - That commands can run at the same time, and that archives in each saved format can be read.
-- That no point is kept before it has to be, against a plain model.
+- That no point is kept before it has to be, against a plain model. For a value with more than 6
+  places, that asks the line to be near the millionths on both sides of it.
 - That a stored reading which is sent again counts as already held. It's proved to change nothing.
 - Reading the input, `--max-ahead`, and the counts and line numbers that `ingest` prints, including
   that each line which isn't stored or held counts as refused.

@@ -94,6 +94,8 @@ fn offer(edit writer: Writer, edit finder: Finder, id: SignalId, reading: Origin
   }
 
   if writer.add(Reading.of(id, reading)) { return :stored }
+
+  // There's only one reason not to accept a reading that's new.
   if writer.archive.state.signals[id].track.is_new(reading.time) {
     return :refused("a tolerance of 0 can't hold a value of more than 6 places")
   }
