@@ -108,7 +108,8 @@ inv-1,2026-06-21T00:00:00+02:00,2026-06-22T00:00:00+02:00,1825,5,3600,82800,3000
   or sealed later changes it. A row may stay open until the signal's next turning point, often at
   sunrise, since a flat night is one line. `seal` doesn't close it. **Giving up saved readings can
   reopen one,** as `recover` or restoring a backup does. So can a power failure that loses readings
-  which a running `ingest` hadn't yet acknowledged.
+  which a running `ingest` hadn't yet acknowledged. A `(total)` row can change even if it's final,
+  when a signal that it would include is defined.
 
 With 14 million readings from 5,000 inverters, a month by day took 0.44 s, and its `energy` 0.40 s.
 With 9 million from 2,000, a year's daily totals took 0.32 s, against 0.24 s. Each signal's period
@@ -158,66 +159,72 @@ log with only a snapshot. Nor does `recover` check or mend the sealed files.
 
 ## What's proved
 
-All of it is in exact arithmetic. The functions that the program runs claim to take the steps in
-src/drawing.stet, and src/guarantees.stet proves the rules of any run of those steps. A reading here
-has all of its digits. Getting those from its text is only tested.
+These rules are proved in exact arithmetic, of readings with all of their digits. They start once a
+line of input has been read and has passed `--max-ahead`. Reading it, finding its signal by name and
+that check of its time are only tested. The rules about whole runs are in src/guarantees.stet.
 
 **The lines**
 - A reading is stored if it's its signal's newest, unless rounding would take it outside the
   tolerance, which only happens if that's 0. It goes to that signal, and changes no other.
-- Every stored reading lies within the tolerance of a line, and stays so. So does one that counts as
-  already held, where that line may be one that was read from a sealed file.
+- Every reading that's stored, or counts as already held, lies within the tolerance of one of its
+  signal's lines, and stays so.
 - No line crosses an outage, and there's no gap where there was no outage.
 - The lines are in order and don't overlap, and every kept point is one of the readings, rounded to
   the nearest millionth, with an exact half going away from zero.
 
 **A kill and restart**
 - Whenever `ingest` acknowledges readings, it has written and synced a log that replays to exactly
-  the state in memory. It has also called for each line that it refused to be named.
-- With a batch cut short after it, or with torn marks, that log gives the same state or is reported
-  as damaged. That it isn't reported is only tested.
+  the state in memory. The lines that it refused are named first, though what's printed for them is
+  only tested.
+- If a crash cuts the next batch short, that log still gives the same state, or is reported as
+  damaged. It never gives another state. That it opens, and isn't reported, is only tested.
 - Sending the readings again, from where the log ends or from anywhere earlier, gives the same kept
-  points as an uninterrupted run. It makes no difference when lines are sealed. This leaves out
-  `--max-ahead`: a reading that it refused may be stored when it's sent again later.
+  points as an uninterrupted run, no matter when lines are sealed. The exception is a reading that
+  `--max-ahead` refused, which may be stored when it's sent again later.
 - A line leaves memory only after it's saved in a sealed file, which reads back if it's unchanged.
-- Only the log is ever written over, and nothing is removed. A command opens the archive's folder
-  once, and writes only through that.
-- Whatever has happened to a log, nothing that an intact mark covers is dropped as a torn write.
+- Only the log is ever written over, and no file is removed. A command opens the archive's folder
+  once, and writes only there.
+- The log records how much of it has been synced. While that record is intact, damage to that part
+  is never taken for an unfinished write and dropped. After a power failure, the record may leave
+  out the last batch that was acknowledged.
 
 **Recovery**
 - No other command salvages a damaged log, and `recover` only writes if the log was refused.
-- If a log's snapshot and first batches are intact, and no whole batch comes next, `recover` saves
-  exactly the state after those, whatever has become of the rest. Sending the readings again then
-  goes as it does after a kill. This leaves out logs from before there were marks.
+- When `recover` goes ahead, it keeps exactly the snapshot and the batches before the first that's
+  cut short, missing or fails its checksum. Sending the readings again then goes as it does after a
+  kill. This isn't proved for logs in the first format, which had no record of what was synced.
 - The damaged log is saved under another name, and synced, before it's replaced.
 
-The last two groups stop at the calls that write and read a file. They say what bytes are written
-and when they're synced, and not what a disk does in a crash, or that the same file is opened again.
+The last two groups say what bytes are written, when they're synced, and what those bytes give when
+they're read. It's only tested that a restart finds those files and carries on from them. Nothing is
+proved of what a disk does in a crash, or of files that another program changes during a run.
 
-**The answers,** given the signal's lines that overlap the period, in order
-- A value, though it's rounded, is within the tolerance of the reading that was stored for its time,
-  and of any other of up to 6 places that its line is near. `verify`'s comparison of a reading with
-  a line is exact.
-- The exact energy under straight lines through the stored readings, with outages left out, is
-  within the bound, and the covered and missing times are exact. A total's bound holds too. A
-  signal's bound is at most its tolerance plus a millionth, times the hours covered, plus two
-  millionths.
+**The answers**
+- A value, though it's rounded, is within the tolerance of the reading that was stored for its time.
+  It may be up to half a millionth further from one of more than 6 places that was never stored, but
+  counted as already held.
+- `verify`'s comparison of a reading with a line is exact.
+- The stored readings' energy is within the bound, and the covered and missing times are exact. That
+  energy is the area under straight lines through those readings, with outages left out.
+- A signal's bound is at most its tolerance plus a millionth, times the hours covered, plus two
+  millionths. When signals are added up, the total's bound holds too.
 - The stretches have exactly the milliseconds of the period at which the lines are above the limit.
   They're in order, and none could be joined to the next.
 
-Finding those lines, and passing on the right period, tolerance and limit, is only tested.
-
-**A report,** given the signal's lines that overlap it
+**A report**
 - The periods run from its start to its end with no hole and no overlap, whatever the clocks do, and
   none has zero length. Where they're cut is only tested.
-- Each row adds up just the lines that `energy` would. The original readings' energy is within its
-  bound, and the covered and missing times are exact.
-- The peak is the greatest rounded value of those lines at any millisecond of the period, and
-  there's none just if they cover none of it.
+- A signal's row adds up just the lines that `energy` would. The stored readings' energy is within
+  its bound, and the covered and missing times are exact.
+- The peak is the greatest value at any millisecond of the period. It's empty only if the whole
+  period is a gap.
 - Once a signal has a kept point at or after a period's end, it always has, and no later reading
-  changes that period's energy, bound, times or peak.
+  changes that period's energy, bound, times or peak. This doesn't cover a `(total)` row, which can
+  change when a signal is defined, even if it says that it's final.
 
-Finding those lines, and printing each row with its own signal, times and `final`, is only tested.
+The rules for answers and reports hold once the right lines have been found. It's only tested that
+a command finds them, uses the right period, tolerance and limit, adds each signal to a total once,
+and prints the result correctly, including `final`.
 
 ## What's only tested
 
@@ -226,6 +233,7 @@ Finding those lines, and printing each row with its own signal, times and `final
 - That commands can run at the same time, and that archives in each saved format can be read.
 - That no point is kept before it has to be, against a plain model. For a value with more than 6
   places, that asks the line to be near the millionths on both sides of it.
+- That `define` gives a new signal the tolerance and `--max-gap` that were asked for.
 - That a stored reading which is sent again counts as already held. It's proved to change nothing.
 - Reading the input, `--max-ahead`, and the counts and line numbers that `ingest` prints, including
   that each line which isn't stored or held counts as refused.
