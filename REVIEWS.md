@@ -52,3 +52,87 @@ Each of these was seen, and could hurt a user. README.md or NOTES.md already nam
    couldn't write, and exits with 101, which README.md doesn't list.
 9. **Is five minutes still right for `--max-ahead`?** A reading 290 s ahead of the clock was stored,
    and the true one after it was refused as late, and can never be stored.
+
+## 2027-01-07, a second review, of c90e919
+
+**Two bugs, both in what it costs to check old readings.** I saw no wrong answer and no lost data.
+
+### Bugs
+
+1. **Sending one reading per inverter again takes 9.7 GB, if their history was loaded one inverter
+   after another.** This loads a year of 5-minute readings, as from each inverter's own export, in
+   about 3 minutes and 52 MB. The live feed then starts with one old reading of each, and a new one.
+
+   ```sh
+   historian m define $(seq -f inv%g 5000) --tolerance 5 --max-gap 5m
+   awk 'BEGIN { for (i = 1; i <= 5000; i++) for (k = 0; k < 365 * 288; k++)
+     printf "inv%d,%d,%d\n", i, 1735689600 + 300 * k, (k % 288 >= 144) * (k % 2) * 100 }' |
+     historian m ingest
+   (seq -f inv%g,1767222000,0 5000; echo inv1,1767225600,0) > again.csv
+   (ulimit -d 4000000; historian m ingest --ack again.csv)
+   ```
+
+   - **The right answer** is `1 stored, 5000 already held, 0 refused`, in the memory of a small
+     machine. The input is 104 KB, and README.md says to send again "from anywhere earlier". If the
+     same year is loaded in order of time, checking these lines takes 0.04 s and 17 MB.
+   - **The program** printed `stopped: Memory` and exited with 102. It acknowledged nothing, and
+     didn't store the new reading. The `ulimit` stands in for a machine with 4 GB. Without it, the
+     answer was right, after 15 s and 9.7 GB, which is five times the archive's size. `verify` took
+     9.7 GB too.
+
+2. **Readings that come newest first take minutes, if their signals stayed flat through many
+   seals.** Here 1,000 inverters report their output and their power cap every hour for a year. The
+   caps change once, and the archive is sealed each day.
+
+   ```sh
+   historian farm define $(seq -f inv%g 1000) $(seq -f cap%g 1000) --tolerance 5 --max-gap 1h
+   for d in $(seq 0 364); do
+     awk -v d=$d 'BEGIN { for (h = 0; h < 24; h++) for (i = 1; i <= 1000; i++) {
+       t = 1735689600 + (24 * d + h) * 3600
+       printf "inv%d,%d,%d\n", i, t, (h > 6 && h < 18) * 100 * (h - 6) * (18 - h)
+       printf "cap%d,%d,%d\n", i, t, (d < 360 ? 5000 : 4000) } }' |
+       tee -a year.csv | historian farm ingest
+     historian farm seal
+   done
+   tac year.csv > reversed.csv
+   historian farm verify reversed.csv
+   ```
+
+   - **The right answer** takes about as long as for year.csv, which is 7 s, since README.md says
+     that old readings may be in order "either way round". The `inv` half alone, reversed, takes 3 s.
+   - **The program** gave the right counts after 323 s. `ingest` took 318 s, against 6 s.
+
+### What else I tried
+
+All of this was on the built program, and went as it should.
+
+- A million generated and mangled times and values, against an exact parser in Python, each then
+  resent and verified. None was read as a wrong number. Also a value of 100 million digits.
+- Every zone by day, from 1970 to 2044 and around 2100, 2400 and 9999, and dates as `--from` and
+  `--to` on 4,300 days when the clocks change. 20 names differed from Python's older rules: 13 only
+  from September 2026 on, and 7 only before 1993. That fits the last review's guess.
+- Input from a named pipe, a terminal, a non-blocking pipe a byte at a time, and a socket that's
+  reset in mid-line. Closed standard streams, a line of 1 GB, and senders and readers that stall for
+  over 5 minutes.
+- SIGTERM, SIGINT and SIGHUP in mid-line, 150 kills of a run that seals at every batch, 150 races of
+  eight `define`s for a new archive, and 66 live backups by README.md's steps.
+- Odd paths and options, names such as `help` and `-x`, negative limits, a hard-linked copy of an
+  archive, and 200,000 signals.
+
+### For the owner to decide
+
+These follow on from the nine above. Each was seen.
+
+10. **Should `ingest` warn when every reading follows an outage?** Define a signal without
+    `--max-gap`, and send it 1000 once a minute for an hour. All 61 are stored, with exit 0, and the
+    energy is 0, with 3600 s missing. That's by the rules, but `max-gap` can never be corrected.
+11. **Should one day's report have to read the whole year?** On the archive of bug 1, `report` for
+    one day took 15 s, against 0.1 s if the same readings were loaded in order of time.
+12. **Should a reading from a clock that was never set be refused?** `a,0,0` is stored if it's the
+    signal's first. The whole archive's default `--from` is then 1970 for good, so `energy` counts
+    56 years as missing, and `report --by 15m` is refused unless it's given a `--from`.
+13. **Should a sealed file get the log's permissions?** After `chmod 600 farm/readings.log`, `seal`
+    kept that mode for the log, but put its lines in a file that anyone may read.
+14. **Should `recover` exit with 3 if the log is missing and nothing was ever sealed?** README.md
+    says 3 for a missing log. It exits with 2, and says to define a signal, not to restore a backup.
+    It can't tell that folder from a new one.
