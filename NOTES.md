@@ -1,9 +1,7 @@
 # Notes
 
 ## Open questions
-- Should a signal whose tolerance is 0 take a value that isn't a whole number of millionths? It
-  doesn't: the reading would become the latest point, rounded, and the line would then miss it,
-  against rule 1. So `ingest` refuses it and says why. A tolerance of 0.000001 takes every value.
+None.
 
 ## Rules that must always hold
 1. Every reading that was accepted lies within its signal's tolerance of the stored line, exactly.
