@@ -838,6 +838,21 @@ test "an ingest whose folder is moved leaves alone the archive that takes its pl
   })
 }
 
+const moved_log = "historian: readings.log was moved, replaced or removed during this run\n"
+
+test "an ingest whose log is moved aside acknowledges nothing more" with scenarios {
+  with_farm(() => {
+    process = acknowledged(["a,1,0"])
+    rename("farm/readings.log", "old")
+    if each(true, false) { write_file("farm/readings.log", contents_of("old")) }
+
+    process.type_text("a,2,100\n")
+    exit_code = process.wait_for_exit(1s)
+    expect process.stdout() == "saved through line 1\n"
+    expect exit_code == 3 and process.stderr() == moved_log
+  })
+}
+
 // A power failure can leave the blocks of a file that was replaced at the end of a new one.
 test "a batch from the log before is never taken for one of this log's" with scenarios {
   with_farm(() => {
