@@ -5,6 +5,7 @@ import server/scenarios {
   CommandResult, HostProcess, check_all_or_nothing, check_concurrent, read_file_bytes, run_command,
   start_command, becomes_true, power_loss, wait, write_file, remove_file, main_host, checkpoint,
 }
+import sim
 import ./door { Settings }
 import ./energy { Energy, Meter }
 import ./lines { Line, Point }
@@ -850,6 +851,77 @@ test "an ingest whose log is moved aside acknowledges nothing more" with scenari
     exit_code = process.wait_for_exit(1s)
     expect process.stdout() == "saved through line 1\n"
     expect exit_code == 3 and process.stderr() == moved_log
+  })
+}
+
+// What's put in the place of a log that has been moved aside.
+type Substitute = nothing | duplicate | backup
+
+fn Substitute.displace_log(self, backup: [u8]) {
+  rename("farm/readings.log", "old")
+  match self {
+    :nothing => {}
+    :duplicate => write_file("farm/readings.log", contents_of("old"))
+    :backup => write_file("farm/readings.log", backup)
+  }
+}
+
+test "however a run would next save, it stops if its log was moved, and leaves the folder alone"
+    with scenarios {
+  sent = ["a,1,0", "a,2,9"][..each(0..=2)].map(line => "{line}")
+  with_farm(() => {
+    backup = contents_of("farm/readings.log")
+    process = acknowledged(sent, "farm ingest --log-bytes {each(1, 1000)} --seal-lines 1")
+    wait(1s)
+    each(Substitute.all).displace_log(backup)
+    (printed, files) = (process.stdout(), files_in_farm())
+
+    // There's a reading to store, a line with nothing to store, or just the end of the input.
+    process.type_text(each("a,3,0\n", "\n", ""))
+    process.close_input()
+    expect process.wait_for_exit(1s) == 3
+    expect (process.stdout(), process.stderr()) == (printed, moved_log)
+    expect files_in_farm() == files
+  })
+}
+
+test "at whichever step of a save the log is moved, a restart has all that's acknowledged"
+    with scenarios {
+  (operation, substitute) = (each(1..=40), each(Substitute.all))
+  with_farm(() => {
+    backup = contents_of("farm/readings.log")
+    process = acknowledged(["a,1,0"], "farm ingest --log-bytes {each(0, 1000)}")
+    (_, moved) = sim.pause_at_file_operation(
+      operation,
+      1m,
+      () => {
+        process.type_text("a,2,9\n")
+        wait(1s)
+      },
+      _ => substitute.displace_log(backup),
+    )
+
+    if operation == 40 { expect moved is none }  // So no operation was left out.
+
+    if process.stdout().ends_with("saved through line 2\n") {
+      process.signal(:kill)
+      expect output("verify", "a,1,0\na,2,9\n") == "2 within tolerance, 0 not\n"
+    } else {
+      expect moved is not none
+      expect process.exit_code() == 3 and process.stderr().contains("readings.log")
+    }
+  })
+}
+
+test "an ingest whose folder is moved goes on saving there" with scenarios {
+  with_farm(() => {
+    process = acknowledged(["a,1,0"], "farm ingest --log-bytes {each(0, 1000)}")
+    rename("farm", "moved")
+    process.type_text("a,2,100\n")
+    expect becomes_true(1s, () => process.stdout().ends_with("saved through line 2\n"))
+    process.signal(:kill)
+    rename("moved", "farm")
+    expect rows("signals")[0].ends_with("02Z,100")
   })
 }
 

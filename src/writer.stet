@@ -176,6 +176,16 @@ pub fn Writer.commit(edit self) {
     io.File.sync returned _ or io.Folder.save returned _
   }
 
+  // Once all is on the disk, the log's name is seen to lead to the file that's open.
+  claim after io.File.sync(_) returned _ { fails or io.Folder.stat called }
+  claim after io.Folder.save(_, _, _, _, _) returned _ { fails or io.Folder.stat called }
+  claim if succeeds {
+    last io.Folder.stat(_, name) returned some(named)
+      and last io.File.stat(_) returned held
+      and name == log_name
+      and named.is_same_file(held)
+  }
+
   // A failure below drops the file, so the next commit starts a new log.
   open = @open_log.take() else return @checkpoint()
   if open.batch_bytes() >= @limits.log_bytes { return @checkpoint() }
