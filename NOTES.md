@@ -20,6 +20,7 @@ None.
     do, and none has zero length.
 13. A signal's row that's marked final never changes, whatever is ingested or sealed later.
 14. In every row of a report, the energy of the original readings is within the error bound.
+15. A reading is acknowledged only once it's safe in the log that a restart would read.
 
 ## Other rules
 - An outage is a silence between two readings of a signal that's longer than its `max-gap`. An
@@ -49,6 +50,8 @@ None.
   seal renames that file, as `000002.lines.unused-1`, and says so. Nothing reads it again.
 - A command stays with the folder that it opened, even if that's moved or a link to it is changed.
   The folder may be a link, but the files in it may not.
+- An `ingest` notices a moved, replaced or removed log when its next line comes, even a blank one or
+  its first, or when its input ends. It then writes no new log in that one's place.
 - A signal has to be defined before its readings come. Its name has only letters, digits and
   `. _ - / :`. Its tolerance and `max-gap` never change, and while an `ingest` is running,
   `define` fails as busy.

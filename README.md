@@ -71,6 +71,9 @@ inv-2,5,1200,,
   the lines that were refused, and standard error says why they were. After a crash, send again from
   the last acknowledgement or from anywhere earlier. Only one process may write at a time, but any
   number may ask questions meanwhile.
+- **If `readings.log` is moved, replaced or removed** during an `ingest`, that acknowledges nothing
+  more, names the log and exits with 3. Put the log back, and send again from the last
+  acknowledgement. Moving the whole folder does no harm.
 - **Old readings,** for `verify` or sent again, should be in order of time for each signal, either
   way round. Shuffled ones can take milliseconds each. If one needs a sealed file that's damaged,
   missing or unreadable, `ingest` refuses just that line, names the file, and exits with 3 at the
@@ -174,8 +177,8 @@ that check of its time are only tested. The rules about whole runs are in src/gu
 
 **A kill and restart**
 - Whenever `ingest` acknowledges readings, it has written and synced a log that replays to exactly
-  the state in memory. The lines that it refused are named first, though what's printed for them is
-  only tested.
+  the state in memory, and has since seen that `readings.log` is the file that it has open. The
+  lines that it refused are named first, though what's printed for them is only tested.
 - If a crash cuts the next batch short, that log still gives the same state, or is reported as
   damaged. It never gives another state. That it opens, and isn't reported, is only tested.
 - Sending the readings again, from where the log ends or from anywhere earlier, gives the same kept
@@ -246,4 +249,4 @@ and prints the result correctly, including `final`.
   zones. Also its dates, its limit on periods, its choice of signals and its `(total)` rows.
 - That damage is reported, including a file or a batch from another place or another archive. That
   rests on 32-bit checksums, which are checked on every read. NOTES.md has the exceptions.
-- That a log which is missing, or older than the sealed files, is reported.
+- That a log which is missing, moved during a run, or older than the sealed files, is reported.

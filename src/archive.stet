@@ -12,6 +12,7 @@ pub const log_name = "readings.log"
 pub type Problem =
   | no_archive
   | lost_log
+  | moved_log
   | lost_snapshot
   | outdated_log(first_unnamed: Text)
   | busy

@@ -20,6 +20,9 @@ pub fn KnownFile.save(folder: io.Folder, name: Str, contents: [u8]) -> KnownFile
 
   folder.save(name, contents)
   file = folder.open_to_write(name, create: false, durable: false)
+
+  // Another file may have been given the name between those two calls.
+  if file.read_exact(0, file.size()) != contents { fail file.error(:changed) }
   KnownFile { file, contents: proof_only(contents), synced_size: proof_only(contents.size) }
 }
 
@@ -46,3 +49,5 @@ pub fn KnownFile.sync(edit self) {
   @file.sync()
   @synced_size = proof_only(@contents.size)
 }
+
+pub fn KnownFile.stat(self) -> io.Stat { @file.stat() }

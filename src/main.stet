@@ -36,6 +36,7 @@ claim never uses files except [
   io.Folder.open_or_create,
   io.Folder.lock,
   io.Folder.exists,
+  io.Folder.stat,
   io.Folder.list_names,
   io.Folder.open,
   io.Folder.open_to_write,
@@ -44,6 +45,7 @@ claim never uses files except [
   io.Folder.rename_new,
   io.Folder.sync,
   io.File.size,
+  io.File.stat,
   io.File.read_exact,
   io.File.write_at,
   io.File.sync,
@@ -117,6 +119,10 @@ fn report(problem: Problem) -> u8 {
     :too_many_periods => io.report(bad_request, "historian: that's more than a million periods")
     :redefined(name) => io.report(bad_request, "historian: {name} already has other settings")
     :lost_log => io.report(storage_failed, "historian: the archive has sealed files, but no log")
+    :moved_log => io.report(
+      storage_failed,
+      "historian: {log_name} was moved, replaced or removed during this run",
+    )
     :lost_snapshot => io.report(
       storage_failed,
       "historian: the snapshot in {log_name} is damaged, so the archive needs a backup",

@@ -38,6 +38,8 @@ pub fn OpenLog.begin(folder: io.Folder, name: Str, state: State) -> OpenLog {
 
 pub fn OpenLog.batch_bytes(self) -> Int { @size - @snapshot_size }
 
+pub fn OpenLog.stat(self) -> io.Stat { @file.stat() }
+
 // Adds a batch, durably. A failure drops the log, since it may then end in part of that batch.
 pub fn OpenLog.with_batch(take self, take readings: List<Reading>) -> OpenLog {
   proved require @history.chart().accepts_all(readings)

@@ -24,6 +24,9 @@ pub type Writer {
   // Only a log that this writer wrote is added to. Another may end in a torn batch, or in one that
   // reads back although its sync failed.
   open_log: OpenLog? = none,
+
+  // The log that it began from, until its first save. It's only held so as to notice a move.
+  found_log: io.File? = none,
 }
   // The log, and then the unsaved readings, make exactly the state in memory.
   claim if @open_log is some(open) {
@@ -34,7 +37,9 @@ pub type Writer {
 pub fn Writer.open(path: Path, limits: Limits = Limits {}) -> Writer {
   folder = open_folder(path)
   lock = take_lock(folder)
-  Writer { archive: resume(folder), lock, limits }
+  archive = resume(folder)
+  found_log = archive.folder.open(log_name)
+  Writer { archive, lock, limits, found_log }
 }
 
 // Replaces a damaged log with one that has what came before the damage. Returns none, and changes
@@ -186,10 +191,19 @@ pub fn Writer.commit(edit self) {
       and named.is_same_file(held)
   }
 
-  // A failure below drops the file, so the next commit starts a new log.
+  if @open_log is some(full) and full.batch_bytes() >= @limits.log_bytes { return @checkpoint() }
+
+  // A failed write drops the file, so the next commit starts a new log.
   open = @open_log.take() else return @checkpoint()
-  if open.batch_bytes() >= @limits.log_bytes { return @checkpoint() }
   @open_log = if @unsaved.is_empty() { open } else { open.with_batch(replace(edit @unsaved, [])) }
+  @check_log_in_place()
+}
+
+// An open file goes on taking writes after it's moved, but a restart goes by the name.
+fn Writer.check_log_in_place(self) {
+  held = (@open_log?.stat() else @found_log?.stat()) else return
+  named = @archive.folder.stat(log_name) else fail Problem.moved_log
+  if not named.is_same_file(held) { fail Problem.moved_log }
 }
 
 // Replaces the log with one that has only a snapshot, which is the end of its raw readings.
@@ -197,6 +211,7 @@ pub fn Writer.checkpoint(edit self) {
   claim @chart().is_saved_from((old self).chart())
   claim if succeeds { @is_saved() }
 
+  @check_log_in_place()
   if @archive.state.unsealed_count() >= @limits.seal_lines { @write_sealed_file() }
   @replace_log()
 }
@@ -206,6 +221,7 @@ pub fn Writer.seal(edit self) {
   claim @chart().is_saved_from((old self).chart())
   claim if succeeds { @is_saved() }
 
+  @check_log_in_place()
   @write_sealed_file()
   @replace_log()
 }
@@ -254,8 +270,10 @@ fn Writer.replace_log(edit self) {
   claim if succeeds { @is_saved() }
 
   @open_log = none
+  @found_log = none
   @archive.next_generation()
   open = OpenLog.begin(@archive.folder, log_name, @archive.state)
   @unsaved.clear()
   @open_log = open
+  @check_log_in_place()
 }
