@@ -87,3 +87,75 @@ test "the times in lost files can be asked for in any order, and no file is open
 
   expect Disk.open.calls.size - opened <= 2 * archive.state.sealed.size
 }
+
+// The most sealed lines of one signal that may be in memory.
+const held_lines = 512
+
+// How many lines a file gets: close to a multiple of `held_lines`.
+type Multiple = Int where 0 <= it <= 4
+type Excess = Int where -2 <= it <= 2
+type FileSizes = List<(Multiple, Excess)> where it.size <= 3
+
+// An archive in which every reading is a kept point and a third follow an outage, and its lines.
+fn long_archive(sizes: FileSizes, seed: Int) -> (Archive, List<Line>) {
+  var rng = random.new(seed), runs = List<List<Point>>(), time = 0, count = 0
+  for (multiple, excess) in sizes {
+    var run = List<Point>()
+    for _ in 0..multiple * held_lines + excess {
+      (time, count) = (time + 1 + rng.below(3), count + 1)
+      run.push(Point { time, value: count % 2 * count })
+    }
+
+    runs.push(run)
+  }
+
+  settings = Settings { tolerance: 0, max_gap: 2 }
+  (sealed_archive(runs, settings), model_lines(runs.flat_map(run => run), settings))
+}
+
+fn bytes_read() -> Int {
+  Disk.read_at.calls.sum(call => if call.result is :ok(size) { size } else { 0 })
+}
+
+type Order = oldest_first | newest_first | shuffled
+
+test "however many lines a file has, each is found, few are held, and none is read over and over" (
+  sizes: FileSizes,
+  order: Order,
+  seed: Int,
+) {
+  set_time_limit(120s)
+  (archive, expected) = long_archive(sizes, seed)
+  var covering = List.filled((expected.last()?.to.time else 0) + 5, List<Line>())
+  for line in expected {
+    for time in line.from.time..=line.to.time { covering[time].push(line) }
+  }
+
+  var times = List.filled_by(covering.size, time => time), rng = random.new(seed)
+  match order {
+    :oldest_first => {}
+    :newest_first => times.reverse()
+    :shuffled => {
+      rng.shuffle(edit times)
+      times.truncate(100)
+    }
+  }
+
+  var finder = Finder.new()
+  before = bytes_read()
+  for time in times {
+    if finder.line_at(archive, 0, time) is some(line) {
+      expect covering[time].has(line)
+    } else {
+      expect covering[time].is_empty()
+    }
+
+    expect finder.windows.all((_, window) => window.lines.size <= held_lines)
+  }
+
+  sealed_bytes = List.filled_by(archive.state.sealed.size, index => {
+    Fs.files["farm/{sealed.file_name(index + 1)}"].size
+  })
+
+  if order != :shuffled { expect bytes_read() - before <= 2 * sealed_bytes.sum() }
+}
