@@ -83,7 +83,8 @@ inv-2,5,1200,,
 
 On a small machine, `ingest` took 17 s and 44 MB for 72 million readings: 5,000 inverters for four
 hours, on smooth curves with a little noise. Their 1.9 GB of CSV became 7 MB, and the whole farm's
-energy took 0.07 s.
+energy took 0.07 s. With a year of 5-minute readings that was loaded one inverter after another,
+checking the last day of all 5,000 took 4 s and 91 MB.
 
 ## Reporting the yield
 
@@ -241,6 +242,7 @@ and prints the result correctly, including `final`.
 - Reading the input, `--max-ahead`, and the counts and line numbers that `ingest` prints, including
   that each line which isn't stored or held counts as refused.
 - That a lost sealed file costs only the readings that need it, and that refusing those is quick.
+- The time and the memory that it takes to check old readings.
 - That `recover` goes ahead when it should, what it prints, and that a second run finishes an
   interrupted one. It's tried on logs that are cut or changed at each byte.
 - Finding a signal's lines among the files, and printing the answers in the right units. Generated

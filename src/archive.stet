@@ -3,9 +3,10 @@
 import io
 import ./lines { Line }
 import ./log
+import ./pages { Excerpt, Page }
 import ./sealed
 import ./state { Reading, Signal, SignalId, State }
-import ./units { Period }
+import ./units { Period, Time }
 
 pub const log_name = "readings.log"
 
@@ -120,11 +121,25 @@ pub fn Archive.each_line(self, id: SignalId, period: Period, visit: fn(Line)) {
 pub fn Archive.sealed_lines(self, index: Size, id: SignalId) -> List<Line> {
   if id >= @state.sealed[index].signals { return [] }
   name = sealed.file_name(index + 1)
-  file = @folder.open(name)
+  sealed.read(@folder.open(name), @fingerprint(index), id) else fail Problem.damaged(name)
+}
 
-  // Before there were fingerprints, a file's frames were marked with its number.
-  fingerprint = @state.sealed[index].fingerprint else (index + 1)
-  sealed.read(file, fingerprint, id) else fail Problem.damaged(name)
+// The same lines in pages, with those of the first page that doesn't end before the time.
+pub fn Archive.sealed_excerpt(self, index: Size, id: SignalId, time: Time) -> Excerpt {
+  if id >= @state.sealed[index].signals { return Excerpt {} }
+  name = sealed.file_name(index + 1)
+  file = @folder.open(name)
+  sealed.read_excerpt(file, @fingerprint(index), id, time) else fail Problem.damaged(name)
+}
+
+pub fn Archive.sealed_page(self, index: Size, page: Page) -> List<Line> {
+  name = sealed.file_name(index + 1)
+  page.read(@folder.open(name)) else fail Problem.damaged(name)
+}
+
+// Before there were fingerprints, a file's frames were marked with its number.
+fn Archive.fingerprint(self, index: Size) -> Int {
+  @state.sealed[index].fingerprint else (index + 1)
 }
 
 pub fn Archive.add_signal(edit self, take signal: Signal) {

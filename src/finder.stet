@@ -1,14 +1,18 @@
 // Finds the line at a time. Readings are looked up in order of time, or in reverse, with their
-// signals mixed, so this remembers each signal's lines from the sealed file that it last needed.
+// signals mixed, so this remembers the page of sealed lines that each signal last needed.
 import io
 import ./archive { Archive, Problem }
 import ./lines { Line }
+import ./pages { Excerpt, Page }
 import ./sealed
 import ./state { SignalId }
 import ./units { Period, Time, max_time }
 
 // Every sealed line of a signal that a time in the period needs.
-data Window { period: Period, lines: List<Line> }
+data Window { period: Period, lines: List<Line> = [], block: Block? = none }
+
+// A signal's pages in the file at this index. A time in the period needs no other sealed lines.
+data Block { period: Period, index: Size, pages: Frozen<List<Page>> }
 
 // A period in which a signal's lines could only be in a sealed file that can't be read.
 pub data BlindSpot { period: Period, reason: LogLine }
@@ -26,6 +30,27 @@ pub spec fn Finder.sealed_lines(self, id: SignalId) -> List<Line> {
   if @windows.get(id) is some(window) { window.lines } else { [] }
 }
 
+spec fn Window.pages(self) -> List<Page> {
+  if @block is some(block) { block.pages.value } else { [] }
+}
+
+// It's empty or unchanged, was read for this signal, or has turned to another of the same pages.
+spec fn Window.was_read(self, signal: SignalId, earlier: Window?) -> Bool {
+  is_new = any Archive.sealed_excerpt(_, _, asked, _) returned found {
+    asked == signal and found.pages == @pages() and found.lines == @lines
+  }
+
+  is_turned = any Archive.sealed_page(_, _, page) returned found {
+    @pages().has(page) and found == @lines
+  }
+
+  is_new
+    or (@block is none and @lines.is_empty())
+    or (earlier is some(window)
+      and window.pages() == @pages()
+      and (@lines.is_empty() or @lines == window.lines or is_turned))
+}
+
 // Returns none during an outage, and before the first reading or after the latest.
 pub fn Finder.line_at(edit self, archive: Archive, id: SignalId, time: Time) -> Line? {
   door = try archive.state.signals[id].track.door
@@ -40,17 +65,11 @@ pub fn Finder.finished_line_at(edit self, archive: Archive, id: SignalId, time: 
   }
 
   // It only remembers lines that were read from a sealed file, and under their own signal.
-  claim every signal: SignalId {
-    @sealed_lines(signal).is_empty()
-      or @sealed_lines(signal) == (old self).sealed_lines(signal)
-      or any Archive.sealed_lines(_, _, asked) returned found {
-        asked == signal and found == @sealed_lines(signal)
-      }
-  }
+  claim every signal, window in @windows { window.was_read(signal, (old @windows).get(signal)) }
 
   @drop_if_outdated(archive)
   if @lines_at_hand(archive, id, time) is some(lines) { return search(lines, time) }
-  @windows[id] = read_window(archive, id, time)
+  @windows[id] = read_window(archive, id, time, @windows.get(id)?.block)
   search(@windows[id].lines, time)
 }
 
@@ -62,19 +81,13 @@ pub fn Finder.surviving_line_at(edit self, archive: Archive, id: SignalId, time:
       and (archive.state.signals[id].track.finished.has(line) or @sealed_lines(id).has(line))
   }
 
-  claim every signal: SignalId {
-    @sealed_lines(signal).is_empty()
-      or @sealed_lines(signal) == (old self).sealed_lines(signal)
-      or any Archive.sealed_lines(_, _, asked) returned found {
-        asked == signal and found == @sealed_lines(signal)
-      }
-  }
+  claim every signal, window in @windows { window.was_read(signal, (old @windows).get(signal)) }
 
   @drop_if_outdated(archive)
   if @lines_at_hand(archive, id, time) is some(lines) { return search(lines, time) }
   if @blind_spots.get(id)?.last_where(each => each.period.has(time)) is some(spot) { fail spot }
 
-  @windows[id] = read_window(archive, id, time) catch _ {
+  @windows[id] = read_window(archive, id, time, @windows.get(id)?.block) catch _ {
     read_narrow_window(archive, id, time) catch spot {
       @blind_spots.get_or_insert(id, []).push(spot)
       fail spot
@@ -104,7 +117,11 @@ inline fn Finder.lines_at_hand(self, archive: Archive, id: SignalId, time: Time)
 
 // Reads the first of the signal's sealed blocks that doesn't end before the time. The window starts
 // just after the earlier blocks, so that it serves for the whole of a gap.
-fn read_window(archive: Archive, id: SignalId, time: Time) -> Window {
+fn read_window(archive: Archive, id: SignalId, time: Time, known: Block?) -> Window {
+  if known is some(block) and block.period.has(time) {
+    return block.window(time, archive.sealed_page(block.index, block.pages[block.page_at(time)]))
+  }
+
   var from: Time = 0
   for index, file in archive.state.sealed {
     if file.period.to < time {
@@ -112,16 +129,17 @@ fn read_window(archive: Archive, id: SignalId, time: Time) -> Window {
       continue
     }
 
-    found = archive.sealed_lines(index, id)
-    end = found.last()?.to.time else continue
+    Excerpt { pages, lines } = archive.sealed_excerpt(index, id, time)
+    end = pages.last()?.period.to else continue
     if time <= end {
-      return Window { period: Period { from, to: end }, lines: found }
+      period = Period { from, to: end }
+      return Block { period, index, pages: Frozen.of(pages) }.window(time, lines)
     }
 
     from = max(from, end + 1)
   }
 
-  Window { period: Period { from, to: max_time }, lines: [] }
+  Window { period: Period { from, to: max_time } }
 }
 
 // Reads only the files whose periods have the time, and goes on past one that it can't read. A
@@ -129,9 +147,7 @@ fn read_window(archive: Archive, id: SignalId, time: Time) -> Window {
 fn read_narrow_window(archive: Archive, id: SignalId, time: Time) -> Window fails BlindSpot {
   var from: Time = 0, to: Time = max_time, fault: LogLine? = none
   if archive.state.signals[id].track.start() is some(start) {
-    if start <= time {
-      return Window { period: Period { from: start, to }, lines: [] }
-    }
+    if start <= time { return Window { period: Period { from: start, to } } }
 
     to = start - 1
   }
@@ -141,7 +157,7 @@ fn read_narrow_window(archive: Archive, id: SignalId, time: Time) -> Window fail
     if time < file.period.from { to = min(to, file.period.from - 1) }
     if not file.period.has(time) { continue }
 
-    found = archive.sealed_lines(index, id) catch e {
+    Excerpt { pages, lines } = archive.sealed_excerpt(index, id, time) catch e {
       (from, to) = (max(from, file.period.from), min(to, file.period.to))
       fault = match e {
         Problem(_) => "the file {sealed.file_name(index + 1)} is damaged"
@@ -151,9 +167,12 @@ fn read_narrow_window(archive: Archive, id: SignalId, time: Time) -> Window fail
       continue
     }
 
-    if found.is_empty() { continue }
-    period = Period { from: found[0].from.time, to: found[found.size - 1].to.time }
-    if period.has(time) { return Window { period, lines: found } }
+    if pages.is_empty() { continue }
+    period = Period { from: pages[0].period.from, to: pages[pages.size - 1].period.to }
+    if period.has(time) {
+      return Block { period, index, pages: Frozen.of(pages) }.window(time, lines)
+    }
+
     if time < period.from {
       to = min(to, period.from - 1)
       break
@@ -164,7 +183,16 @@ fn read_narrow_window(archive: Archive, id: SignalId, time: Time) -> Window fail
   }
 
   if fault is some(reason) { fail BlindSpot { period: Period { from, to }, reason } }
-  Window { period: Period { from, to }, lines: [] }
+  Window { period: Period { from, to } }
+}
+
+fn Block.page_at(self, time: Time) -> Size { @pages.partition_point(page => page.period.to < time) }
+
+// The window for these lines, which are those of the page at the time. It has any gap before them.
+fn Block.window(self, time: Time, take lines: List<Line>) -> Window {
+  at = @page_at(time)
+  from = if at == 0 { @period.from } else { @pages[at - 1].period.to + 1 }
+  Window { period: Period { from, to: @pages[at].period.to }, lines, block: self }
 }
 
 fn search(in_order: [Line], time: Time) -> Line? {

@@ -159,3 +159,31 @@ test "however many lines a file has, each is found, few are held, and none is re
 
   if order != :shuffled { expect bytes_read() - before <= 2 * sealed_bytes.sum() }
 }
+
+test "a file that's changed after it was first read is reported, and never gives a wrong line" (
+  place: u16,
+  is_cut: Bool,
+  seed: Int,
+) {
+  (archive, expected) = long_archive([(3, 0)], seed)
+  var finder = Finder.new()
+  expect finder.line_at(archive, 0, 0) is none
+
+  // This is past the first page, which is in memory.
+  var contents = copy Fs.files["farm/000001.lines"]
+  at = contents.size - 1 - Int(place) % (contents.size / 2)
+  if is_cut { contents.truncate(at) } else { contents[at] ^= 0x10 }
+  Fs.files["farm/000001.lines"] = contents
+
+  for line in expected {
+    found = finder.line_at(archive, 0, line.to.time) catch Problem.damaged(name) {
+      expect name == "000001.lines"
+      expect finder.surviving_line_at(archive, 0, line.to.time) fails BlindSpot { .. }
+      return
+    }
+
+    expect found == line
+  }
+
+  panic("the damage wasn't reported")
+}

@@ -10,7 +10,7 @@ const origin = Point { time: 0, value: 0 }
 pub spec fn bytes_of(found: [Line]) -> List<u8> { bytes_after(found, origin) }
 
 // The bytes for these lines, after one that ended at `end`.
-spec fn bytes_after(found: [Line], end: Point) -> List<u8> {
+pub spec fn bytes_after(found: [Line], end: Point) -> List<u8> {
   line = found.first() else return []
   line_bytes(line, end) + bytes_after(found[1..], line.to)
 }
@@ -74,6 +74,51 @@ pub fn unpack(packed: [u8]) -> List<Line>? {
   }
 
   found
+}
+
+// A position between two packed lines, and where the line before it ended.
+pub data Cursor { at: Int = 0, end: Point = origin }
+
+// Unpacks the next `count` lines, or as many as are left, and moves the cursor past them.
+pub fn Cursor.unpack(edit self, packed: [u8], count: Size) -> List<Line>? {
+  require 0 <= @at <= packed.size
+  spec start = old self
+  claim start.at <= @at <= packed.size
+  claim every rest: List<Line> {
+    if packed[start.at..] == bytes_after(rest, start.end) {
+      result is some(found)
+        and found == rest[..min(count, rest.size)]
+        and packed[start.at..@at] == bytes_after(found, start.end)
+        and packed[@at..] == bytes_after(rest[found.size..], @end)
+    }
+  }
+
+  var found = List<Line>()
+  while @at < packed.size and found.size < count {
+    invariant start.at <= @at <= packed.size and found.size <= count
+    invariant @end == (found.last()?.to else start.end)
+    invariant every rest: List<Line> {
+      if packed[start.at..] == bytes_after(rest, start.end) {
+        found.is_prefix_of(rest)
+          and packed[start.at..@at] == bytes_after(found, start.end)
+          and packed[@at..] == bytes_after(rest[found.size..], @end)
+      }
+    }
+
+    line = try read_line(packed, edit @at, @end)
+    proof one_more(found, line, start.end)
+    found.push(line)
+    @end = line.to
+  }
+
+  found
+}
+
+proof fn one_more(found: [Line], line: Line, end: Point) {
+  claim bytes_after(found + [line], end)
+    == bytes_after(found, end) + line_bytes(line, found.last()?.to else end)
+
+  if found.first() is some(first) { one_more(found[1..], line, first.to) }
 }
 
 fn read_line(packed: [u8], edit at: Int, end: Point) -> Line? {

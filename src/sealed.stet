@@ -9,7 +9,9 @@ import io
 import ./frames { Place }
 import ./lines { Line }
 import ./packing
+import ./pages { Excerpt }
 import ./state { Signal, SignalId }
+import ./units { Time }
 
 const signature = "solar historian lines 1\n"
 const offset_size = 8
@@ -102,9 +104,28 @@ pub fn read(file: io.File, fingerprint: Int, id: SignalId) -> List<Line>? {
     }
   }
 
+  (_, frame) = try read_frame(file, id)
+  packing.unpack(try frames.unwrap(frame, Place { file: fingerprint, position: id }))
+}
+
+// Checks as much as `read` does, but keeps only one page of the lines.
+pub fn read_excerpt(file: io.File, fingerprint: Int, id: SignalId, time: Time) -> Excerpt? {
+  claim never uses files except [files.read]
+  claim every contents: List<u8>, found: List<Line> {
+    if succeeds and io.holds(file.name, contents) and has_lines(contents, fingerprint, id, found) {
+      result is some(excerpt) and excerpt.is_of(contents, found)
+    }
+  }
+
+  (start, frame) = try read_frame(file, id)
+  packed = try frames.unwrap(frame, Place { file: fingerprint, position: id })
+  pages.split(packed, start + frames.header_size, time)
+}
+
+// Where the table says that the signal's frame starts, and its bytes.
+fn read_frame(file: io.File, id: SignalId) -> (Size, List<u8>)? {
   offsets = try file.read_exact(signature.size + id * offset_size, 2 * offset_size)
   (start, end) = (offsets.load_le64(0), offsets.load_le64(offset_size))
   if not (start <= end <= u64(file.size())) { return none }
-  frame = try file.read_exact(Int(start), Int(end - start))
-  packing.unpack(try frames.unwrap(frame, Place { file: fingerprint, position: id }))
+  (Size(start), try file.read_exact(Int(start), Int(end - start)))
 }
