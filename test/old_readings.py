@@ -39,4 +39,26 @@ def check_loaded_one_by_one():
             assert megabytes < 50, (command, megabytes)
 
 
+def check_flat_through_many_seals():
+    """A year of hourly outputs, and of power caps that change once, is sealed each day."""
+
+    def day(d):
+        for h in range(24):
+            for n in range(50):
+                at = 1735689600 + (24 * d + h) * 3600
+                yield f"inv{n},{at},{(6 < h < 18) * 100 * (h - 6) * (18 - h)}\n"
+                yield f"cap{n},{at},{5000 if d < 360 else 4000}\n"
+
+    names = [f"{kind}{n}" for kind in ["inv", "cap"] for n in range(50)]
+    run("capped", "define", *names, "--tolerance", "5", "--max-gap", "1h")
+    for d in range(365):
+        run("capped", "ingest", "--seal-lines", "1", input="".join(day(d)))
+
+    for command in ["verify", "ingest"]:
+        forward, _ = cost("capped", command, (line for d in range(365) for line in day(d)))
+        backward, _ = cost("capped", command, (line for d in range(365)[::-1] for line in [*day(d)][::-1]))
+        assert backward < 3 * forward + 0.5, (command, backward, forward)
+
+
 check_loaded_one_by_one()
+check_flat_through_many_seals()
