@@ -187,3 +187,65 @@ test "a file that's changed after it was first read is reported, and never gives
 
   panic("the damage wasn't reported")
 }
+
+// What the signal a does each day. While it's `behind`, a day of an older signal is loaded instead.
+type Habit = flat | silent | busy | behind
+type Days = Int where 1 <= it <= 20
+type Spells = List<(Habit, Days)> where it.size <= 5
+type Lead = Int where 0 <= it <= 10
+
+const day = 3
+
+// An archive that's sealed each day, in which the signal b is always busy, and is this far ahead.
+// Returns it with the lines of a.
+fn daily_archive(spells: Spells, lead: Lead) -> (Archive, List<Line>) {
+  settings = Settings { tolerance: 0, max_gap: 1 }
+  var writer = Writer.open_or_create("farm"), sent = List<Point>(), now = 0, older = 0
+  writer.define(["a", "b", "older"], settings)
+  for level, (habit, days) in spells {
+    for step in 1..=days * day {
+      if habit == :behind {
+        expect writer.add(Reading { signal: 2, point: Point { time: older, value: older % 2 } })
+        older += 1
+      } else {
+        now += 1
+        expect writer.add(Reading { signal: 1, point: Point { time: now + lead, value: now % 2 } })
+      }
+
+      if habit is :flat | :busy {
+        point = Point { time: now, value: if habit == :flat { level } else { now % 2 } }
+        expect writer.add(Reading { signal: 0, point })
+        sent.push(point)
+      }
+
+      if step % day == 0 { writer.seal() }
+    }
+  }
+
+  (Archive.open("farm"), model_lines(sent, settings))
+}
+
+test "however a signal's lines are spread among the files, newest first opens at most twice as many" (
+  spells: Spells,
+  lead: Lead,
+) {
+  set_time_limit(120s)
+  (archive, expected) = daily_archive(spells, lead)
+  end = day * spells.sum(((_, days)) => Int(days)) + lead + 1
+  opened = [false, true].map(is_backward => {
+    var finder = Finder.new()
+    before = Disk.open.calls.size
+    for step in 0..=end {
+      time = if is_backward { end - step } else { step }
+      if finder.line_at(archive, 0, time) is some(line) {
+        expect line.covers(time) and expected.has(line)
+      } else {
+        expect not expected.any(line => line.covers(time))
+      }
+    }
+
+    Disk.open.calls.size - before
+  })
+
+  expect opened[1] <= 2 * opened[0]
+}
