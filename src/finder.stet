@@ -6,13 +6,22 @@ import ./lines { Line }
 import ./pages { Excerpt, Page }
 import ./sealed
 import ./state { SignalId }
-import ./units { Period, Time, max_time }
+import ./units { Period, Time, all_time, max_time }
 
 // Every sealed line of a signal that a time in the period needs.
 data Window { period: Period, lines: List<Line> = [], block: Block? = none }
 
-// A signal's pages in the file at this index. A time in the period needs no other sealed lines.
-data Block { period: Period, index: Size, pages: Frozen<List<Page>> }
+// A signal's pages in the file at this index. Past its last sealed line, there's a block with no
+// pages, whose index is the number of files.
+data Block {
+  period: Period,  // A time in this needs no other sealed lines.
+  index: Size,
+  pages: Frozen<List<Page>>,
+
+  // Each earlier file that reaches the end of this has been read, and the signal's lines in those
+  // all end before its start.
+  searched: Period? = none,
+}
 
 // A period in which a signal's lines could only be in a sealed file that can't be read.
 pub data BlindSpot { period: Period, reason: LogLine }
@@ -45,7 +54,7 @@ spec fn Window.was_read(self, signal: SignalId, earlier: Window?) -> Bool {
   }
 
   is_new
-    or (@block is none and @lines.is_empty())
+    or (@pages().is_empty() and @lines.is_empty())
     or (earlier is some(window)
       and window.pages() == @pages()
       and (@lines.is_empty() or @lines == window.lines or is_turned))
@@ -115,31 +124,40 @@ inline fn Finder.lines_at_hand(self, archive: Archive, id: SignalId, time: Time)
   if window.period.has(time) { window.lines[..] } else { none }
 }
 
-// Reads the first of the signal's sealed blocks that doesn't end before the time. The window starts
+// Reads the first of the signal's sealed blocks that doesn't end before the time. Its period starts
 // just after the earlier blocks, so that it serves for the whole of a gap.
 fn read_window(archive: Archive, id: SignalId, time: Time, known: Block?) -> Window {
   if known is some(block) and block.period.has(time) {
-    return block.window(time, archive.sealed_page(block.index, block.pages[block.page_at(time)]))
+    page = block.pages.get(block.page_at(time)) else return block.gap_before()
+    return block.window(time, archive.sealed_page(block.index, page))
   }
 
-  var from: Time = 0
-  for index, file in archive.state.sealed {
-    if file.period.to < time {
-      from = max(from, file.period.to + 1)
-      continue
-    }
+  // Going back through a gap takes up the last search, and reads only the files that it skipped.
+  var next = Block { period: all_time, index: archive.state.sealed.size, pages: Frozen.of([]) }
+  var after_lines: Time = 0, read_from: Int = max_time + 1
+  if known is some(block) and block.searched is some(searched) and searched.has(time) {
+    (next, after_lines, read_from) = (block, searched.from, searched.to)
+  }
 
-    Excerpt { pages, lines } = archive.sealed_excerpt(index, id, time)
-    end = pages.last()?.period.to else continue
+  var after_skipped: Time = 0, lines = List<Line>()
+  for index, file in archive.state.sealed[..next.index] {
+    if file.period.to < time { after_skipped = max(after_skipped, file.period.to + 1) }
+    if not (time <= file.period.to < read_from) { continue }
+
+    excerpt = archive.sealed_excerpt(index, id, time)
+    end = excerpt.pages.last()?.period.to else continue
     if time <= end {
-      period = Period { from, to: end }
-      return Block { period, index, pages: Frozen.of(pages) }.window(time, lines)
+      (next, lines) = (Block.of(index, excerpt.pages), excerpt.lines)
+      break
     }
 
-    from = max(from, end + 1)
+    after_lines = max(after_lines, end + 1)
   }
 
-  Window { period: Period { from, to: max_time } }
+  from = min(max(after_lines, after_skipped), next.pages.first()?.period.from else max_time)
+  next.period = Period { from, to: next.period.to }
+  next.searched = Period { from: after_lines, to: time }
+  if lines.is_empty() { next.gap_before() } else { next.window(time, lines) }
 }
 
 // Reads only the files whose periods have the time, and goes on past one that it can't read. A
@@ -168,11 +186,9 @@ fn read_narrow_window(archive: Archive, id: SignalId, time: Time) -> Window fail
     }
 
     if pages.is_empty() { continue }
-    period = Period { from: pages[0].period.from, to: pages[pages.size - 1].period.to }
-    if period.has(time) {
-      return Block { period, index, pages: Frozen.of(pages) }.window(time, lines)
-    }
-
+    block = Block.of(index, pages)
+    period = block.period
+    if period.has(time) { return block.window(time, lines) }
     if time < period.from {
       to = min(to, period.from - 1)
       break
@@ -186,6 +202,11 @@ fn read_narrow_window(archive: Archive, id: SignalId, time: Time) -> Window fail
   Window { period: Period { from, to } }
 }
 
+fn Block.of(index: Size, take pages: List<Page>) -> Block {
+  period = Period { from: pages[0].period.from, to: pages[pages.size - 1].period.to }
+  Block { period, index, pages: Frozen.of(pages) }
+}
+
 fn Block.page_at(self, time: Time) -> Size { @pages.partition_point(page => page.period.to < time) }
 
 // The window for these lines, which are those of the page at the time. It has any gap before them.
@@ -193,6 +214,11 @@ fn Block.window(self, time: Time, take lines: List<Line>) -> Window {
   at = @page_at(time)
   from = if at == 0 { @period.from } else { @pages[at - 1].period.to + 1 }
   Window { period: Period { from, to: @pages[at].period.to }, lines, block: self }
+}
+
+fn Block.gap_before(self) -> Window {
+  to = if @pages.first() is some(first) { first.period.from - 1 } else { max_time }
+  Window { period: Period { from: @period.from, to }, block: self }
 }
 
 fn search(in_order: [Line], time: Time) -> Line? {

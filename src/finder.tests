@@ -29,6 +29,14 @@ test "going back through the times before a sealed file's lines reads it once" {
   expect Disk.open.calls.size - opened == 1
 }
 
+fn check_line_at(edit finder: Finder, archive: Archive, time: Time, expected: [Line]) {
+  if finder.line_at(archive, 0, time) is some(line) {
+    expect line.covers(time) and expected.has(line)
+  } else {
+    expect not expected.any(line => line.covers(time))
+  }
+}
+
 type ShortWalk = Walk where it.steps.size <= 40
 
 test "going through the times in either direction finds each line, and reads no file twice" (
@@ -44,12 +52,7 @@ test "going through the times in either direction finds each line, and reads no 
   var finder = Finder.new()
   opened = Disk.open.calls.size
   for step in 0..=end {
-    time = if is_backward { end - step } else { step }
-    if finder.line_at(archive, 0, time) is some(line) {
-      expect line.covers(time) and expected.has(line)
-    } else {
-      expect not expected.any(line => line.covers(time))
-    }
+    check_line_at(edit finder, archive, if is_backward { end - step } else { step }, expected)
   }
 
   expect Disk.open.calls.size - opened <= archive.state.sealed.size
@@ -196,6 +199,8 @@ type Lead = Int where 0 <= it <= 10
 
 const day = 3
 
+fn end_of(spells: Spells) -> Int { day * spells.sum(((_, days)) => Int(days)) + 1 }
+
 // An archive that's sealed each day, in which the signal b is always busy, and is this far ahead.
 // Returns it with the lines of a.
 fn daily_archive(spells: Spells, lead: Lead) -> (Archive, List<Line>) {
@@ -231,21 +236,30 @@ test "however a signal's lines are spread among the files, newest first opens at
 ) {
   set_time_limit(120s)
   (archive, expected) = daily_archive(spells, lead)
-  end = day * spells.sum(((_, days)) => Int(days)) + lead + 1
+  end = end_of(spells) + lead
   opened = [false, true].map(is_backward => {
     var finder = Finder.new()
     before = Disk.open.calls.size
     for step in 0..=end {
-      time = if is_backward { end - step } else { step }
-      if finder.line_at(archive, 0, time) is some(line) {
-        expect line.covers(time) and expected.has(line)
-      } else {
-        expect not expected.any(line => line.covers(time))
-      }
+      check_line_at(edit finder, archive, if is_backward { end - step } else { step }, expected)
     }
 
     Disk.open.calls.size - before
   })
 
   expect opened[1] <= 2 * opened[0]
+}
+
+test "however a signal's lines are spread among the files, they're found in any order" (
+  spells: Spells,
+  lead: Lead,
+  jumps: List<i8>,
+) {
+  set_time_limit(120s)
+  (archive, expected) = daily_archive(spells, lead)
+  var finder = Finder.new(), time = 0
+  for jump in jumps {
+    time = (time + jump).floor_mod(end_of(spells))
+    check_line_at(edit finder, archive, time, expected)
+  }
 }
