@@ -1880,3 +1880,19 @@ test "after a kill or a recovery, the door is as narrow as the written values le
     expect rows("value a 1") == ["1970-01-01T00:00:01Z,{sign}1"]
   })
 }
+
+fn lone_warning(name: Str, max_gap: Str) -> Text {
+  "historian: warning: {name} has a reading with no other within its max-gap of {max_gap}, so it adds no energy; a slower feed needs a new signal with a longer --max-gap\n"
+}
+
+test "a feed that's slower than its max-gap is stored, with one warning" with scenarios {
+  with_farm(() => {
+    input = List.filled_by(61, at => "a,{60 * at},1000\n").join("")
+    expect run_command("farm ingest", input: input) == CommandResult {
+      stdout: "61 stored, 0 already held, 0 refused\n",
+      stderr: lone_warning("a", "5s"),
+    }
+
+    expect rows("energy a") == ["a,0,0,0,3600"]
+  })
+}
