@@ -1014,6 +1014,19 @@ type Small = Int where -10 <= it <= 10
 data Run { lines: RunLength, resent: Early, ending: Ending }
 type Runs = List<Run> where it.size <= 6
 
+fn Ending.befall(self, process: HostProcess) {
+  match self {
+    :finish | :finish_and_seal => {
+      process.close_input()
+      expect process.wait_for_exit(1s) == 0
+    }
+    :kill | :kill_and_seal => process.signal(:kill)
+    :power_failure => power_loss()
+  }
+
+  if self is :finish_and_seal | :kill_and_seal { _ = output("seal") }
+}
+
 // Sends these lines in runs that each start with some that were already acknowledged.
 fn send_in_runs(lines: [Text], runs: Runs) {
   var saved = 0
@@ -1023,16 +1036,7 @@ fn send_in_runs(lines: [Text], runs: Runs) {
       lines[max(saved - run.resent, 0)..end],
       "farm ingest --log-bytes 99 --seal-lines 3",
     )
-    match run.ending {
-      :finish | :finish_and_seal => {
-        process.close_input()
-        expect process.wait_for_exit(1s) == 0
-      }
-      :kill | :kill_and_seal => process.signal(:kill)
-      :power_failure => power_loss()
-    }
-
-    if run.ending is :finish_and_seal | :kill_and_seal { _ = output("seal") }
+    run.ending.befall(process)
     saved = end
   }
 
@@ -1894,5 +1898,61 @@ test "a feed that's slower than its max-gap is stored, with one warning" with sc
     }
 
     expect rows("energy a") == ["a,0,0,0,3600"]
+  })
+}
+
+// Whether the reading at this index leaves the one before it alone: with an outage after it, and an
+// outage or nothing before it.
+fn leaves_alone(readings: [Point], at: Int, max_gap: Int) -> Bool {
+  at >= 1
+    and readings[at].time - readings[at - 1].time > max_gap
+    and (at == 1 or readings[at - 1].time - readings[at - 2].time > max_gap)
+}
+
+test "each run warns of a signal once, just as it first stores a reading that leaves one alone" (
+  c: ShortWalk,
+  d: ShortWalk,
+  runs: Runs,
+) with scenarios {
+  set_time_limit(120s)
+  with_farm(() => {
+    // Each reading's time and line, and the warning that storing it calls for.
+    var sent = List<(Int, Text, Text)>()
+    for (name, walk) in [("c", c), ("d", d)] {
+      _ = output("define {name} --tolerance {walk.tolerance} --max-gap {walk.max_gap}ms")
+      readings = whole_readings(walk)
+      warning = lone_warning(name, "{walk.max_gap}ms")
+      for at, point in readings {
+        is_due = leaves_alone(readings, at, walk.max_gap)
+        sent.push((point.time, reading_line(name, point), if is_due { warning } else { "" }))
+      }
+    }
+
+    sent.sort()
+    var saved = 0
+    for run in runs {
+      (start, end) = (max(saved - run.resent, 0), min(saved + run.lines, sent.size))
+      process = start_command("farm ingest --ack --log-bytes 99 --seal-lines 1")
+      var warnings = List<Text>()
+      for at in start..end {
+        process.type_text(sent[at].1)
+        expect becomes_true(1s, () => process.stdout().ends_with("line {at - start + 1}\n"))
+        if at >= saved { warnings.push_unique(sent[at].2) }
+        expect process.stderr() == warnings.join("")
+      }
+
+      run.ending.befall(process)
+      saved = end
+    }
+  })
+}
+
+test "a reading that's refused leaves none alone" with scenarios {
+  with_farm(() => {
+    _ = output("define c --tolerance 0")
+    outcome =
+      run_command("farm ingest", input: "c,60,0\n{each("c,0,0", "c,120,1e-9", "c,9e9,0")}\n")
+    expect outcome.stdout == "1 stored, 0 already held, 1 refused\n"
+    expect not outcome.stderr.contains("max-gap")
   })
 }
