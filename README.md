@@ -58,6 +58,12 @@ inv-2,5,1200,,
   would miss it. Give such a feed a tolerance of at least 0.000001.
 - **A silence longer than `--max-gap`** (5s by default) is an outage. Set the tolerance to at least
   twice the size of the noise, or most of the points that are kept will be noise.
+- **A feed that's slower than its `--max-gap` has no energy,** since each reading is alone between
+  outages. `ingest` warns as soon as it stores a reading that leaves the one before it alone, once
+  for each signal in a run. If that was a stray reading in a real outage, there's nothing to do.
+  Otherwise, since the setting can't be changed, stop the `ingest` and `define` a signal with a
+  longer `--max-gap`, under a new name or in a new archive. Send the readings so far to that one,
+  and then the live ones.
 - **A reading more than `--max-ahead`** (5m by default) past the machine's clock is refused. One
   within that limit is stored, and can still shut out its signal for that long, since the true
   readings before its time are then late.
@@ -241,6 +247,7 @@ and prints the result correctly, including `final`.
 - That a stored reading which is sent again counts as already held. It's proved to change nothing.
 - Reading the input, `--max-ahead`, and the counts and line numbers that `ingest` prints, including
   that each line which isn't stored or held counts as refused.
+- That `ingest` warns of a reading that's left alone.
 - That a lost sealed file costs only the readings that need it, and that refusing those is quick.
 - The time and the memory that it takes to check old readings.
 - That `recover` goes ahead when it should, what it prints, and that a second run finishes an

@@ -4,7 +4,7 @@ import ./archive { Archive }
 import ./feed { Feed }
 import ./finder { Finder }
 import ./lines { Original }
-import ./state { Reading, SignalId }
+import ./state { Reading, Signal, SignalId }
 import ./writer { Writer }
 
 pub data Tally {
@@ -29,6 +29,7 @@ pub fn run(edit writer: Writer, take feed: Feed, max_ahead: Duration, acknowledg
   claim before acknowledge(_, _) { are_refusals_named([]) }
 
   var tally = Tally {}, finder = Finder.new(), retried = Clock.monotonic()
+  var warned = Set<SignalId>()
   while feed.next_rows(writer.archive) is some(rows) {
     if Clock.monotonic() - retried >= retry_interval {
       finder.forget_blind_spots()
@@ -48,7 +49,16 @@ pub fn run(edit writer: Writer, take feed: Feed, max_ahead: Duration, acknowledg
           :refused("the time is further in the future than --max-ahead allows")
         }
 
-        :reading(id, reading) => offer(edit writer, edit finder, id, reading)
+        :reading(id, reading) => {
+          offered = offer(edit writer, edit finder, id, reading)
+          signal = writer.archive.state.signals[id]
+          if offered is :stored and signal.track.has_just_left_one_alone() and not warned.has(id) {
+            warned.add(id)
+            warn_of_lone_reading(signal)
+          }
+
+          offered
+        }
       }
 
       match outcome {
@@ -116,6 +126,14 @@ fn is_held(archive: Archive, edit finder: Finder, id: SignalId, reading: Origina
   if track.door is some(door) and door.holds(reading, tolerance) { return true }
   line = finder.surviving_line_at(archive, id, reading.time) else return false
   line.is_near(reading, tolerance)
+}
+
+// A signal's `max-gap` can't be corrected, so its operator has to hear at once that it's too short.
+fn warn_of_lone_reading(signal: Signal) {
+  max_gap = Duration.from_ms(signal.track.settings.max_gap)
+  Log.line(
+    "historian: warning: {signal.name} has a reading with no other within its max-gap of {max_gap}, so it adds no energy; a slower feed needs a new signal with a longer --max-gap"
+  )
 }
 
 fn Tally.refuse(edit self, line_number: Int, reason: LogLine) {

@@ -14,7 +14,7 @@ import ./model { Walk, model_lines }
 import ./sealed
 import ./state { Reading }
 import ./stretches { Stretches }
-import ./units { Period, parse_time, parse_value, seconds_text, time_text, value_text }
+import ./units { Period, all_time, parse_time, parse_value, seconds_text, time_text, value_text }
 
 // What a command on the archive "farm" prints. It has to succeed.
 fn output(arguments: Str, input: Str = "") -> Text {
@@ -25,6 +25,36 @@ fn output(arguments: Str, input: Str = "") -> Text {
 
 // The same, as the rows below the header.
 fn rows(arguments: Str) -> List<Text> { output(arguments).lines()[1..].map(row => "{row}") }
+
+fn lone_warning(name: Str, max_gap: Str) -> Text {
+  "historian: warning: {name} has a reading with no other within its max-gap of {max_gap}, so it adds no energy; a slower feed needs a new signal with a longer --max-gap\n"
+}
+
+// Each signal's warning, and how many of its readings have been left alone.
+fn lone_counts() -> List<(Text, Int)> {
+  main_host().run_function(() => {
+    archive = Archive.open("farm")
+    List.filled_by(archive.state.signals.size, id => {
+      signal = archive.state.signals[id]
+      var count = 0
+      archive.each_line(id, all_time, line => {
+        if line.from == line.to and signal.track.latest() != line.to { count += 1 }
+      })
+
+      (lone_warning(signal.name, "{Duration.from_ms(signal.track.settings.max_gap)}"), count)
+    })
+  })
+}
+
+// Like `output`, for an ingest that may leave readings alone. It has to warn of just their signals.
+fn sparse_output(arguments: Str, input: Str) -> Text {
+  before = lone_counts()
+  outcome = run_command("farm {arguments}", input: input)
+  due = lone_counts().filter(now => not before.has(now)).map(((warning, _)) => warning)
+  expect outcome.exit_code == 0
+  expect outcome.stderr.lines().map(line => "{line}\n").sorted() == due.sorted()
+  outcome.stdout
+}
 
 fn failure(exit_code: Int, message: Str) -> CommandResult {
   CommandResult { exit_code, stderr: "historian: {message}\n" }
@@ -210,7 +240,7 @@ test "the kept points match the model, however the readings are split among runs
     _ = output("define c --tolerance {value_text(walk.tolerance)} --max-gap {walk.max_gap}ms")
     for readings in walk.readings().chunks(Int(per_run) % 10 + 1) {
       input = readings.map(at => "c,{seconds_text(at.time)},{value_text(at.value)}\n").join("")
-      _ = output(if seals { "ingest --seal-lines 2" } else { "ingest" }, input)
+      _ = sparse_output(if seals { "ingest --seal-lines 2" } else { "ingest" }, input)
     }
 
     expect rows("points c") == expected
@@ -373,7 +403,7 @@ test "the energy of a whole archive reads every sealed line, so it finds any tha
     with scenarios {
   with_farm(() => {
     for round in 1..=3 {
-      _ = output("ingest", "b,{round}0,0\nb,{round}9,0\n")
+      _ = sparse_output("ingest", "b,{round}0,0\nb,{round}9,0\n")
       seal_zigzag(round)
     }
 
@@ -628,7 +658,7 @@ test "however wrong a clock is, it shuts out its signal for no more than five mi
     wrong = errors.map(error => reading_ahead(Duration.from_seconds(error), 7))
     _ = run_command("farm ingest", input: wrong.join(""))
     wait(5m + 1s)
-    expect output("ingest", reading_ahead(0s, 1)) == "1 stored, 0 already held, 0 refused\n"
+    expect sparse_output("ingest", reading_ahead(0s, 1)) == "1 stored, 0 already held, 0 refused\n"
   })
 }
 
@@ -1040,7 +1070,7 @@ fn send_in_runs(lines: [Text], runs: Runs) {
     saved = end
   }
 
-  _ = output("ingest", lines[saved..].map(line => "{line}\n").join(""))
+  _ = sparse_output("ingest", lines[saved..].map(line => "{line}\n").join(""))
 }
 
 // A walk's readings in whole units, which are large enough to have some energy.
@@ -1154,7 +1184,10 @@ test "whichever sealed files are lost, only the readings that were in them are r
 
     sent.sort_by(((_, at)) => at.time)
     for run in sent.chunks(per_file) {
-      _ = output("ingest --seal-lines 1", run.map(((name, at)) => reading_line(name, at)).join(""))
+      _ = sparse_output(
+        "ingest --seal-lines 1",
+        run.map(((name, at)) => reading_line(name, at)).join(""),
+      )
     }
 
     stored = Map.of(["c", "d"], name => ("{name}", lines_by_file(name)))
@@ -1633,7 +1666,7 @@ test "every row of a report is what energy, value and points say of its period" 
     for (name, walk) in [("c", c), ("d", d)] {
       define_slow(name, walk)
       for part in slow_lines(name, walk).chunks(per_run + 5) {
-        _ = output("ingest --seal-lines 3", part.join(""))
+        _ = sparse_output("ingest --seal-lines 3", part.join(""))
       }
     }
 
@@ -1883,10 +1916,6 @@ test "after a kill or a recovery, the door is as narrow as the written values le
     _ = output("ingest", "a,2,0\n")
     expect rows("value a 1") == ["1970-01-01T00:00:01Z,{sign}1"]
   })
-}
-
-fn lone_warning(name: Str, max_gap: Str) -> Text {
-  "historian: warning: {name} has a reading with no other within its max-gap of {max_gap}, so it adds no energy; a slower feed needs a new signal with a longer --max-gap\n"
 }
 
 test "a feed that's slower than its max-gap is stored, with one warning" with scenarios {

@@ -73,6 +73,12 @@ pub fn Track.add(edit self, reading: Rounded) {
   }
 }
 
+// Whether the reading that was just added left the one before it alone, as a line of no length.
+pub fn Track.has_just_left_one_alone(self) -> Bool {
+  door = @door else return false
+  door.line.from == door.line.to and @finished.last() is some(line) and line.from == line.to
+}
+
 // For once the finished lines are in a sealed file. The door carries on as it was.
 pub fn Track.drop_finished(edit self) { @finished = [] }
 
