@@ -324,6 +324,10 @@ fn seal_zigzag(round: Int) {
   _ = output("ingest --seal-lines 1", "a,{round}0,0\na,{round}1,100\na,{round}2,0\n")
 }
 
+fn unnamed_warning(file: Str) -> Text {
+  "historian: warning: the log doesn't name {file}; the log may be an old one, so readings may need sending again\n"
+}
+
 test "a log from a backup is reported, and the files that were sealed since stay as they are"
     with scenarios {
   with_farm(() => {
@@ -346,6 +350,22 @@ test "a log from a backup is reported, and the files that were sealed since stay
       == "historian: the log doesn't name 000002.lines, so it's now 000002.lines.unused-1\n"
     expect contents_of("farm/000002.lines.unused-1") == second
     expect rows("value a 12") == ["1970-01-01T00:00:12Z,0"]
+  })
+}
+
+test "a log that's one sealed file behind gives its energy with a warning" with scenarios {
+  with_farm(() => {
+    _ = output("ingest", "a,1,0\n")
+    backup = contents_of("farm/readings.log")
+    _ = output("ingest", "a,2,100\na,3,0\na,4,100\n")
+    _ = output("seal")
+    expect rows("energy a")[0].starts_with("a,0.041666,")
+
+    write_file("farm/readings.log", backup)
+    expect run_command("farm energy a") == CommandResult {
+      stdout: "signal,energy,error_bound,covered_seconds,missing_seconds\na,0,0,0,0\n",
+      stderr: unnamed_warning("000001.lines"),
+    }
   })
 }
 
