@@ -418,6 +418,45 @@ test "whichever earlier log is put back, no sealed file is lost, and two past it
   })
 }
 
+const every_command: List<Text> = [
+  "define c --tolerance 1",
+  "ingest --ack --log-bytes 0",
+  "seal",
+  "recover",
+  "points a",
+  "value a 1",
+  "energy",
+  "report --by day",
+  "above a 5",
+  "verify",
+  "signals",
+  "points nobody",
+]
+
+test "whatever a next sealed file holds, every command warns of it once, and does nothing else new"
+    with scenarios {
+  (named, command) = (each(0..=1), each(every_command))
+  name = sealed.file_name(named + 1)
+  with_farm(() => {
+    for round in 0..named { seal_zigzag(round) }
+    log_before = contents_of("farm/readings.log")
+    usual = run_command("farm {command}", input: "a,1,7\n")
+    expect not usual.stderr.contains("warning")
+
+    write_file("farm/readings.log", log_before)
+    match each(0..4) {
+      0 => seal_zigzag(5)
+      1 => write_file("farm/{name}", "")
+      2 => write_file("farm/{name}", "left over\n")
+      else => write_file("farm/{name}/inside", "it's a folder\n")
+    }
+
+    write_file("farm/readings.log", log_before)
+    expect run_command("farm {command}", input: "a,1,7\n")
+      == CommandResult { ..usual, stderr: unnamed_warning(name) + usual.stderr }
+  })
+}
+
 // README.md says to check a backup this way.
 test "the energy of a whole archive reads every sealed line, so it finds any that's lost"
     with scenarios {
