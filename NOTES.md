@@ -46,8 +46,8 @@ None.
   Files that were sealed before the log kept fingerprints are only known by their numbers, so two of
   those with the same number can't be told apart.
 - A log that's missing, or two or more files behind the sealed ones, is reported by every command.
-  One that's a single file behind looks like a crash during a seal, and is used as it is. The next
-  seal renames that file, as `000002.lines.unused-1`, and says so. Nothing reads it again.
+  That takes the place of the warning for a log that's a single file behind, as does any other
+  failure to open the archive. A seal that renames the unnamed file says so as well as warning.
 - A command stays with the folder that it opened, even if that's moved or a link to it is changed.
   The folder may be a link, but the files in it may not.
 - An `ingest` notices a moved, replaced or removed log when its next line comes, even a blank one or

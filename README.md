@@ -143,6 +143,16 @@ acknowledged, and that copy counts as damaged. Run `recover` on it, and check it
 To restore one, use an empty folder. Every command refuses a log that's two or more files behind the
 sealed files beside it, and says which to move away. That can also happen to a slow backup.
 
+**If the log doesn't name the next sealed file,** every command warns once, names the file, and
+carries on without it. The log may be an old one, and the answers then leave out all that came after
+it. A crash during a seal causes the warning too, though nothing is lost. So can a question that's
+asked during a seal, and then it's gone when you ask again. To end it otherwise, stop any `ingest`,
+and put the newer log back if you have it. If you don't:
+
+1. See in `signals` where each signal ends, and send any later readings again, before any live ones.
+2. Run `seal`. It renames the file, as `000002.lines.unused-1`, and nothing reads that again.
+3. If there were no finished lines to seal, the file is still there, so move it out of the folder.
+
 ## Recovering a damaged log
 
 If the other commands say that `readings.log is damaged`, run `historian ARCHIVE recover`. None of
@@ -258,4 +268,5 @@ and prints the result correctly, including `final`.
   zones. Also its dates, its limit on periods, its choice of signals and its `(total)` rows.
 - That damage is reported, including a file or a batch from another place or another archive. That
   rests on 32-bit checksums, which are checked on every read. NOTES.md has the exceptions.
-- That a log which is missing, moved during a run, or older than the sealed files, is reported.
+- That a log which is missing, moved during a run, or older than the sealed files, is reported, and
+  that a sealed file which it doesn't name gets a warning.

@@ -84,10 +84,16 @@ fn find_log(folder: io.Folder) -> (List<u8>, Int) {
   (read_log(file) else fail Problem.damaged(log_name), last_sealed)
 }
 
-// A file is sealed just before the log names it, so the log can be one behind, but no more.
+// A file is sealed just before the log names it, so the log can be one behind, but no more. An old
+// log that's just one behind looks the same, so that gets a warning.
 fn check_not_outdated(state: State, last_sealed: Int) {
   next = state.sealed.size + 1
   if last_sealed > next { fail Problem.outdated_log(sealed.file_name(next)) }
+  if last_sealed == next {
+    Log.line(
+      "historian: warning: the log doesn't name {sealed.file_name(next)}; the log may be an old one, so readings may need sending again"
+    )
+  }
 }
 
 // This ignores whatever a writer adds meanwhile, where `read_all` would start again. It reads the

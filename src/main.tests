@@ -328,6 +328,16 @@ fn unnamed_warning(file: Str) -> Text {
   "historian: warning: the log doesn't name {file}; the log may be an old one, so readings may need sending again\n"
 }
 
+// Like `output`, after a seal may have been cut short. It has to warn just if that left its file.
+fn output_after_faults(arguments: Str, input: Str = "") -> Text {
+  next =
+    sealed.file_name(main_host().run_function(() => Archive.open("farm").state.sealed.size) + 1)
+  warning = if read_file_bytes("farm/{next}") is none { "" } else { unnamed_warning(next) }
+  outcome = run_command("farm {arguments}", input: input)
+  expect (outcome.exit_code, outcome.stderr) == (0, warning)
+  outcome.stdout
+}
+
 test "a log from a backup is reported, and the files that were sealed since stay as they are"
     with scenarios {
   with_farm(() => {
@@ -347,7 +357,8 @@ test "a log from a backup is reported, and the files that were sealed since stay
     // One file too many could be from a crash, so it's only set aside.
     for name in ["000003.lines", "000004.lines"] { remove_file("farm/{name}") }
     expect run_command("farm ingest --seal-lines 1", input: "a,50,7\n").stderr
-      == "historian: the log doesn't name 000002.lines, so it's now 000002.lines.unused-1\n"
+      == unnamed_warning("000002.lines")
+        + "historian: the log doesn't name 000002.lines, so it's now 000002.lines.unused-1\n"
     expect contents_of("farm/000002.lines.unused-1") == second
     expect rows("value a 12") == ["1970-01-01T00:00:12Z,0"]
   })
@@ -366,6 +377,11 @@ test "a log that's one sealed file behind gives its energy with a warning" with 
       stdout: "signal,energy,error_bound,covered_seconds,missing_seconds\na,0,0,0,0\n",
       stderr: unnamed_warning("000001.lines"),
     }
+
+    // This is how README.md says to end it.
+    _ = run_command("farm ingest", input: "a,2,100\na,3,0\na,4,100\n")
+    _ = run_command("farm seal")
+    expect rows("energy a")[0].starts_with("a,0.041666,")
   })
 }
 
@@ -378,7 +394,7 @@ fn seal_twice_with_faults(replay: Str) {
     })
 
     power_loss()
-    _ = output("energy")
+    _ = output_after_faults("energy")
   })
 }
 
@@ -776,13 +792,14 @@ test "whatever fails, a restart keeps the same points as an uninterrupted run" w
 
     saved = simulate(() => stream(all))
     power_loss()
-    expect output("verify", all[..saved].join("")) == "{2 * saved} within tolerance, 0 not\n"
+    expect output_after_faults("verify", all[..saved].join(""))
+      == "{2 * saved} within tolerance, 0 not\n"
 
     // The sender carries on from the last acknowledgement.
     expect run_command("farm ingest", input: all[saved..].join("")).exit_code == 0
     power_loss()
-    expect output("points a") == peak_points
-    expect output("points b") == run_command("calm points b").stdout
+    expect output_after_faults("points a") == peak_points
+    expect output_after_faults("points b") == run_command("calm points b").stdout
   })
 }
 
@@ -880,7 +897,7 @@ test "whatever fails, a sender that goes by --ack discards no reading that isn't
       saved = through
     }
 
-    expect output("verify", discarded.join("")).ends_with(" 0 not\n")
+    expect output_after_faults("verify", discarded.join("")).ends_with(" 0 not\n")
   })
 }
 
@@ -1408,9 +1425,11 @@ test "a log that the other commands accept is nothing to recover" with scenarios
       write_file("farm/readings.log", contents_of("farm/readings.log") + "torn".bytes)
     }
 
-    if each(true, false) { write_file("farm/000002.lines", "left by a crash") }
+    has_next = each(true, false)
+    if has_next { write_file("farm/000002.lines", "left by a crash") }
     if each(true, false) { remove_file("farm/000001.lines") }
-    expect idle_recover() == CommandResult { stdout: "nothing to recover\n" }
+    stderr = if has_next { unnamed_warning("000002.lines") } else { "" }
+    expect idle_recover() == CommandResult { stdout: "nothing to recover\n", stderr }
   })
 }
 
@@ -1419,7 +1438,8 @@ test "recover leaves alone a sealed file that the log doesn't name yet" with sce
     stages = kill_with_batches()
     cut_log(stages[2].0)
     write_file("farm/000002.lines", "left by a crash")
-    expect output("recover") == recovered + stages[2].1
+    expect run_command("farm recover")
+      == CommandResult { stdout: recovered + stages[2].1, stderr: unnamed_warning("000002.lines") }
     expect contents_of("farm/000002.lines") == "left by a crash".bytes
   })
 }
@@ -1822,7 +1842,14 @@ test "a report during an ingest that seals sees the archive as it was after some
       process
     })
 
-    expect reader.stderr() == "" and possible.has(reader.stdout())
+    expect possible.has(reader.stdout())
+
+    // In mid-seal, it warns of that file, and sees the batch before. The first file was twin's.
+    in_mid_seal = [
+      (unnamed_warning("000002.lines"), possible[1]),
+      (unnamed_warning("000003.lines"), possible[3]),
+    ]
+    expect reader.stderr() == "" or in_mid_seal.has((reader.stderr(), reader.stdout()))
   })
 }
 
@@ -2042,5 +2069,40 @@ test "a reading that's refused leaves none alone" with scenarios {
       run_command("farm ingest", input: "c,60,0\n{each("c,0,0", "c,120,1e-9", "c,9e9,0")}\n")
     expect outcome.stdout == "1 stored, 0 already held, 1 refused\n"
     expect not outcome.stderr.contains("max-gap")
+  })
+}
+
+test "neither warning changes a command's output or its exit code" with scenarios {
+  scenarios.run(main, autostart: false, () => {
+    (lone, unnamed) = (lone_warning("west", "5s"), unnamed_warning("000002.lines"))
+    expect output("define east west --tolerance 1") == ""
+    expect run_command("farm ingest", input: "west,0,1000\neast,0,0\neast,5,3600\nwest,60,1000\n")
+      == CommandResult { stdout: "4 stored, 0 already held, 0 refused\n", stderr: lone }
+
+    write_file("next.csv", "west,120,1000\n")
+    expect run_command("farm ingest --ack next.csv") == CommandResult {
+      stdout: "saved through line 1\n1 stored, 0 already held, 0 refused\n",
+      stderr: lone,
+    }
+
+    expect output("seal") == ""
+    input = "west,120,1000\nwest,60,1001\nwest,30,1000\neast,5,3600\nwest,0,1000\neast,0,0\n"
+    expect run_command("farm verify", input: input) == CommandResult {
+      ..failure(1, "line 3: no line is stored at that time"),
+      stdout: "5 within tolerance, 1 not\n",
+    }
+
+    write_file("farm/000002.lines", "left over\n")
+    energy = """
+      signal,energy,error_bound,covered_seconds,missing_seconds
+      east,2.5,0.001389,5,115
+      west,0,0,0,120
+      (total),2.5,0.001389,5,235
+
+      """
+    expect run_command("farm energy") == CommandResult { stdout: energy, stderr: unnamed }
+    expect idle_recover() == CommandResult { stdout: "nothing to recover\n", stderr: unnamed }
+    expect run_command("farm ingest", input: "west,0,1000\neast,10,3600\n")
+      == CommandResult { stdout: "1 stored, 1 already held, 0 refused\n", stderr: unnamed }
   })
 }
