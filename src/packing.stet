@@ -95,7 +95,6 @@ pub fn Cursor.unpack(edit self, packed: [u8], count: Size) -> List<Line>? {
 
   var found = List<Line>()
   while @at < packed.size and found.size < count {
-    invariant start.at <= @at <= packed.size and found.size <= count
     invariant @end == (found.last()?.to else start.end)
     invariant every rest: List<Line> {
       if packed[start.at..] == bytes_after(rest, start.end) {

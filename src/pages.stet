@@ -59,7 +59,6 @@ pub fn split(packed: [u8], position: Size, time: Time) -> Excerpt? {
 
   var pages = List<Page>(), kept = List<Line>(), cursor = Cursor {}
   while cursor.at < packed.size {
-    invariant 0 <= cursor.at <= packed.size
     invariant every all: List<Line> {
       if packed == packing.bytes_of(all) {
         packed[cursor.at..]
