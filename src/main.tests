@@ -1019,6 +1019,38 @@ test "at whichever step of a save the log is moved, a restart has all that's ack
   })
 }
 
+test "whichever earlier log is copied over a run's, nothing that a restart lacks is acknowledged"
+    with scenarios {
+  count = each(1..=4)
+  with_farm(() => {
+    process = acknowledged([], "farm ingest --log-bytes {each(1, 1000)}")
+    var earlier: List<List<u8>> = [[]], sent = ""
+    for number in 1..=count {
+      earlier.push(contents_of("farm/readings.log"))
+      sent += "a,{number},0\n"
+      process.type_text("a,{number},0\n")
+      expect becomes_true(1s, () => process.stdout().ends_with("line {number}\n"))
+    }
+
+    // As with cp, it's still the same file.
+    backup = earlier[each(0..=count)]
+    main_host().run_function(() => {
+      file = io.open_to_write("farm/readings.log")
+      file.resize(0)
+      file.write_at(0, backup)
+    })
+
+    process.type_text("a,5,100\n")
+    wait(1s)
+    if process.stdout().ends_with("line {count + 1}\n") {
+      process.signal(:kill)
+      expect output("verify", "{sent}a,5,100\n") == "{count + 1} within tolerance, 0 not\n"
+    } else {
+      expect process.exit_code() == 3 and process.stderr() == moved_log
+    }
+  })
+}
+
 test "an ingest whose folder is moved goes on saving there" with scenarios {
   with_farm(() => {
     process = acknowledged(["a,1,0"], "farm ingest --log-bytes {each(0, 1000)}")
