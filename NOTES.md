@@ -46,12 +46,14 @@ None.
   Files that were sealed before the log kept fingerprints are only known by their numbers, so two of
   those with the same number can't be told apart.
 - A log that's missing, or two or more files behind the sealed ones, is reported by every command.
-  That takes the place of the warning for a log that's a single file behind, as does any other
-  failure to open the archive. A seal that renames the unnamed file says so as well as warning.
+- The warning for a log that's one file behind only comes from a command that can open the archive.
+  A seal that then renames the file says that too.
 - A command stays with the folder that it opened, even if that's moved or a link to it is changed.
   The folder may be a link, but the files in it may not.
 - An `ingest` notices a moved, replaced or removed log when its next line comes, even a blank one or
-  its first, or when its input ends. It then writes no new log in that one's place.
+  its first, or when its input ends. It then writes no new log in that one's place. Another log that's
+  copied into the same file is noticed before the next batch. If a new snapshot is due first, that
+  replaces it, nothing is lost, and the run goes on.
 - A signal has to be defined before its readings come. Its name has only letters, digits and
   `. _ - / :`. Its tolerance and `max-gap` never change, and while an `ingest` is running,
   `define` fails as busy.

@@ -51,3 +51,6 @@ pub fn KnownFile.sync(edit self) {
 }
 
 pub fn KnownFile.stat(self) -> io.Stat { @file.stat() }
+
+// What's really there, which isn't `contents` if another program has written to it.
+pub fn KnownFile.read_exact(self, at: Size, size: Size) -> List<u8>? { @file.read_exact(at, size) }

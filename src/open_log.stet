@@ -1,5 +1,6 @@
 // A log that this process began, and adds its batches to.
 import io
+import ./frames
 import ./known_file { KnownFile }
 import ./log { Batch, History }
 import ./state { Reading, State }
@@ -7,6 +8,7 @@ import ./state { Reading, State }
 pub type OpenLog {
   file: KnownFile,
   generation: Size,
+  snapshot_header: List<u8>,  // Its checksums tell this log from any other.
   snapshot_size: Size,
   size: Size,
   batches: Size = 0,
@@ -29,6 +31,7 @@ pub fn OpenLog.begin(folder: io.Folder, name: Str, state: State) -> OpenLog {
   OpenLog {
     file: KnownFile.save(folder, name, snapshot),
     generation: state.generation,
+    snapshot_header: snapshot[log.head_size..][..frames.header_size],
     snapshot_size: snapshot.size,
     size: snapshot.size,
     history: proof_only(History.of(state)),
@@ -40,6 +43,12 @@ pub fn OpenLog.batch_bytes(self) -> Int { @size - @snapshot_size }
 
 pub fn OpenLog.stat(self) -> io.Stat { @file.stat() }
 
+// Whether another log, or an earlier copy of this one, has been written into its file, as by cp.
+pub fn OpenLog.is_overwritten(self) -> Bool {
+  @file.stat().size != @size
+    or @file.read_exact(log.head_size, frames.header_size) != @snapshot_header
+}
+
 // Adds a batch, durably. A failure drops the log, since it may then end in part of that batch.
 pub fn OpenLog.with_batch(take self, take readings: List<Reading>) -> OpenLog {
   proved require @history.chart().accepts_all(readings)
@@ -47,7 +56,8 @@ pub fn OpenLog.with_batch(take self, take readings: List<Reading>) -> OpenLog {
     result.history.chart() == (old self).history.chart().after_all(old readings)
   }
 
-  OpenLog { file, generation, snapshot_size, size, batches, history, marks } = take self
+  OpenLog { file, generation, snapshot_header, snapshot_size, size, batches, history, marks } =
+    take self
   var grown = file
   spec longer = History { ..history, batches: history.batches + [Batch { readings }] }
   batch = log.batch(readings, generation, size)
@@ -58,6 +68,7 @@ pub fn OpenLog.with_batch(take self, take readings: List<Reading>) -> OpenLog {
   OpenLog {
     file: grown,
     generation,
+    snapshot_header,
     snapshot_size,
     size: new_size,
     batches: batches + 1,

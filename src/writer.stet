@@ -192,6 +192,7 @@ pub fn Writer.commit(edit self) {
   }
 
   if @open_log is some(full) and full.batch_bytes() >= @limits.log_bytes { return @checkpoint() }
+  if @open_log is some(held) and held.is_overwritten() { fail Problem.moved_log }
 
   // A failed write drops the file, so the next commit starts a new log.
   open = @open_log.take() else return @checkpoint()
