@@ -194,8 +194,9 @@ that check of its time are only tested. The rules about whole runs are in src/gu
 
 **A kill and restart**
 - Whenever `ingest` acknowledges readings, it has written and synced a log that replays to exactly
-  the state in memory, and has since seen that `readings.log` is the file that it has open. The
-  lines that it refused are named first, though what's printed for them is only tested.
+  the state in memory, and has since seen that `readings.log` is a file that it has open. That
+  this is the one that it wrote is only tested. The lines that it refused are named first, though
+  what's printed for them is only tested.
 - If a crash cuts the next batch short, that log still gives the same state, or is reported as
   damaged. It never gives another state. That it opens, and isn't reported, is only tested.
 - Sending the readings again, from where the log ends or from anywhere earlier, gives the same kept
@@ -217,7 +218,7 @@ that check of its time are only tested. The rules about whole runs are in src/gu
 
 The last two groups say what bytes are written, when they're synced, and what those bytes give when
 they're read. It's only tested that a restart finds those files and carries on from them. Nothing is
-proved of what a disk does in a crash, or of files that another program changes during a run.
+proved of what a disk does in a crash, or of files that another program writes to during a run.
 
 **The answers**
 - A value, though it's rounded, is within the tolerance of the reading that was stored for its time.
