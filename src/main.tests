@@ -2138,3 +2138,75 @@ test "neither warning changes a command's output or its exit code" with scenario
       == CommandResult { stdout: "1 stored, 1 already held, 0 refused\n", stderr: unnamed }
   })
 }
+
+test "a session with every kind of exit gives exactly these answers" with scenarios {
+  scenarios.run(main, autostart: false, () => {
+    expect output("define a b --tolerance 0 --max-gap 10s") == ""
+    expect run_command("farm define c a --tolerance 0 --max-gap 11s")
+      == failure(2, "a already has other settings")
+
+    write_file(
+      "in.csv",
+      "\u{feff}signal,time,value\r\na,0,0\r\na,10,3600\r\na,20,0\r\na,30.001,3600\r\n"
+        + "a,35,3600.0000001\r\na,40.001,3600\r\na,41,5",
+    )
+    expect run_command("farm ingest --ack in.csv") == CommandResult {
+      exit_code: 1,
+      stdout: """
+        refused line 6
+        saved through line 7
+        refused line 8
+        saved through line 7
+        5 stored, 0 already held, 2 refused
+
+        """,
+      stderr: """
+        historian: line 6: a tolerance of 0 can't hold a value of more than 6 places
+        historian: line 8: the line has no newline, so it may have been cut short
+
+        """,
+    }
+
+    expect rows("signals") == ["a,0,10,1970-01-01T00:00:40.001Z,3600", "b,0,10,,"]
+    expect rows("points a --from 15 --to 31") == [
+      "1970-01-01T00:00:10Z,3600,",
+      "1970-01-01T00:00:20Z,0,",
+      ",,gap",
+      "1970-01-01T00:00:30.001Z,3600,",
+      "1970-01-01T00:00:40.001Z,3600,latest",
+    ]
+    expect rows("above a 1800") == [
+      "1970-01-01T00:00:05.001Z,1970-01-01T00:00:14.999Z,9.998",
+      "1970-01-01T00:00:30.001Z,1970-01-01T00:00:40.001Z,10",
+    ]
+    expect rows("value a 20.001 2.5 20 40.002") == [
+      "1970-01-01T00:00:20.001Z,gap",
+      "1970-01-01T00:00:02.5Z,900",
+      "1970-01-01T00:00:20Z,0",
+      "1970-01-01T00:00:40.002Z,gap",
+    ]
+
+    for name in ["000001.lines", "000002.lines"] { write_file("farm/{name}", "sealed since\n") }
+    expect run_command("farm energy") == failure(
+      3,
+      "the log is older than the sealed files; restore a newer one, or move away 000001.lines and those after it",
+    )
+  })
+}
+
+test "a missing log with nothing sealed looks like no archive" with scenarios {
+  with_farm(() => {
+    _ = output("ingest", peak)
+    remove_file("farm/readings.log")
+    expect run_command("farm {each("signals", "ingest", "seal", "recover")}")
+      == failure(2, "there's no archive there; define a signal to create one")
+  })
+}
+
+test "energy takes no prefixes, and lists each signal in its first place" with scenarios {
+  with_farm(() => {
+    expect rows("energy b a b") == ["b,0,0,0,0", "a,0,0,0,0", "(total),0,0,0,0"]
+    name = each("*", "a*", "c*")
+    expect run_command("farm energy {name}") == failure(2, "no signal is named \"{name}\"")
+  })
+}

@@ -62,6 +62,13 @@ inv-1,5,1200,2026-06-21T12:15:00Z,800
 inv-2,5,1200,,
 END
 
+# Output that can't be written has an exit code of its own.
+if [ -w /dev/full ]; then
+  code=0
+  "$PROGRAM" farm signals > /dev/full 2> /dev/null || code=$?
+  [ "$code" = 101 ]
+fi
+
 echo 'nothing to recover' | expect_output recover
 
 # With its first byte changed, the log is refused, but it has lost nothing.
