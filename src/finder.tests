@@ -2,7 +2,7 @@ import random
 import system { FakeDisk }
 import ./door { Settings }
 import ./lines { Point }
-import ./model { Walk, model_lines }
+import ./model { ShortWalk, model_lines }
 import ./state { Reading }
 import ./writer { Writer }
 
@@ -36,8 +36,6 @@ fn check_line_at(edit finder: Finder, archive: Archive, time: Time, expected: [L
     expect not expected.any(line => line.covers(time))
   }
 }
-
-type ShortWalk = Walk where it.steps.size <= 40
 
 test "going through the times in either direction finds each line, and reads no file twice" (
   walk: ShortWalk,

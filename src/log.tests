@@ -94,10 +94,11 @@ test "a batch whose reading isn't new is damage" {
   expect replay(log) is none
 }
 
-type ShortWalk = Walk where it.steps.size <= 12
+// This is shorter than a ShortWalk, since its log is tried at every byte.
+type TinyWalk = Walk where it.steps.size <= 12
 
 test "wherever a log is cut or changed, just the batches before that are salvaged" (
-  walk: ShortWalk,
+  walk: TinyWalk,
   bit: u8,
 ) {
   var state = fresh(walk.settings())

@@ -10,7 +10,7 @@ import ./door { Settings }
 import ./energy { Energy, Meter }
 import ./lines { Line, Point }
 import ./log
-import ./model { Walk, model_lines }
+import ./model { Early, ShortWalk, Small, Walk, model_lines }
 import ./sealed
 import ./state { Reading }
 import ./stretches { Stretches }
@@ -213,8 +213,6 @@ test "only the turning points are kept, and sealing doesn't change them" with sc
     expect run_command("farm points a --from 2 --to 1").exit_code == 2
   })
 }
-
-type ShortWalk = Walk where it.steps.size <= 40
 
 test "the kept points match the model, however the readings are split among runs" (
   walk: ShortWalk,
@@ -1147,8 +1145,6 @@ const unit = 1_000_000
 // How a run ends, and what follows it.
 type Ending = finish | finish_and_seal | kill | kill_and_seal | power_failure
 type RunLength = Int where 1 <= it <= 12
-type Early = Int where 0 <= it <= 60
-type Small = Int where -10 <= it <= 10
 data Run { lines: RunLength, resent: Early, ending: Ending }
 type Runs = List<Run> where it.size <= 6
 

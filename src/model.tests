@@ -9,6 +9,11 @@ type Change = Int where -6 <= it <= 6
 type SmallTolerance = Int where 0 <= it <= 5
 pub data Step { wait: Wait, change: Change }
 pub data Walk { tolerance: SmallTolerance, max_gap: Wait, steps: List<Step> }
+pub type ShortWalk = Walk where it.steps.size <= 40
+
+// A time and a value that a walk is likely to reach, to ask questions about.
+pub type Early = Int where 0 <= it <= 60
+pub type Small = Int where -10 <= it <= 10
 
 pub fn Walk.settings(self) -> Settings { Settings { tolerance: @tolerance, max_gap: @max_gap } }
 

@@ -1,5 +1,5 @@
 import ./lines { Point }
-import ./model { Walk }
+import ./model { Early, Small, Walk }
 import ./runs { lines_through }
 import ./units { all_time, max_time, max_value }
 
@@ -30,9 +30,6 @@ test "the longest and steepest line doesn't overflow" {
   steep = line((0, -max_value), (max_time, max_value))
   expect stretches_of([steep], all_time, 0) == [(max_time / 2 + 1, max_time)]
 }
-
-type Small = Int where -10 <= it <= 10
-type Early = Int where 0 <= it <= 60
 
 test "matches a look at every millisecond" (walk: Walk, limit: Small, a: Early, b: Early) {
   found = lines_through(walk.readings(), walk.settings())
