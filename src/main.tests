@@ -47,7 +47,7 @@ fn lone_counts() -> List<(Text, Int)> {
 }
 
 // Like `output`, for an ingest that may leave readings alone. It has to warn of just their signals.
-fn sparse_output(arguments: Str, input: Str) -> Text {
+fn output_with_lone_warnings(arguments: Str, input: Str) -> Text {
   before = lone_counts()
   outcome = run_command("farm {arguments}", input: input)
   due = lone_counts().filter(now => not before.has(now)).map(((warning, _)) => warning)
@@ -160,8 +160,7 @@ test "what's acknowledged can be read at once, and survives a power failure" wit
   with_farm(() => {
     process = start_command("farm ingest --ack --log-bytes {each(1, 1000)}")
     for line, piece in ["a,1,1\na,2,", "2\n", "a,3,3\n", "a,4,4\n"] {
-      process.type_text(piece)
-      expect becomes_true(1s, () => process.stdout().ends_with("saved through line {line + 1}\n"))
+      send(process, piece, saved_through: line + 1)
       expect rows("signals")[0].ends_with("Z,{line + 1}")
     }
 
@@ -238,7 +237,7 @@ test "the kept points match the model, however the readings are split among runs
     _ = output("define c --tolerance {value_text(walk.tolerance)} --max-gap {walk.max_gap}ms")
     for readings in walk.readings().chunks(Int(per_run) % 10 + 1) {
       input = readings.map(at => "c,{seconds_text(at.time)},{value_text(at.value)}\n").join("")
-      _ = sparse_output(if seals { "ingest --seal-lines 2" } else { "ingest" }, input)
+      _ = output_with_lone_warnings(if seals { "ingest --seal-lines 2" } else { "ingest" }, input)
     }
 
     expect rows("points c") == expected
@@ -476,7 +475,7 @@ test "the energy of a whole archive reads every sealed line, so it finds any tha
     with scenarios {
   with_farm(() => {
     for round in 1..=3 {
-      _ = sparse_output("ingest", "b,{round}0,0\nb,{round}9,0\n")
+      _ = output_with_lone_warnings("ingest", "b,{round}0,0\nb,{round}9,0\n")
       seal_zigzag(round)
     }
 
@@ -611,11 +610,10 @@ test "readings that are sent again change nothing" with scenarios {
 test "a resent reading is found in a file that the same run has just sealed" with scenarios {
   with_farm(() => {
     _ = output("ingest", "a,10,0\n")
-    process = start_command("farm ingest --ack --log-bytes 0 --seal-lines 1")
-    for at, line in ["a,5,0", "a,11,0", "a,12,9", "a,10,0"] {
-      process.type_text("{line}\n")
-      expect becomes_true(1s, () => process.stdout().ends_with("line {at + 1}\n"))
-    }
+    process = acknowledged(
+      ["a,5,0", "a,11,0", "a,12,9", "a,10,0"],
+      "farm ingest --log-bytes 0 --seal-lines 1",
+    )
 
     process.close_input()
     expect process.wait_for_exit(1s) == 1
@@ -731,7 +729,8 @@ test "however wrong a clock is, it shuts out its signal for no more than five mi
     wrong = errors.map(error => reading_ahead(Duration.from_seconds(error), 7))
     _ = run_command("farm ingest", input: wrong.join(""))
     wait(5m + 1s)
-    expect sparse_output("ingest", reading_ahead(0s, 1)) == "1 stored, 0 already held, 0 refused\n"
+    expect output_with_lone_warnings("ingest", reading_ahead(0s, 1))
+      == "1 stored, 0 already held, 0 refused\n"
   })
 }
 
@@ -765,20 +764,24 @@ fn batches() -> List<Text> {
   List.filled_by(9, at => "{peak.lines()[at]}\nb,{at},{at * at % 7}\n")
 }
 
-// Sends the batches one at a time, with limits that make the run add to its log, replace it and
-// seal. Returns how many batches were acknowledged.
-fn stream(some_batches: [Text]) -> Int {
+// Sends the pieces one at a time, with limits that make the run add to its log, replace it and
+// seal. It doesn't wait for acknowledgements, so the run may fail. Returns the lines that were
+// printed.
+fn stream(pieces: [Text], unfinished: Str = "") -> List<Text> {
   process = start_command("farm ingest --ack --log-bytes 60 --seal-lines 2")
-  for batch in some_batches {
-    process.type_text(batch)
+  for piece in pieces {
+    process.type_text(piece)
     wait(100ms)
   }
 
+  process.type_text(unfinished)
   process.close_input()
   _ = process.wait_for_exit(1m)
-  last_line =
-    process.stdout().lines().filter_map(line => line.strip_prefix("saved through line ")).last()
-  (last_line?.to_int() else 0) / 2
+  process.stdout().lines().map(line => "{line}")
+}
+
+fn last_acknowledged(printed: [Text]) -> Int {
+  printed.filter_map(line => line.strip_prefix("saved through line ")?.to_int()).last() else 0
 }
 
 test "whatever fails, a restart keeps the same points as an uninterrupted run" with scenarios {
@@ -788,7 +791,7 @@ test "whatever fails, a restart keeps the same points as an uninterrupted run" w
     _ = run_command("calm define a b --tolerance 1")
     _ = run_command("calm ingest", input: all.join(""))
 
-    saved = simulate(() => stream(all))
+    saved = last_acknowledged(simulate(() => stream(all))) / 2
     power_loss()
     expect output_after_faults("verify", all[..saved].join(""))
       == "{2 * saved} within tolerance, 0 not\n"
@@ -833,21 +836,15 @@ fn Sent.line(self, number: Int) -> Text {
 type Piece = List<Sent> where 1 <= it.size <= 8
 type Pieces = List<Piece> where it.size <= 6
 
-// Streams the pieces, and returns the lines that were sent and what was printed.
-fn send_pieces(pieces: [Piece], unfinished: Str = "") -> (List<Text>, List<Text>) {
-  process = start_command("farm ingest --ack --log-bytes 60 --seal-lines 2")
-  var lines = List<Text>()
+// The text of each piece. Their lines are numbered as one input.
+fn texts_of(pieces: [Piece]) -> List<Text> {
+  var texts = List<Text>(), earlier = 0
   for piece in pieces {
-    first = lines.size
-    for sent in piece { lines.push(sent.line(lines.size + 1)) }
-    process.type_text(lines[first..].join(""))
-    wait(100ms)
+    texts.push(List.filled_by(piece.size, at => piece[at].line(earlier + at + 1)).join(""))
+    earlier += piece.size
   }
 
-  process.type_text(unfinished)
-  process.close_input()
-  _ = process.wait_for_exit(1m)
-  (lines, process.stdout().lines().map(line => "{line}"))
+  texts
 }
 
 test "--ack names just the refused lines, in order, before their acknowledgement" (
@@ -870,7 +867,7 @@ test "--ack names just the refused lines, in order, before their acknowledgement
 
   with_farm(() => {
     _ = output("ingest", "a,0,0\n")
-    (_, printed) = send_pieces(pieces, if is_cut_short { "a,99,1" } else { "" })
+    printed = stream(texts_of(pieces), if is_cut_short { "a,99,1" } else { "" })
     expect printed[..printed.size - 1] == expected
   })
 }
@@ -880,8 +877,9 @@ test "whatever fails, a sender that goes by --ack discards no reading that isn't
   set_time_limit(120s)
   with_farm(() => {
     _ = output("ingest", "a,0,0\n")
-    (lines, printed) =
-      simulate(() => send_pieces(Sent.all.chunks(4).map(kinds => kinds + [:fresh])))
+    texts = texts_of(Sent.all.chunks(4).map(kinds => kinds + [:fresh]))
+    lines = texts.join("").lines().map(line => "{line}\n")
+    printed = simulate(() => stream(texts))
     power_loss()
 
     var named = Set<Int>(), discarded = List<Text>(), saved = 0
@@ -916,14 +914,17 @@ test "whatever fails during an ingest or its recovery, running it again finishes
   })
 }
 
+// Sends text to a running `ingest --ack`, and waits for it to acknowledge the line with this
+// number.
+fn send(process: HostProcess, text: Str, saved_through: Int) {
+  process.type_text(text)
+  expect becomes_true(1s, () => process.stdout().ends_with("saved through line {saved_through}\n"))
+}
+
 // Starts an ingest that's left running, and waits for each of these lines to be acknowledged.
 fn acknowledged(lines: [Text], arguments: Str = "farm ingest") -> HostProcess {
   process = start_command("{arguments} --ack")
-  for at, line in lines {
-    process.type_text("{line}\n")
-    expect becomes_true(1s, () => process.stdout().ends_with("line {at + 1}\n"))
-  }
-
+  for at, line in lines { send(process, "{line}\n", saved_through: at + 1) }
   process
 }
 
@@ -1026,8 +1027,7 @@ test "whichever earlier log is copied over a run's, nothing that a restart lacks
     for number in 1..=count {
       earlier.push(contents_of("farm/readings.log"))
       sent += "a,{number},0\n"
-      process.type_text("a,{number},0\n")
-      expect becomes_true(1s, () => process.stdout().ends_with("line {number}\n"))
+      send(process, "a,{number},0\n", saved_through: number)
     }
 
     // As with cp, it's still the same file.
@@ -1053,8 +1053,7 @@ test "an ingest whose folder is moved goes on saving there" with scenarios {
   with_farm(() => {
     process = acknowledged(["a,1,0"], "farm ingest --log-bytes {each(0, 1000)}")
     rename("farm", "moved")
-    process.type_text("a,2,100\n")
-    expect becomes_true(1s, () => process.stdout().ends_with("saved through line 2\n"))
+    send(process, "a,2,100\n", saved_through: 2)
     process.signal(:kill)
     rename("moved", "farm")
     expect rows("signals")[0].ends_with("02Z,100")
@@ -1067,8 +1066,7 @@ test "a batch from the log before is never taken for one of this log's" with sce
     for _ in 0..each(0..3) { _ = output("seal") }
     process = acknowledged([""])
     without_batch = contents_of("farm/readings.log")
-    process.type_text("a,1,1\n")
-    expect becomes_true(1s, () => process.stdout().ends_with("line 2\n"))
+    send(process, "a,1,1\n", saved_through: 2)
     process.signal(:kill)
     older = contents_of("farm/readings.log")
 
@@ -1174,7 +1172,7 @@ fn send_in_runs(lines: [Text], runs: Runs) {
     saved = end
   }
 
-  _ = sparse_output("ingest", lines[saved..].map(line => "{line}\n").join(""))
+  _ = output_with_lone_warnings("ingest", lines[saved..].map(line => "{line}\n").join(""))
 }
 
 // A walk's readings in whole units, which are large enough to have some energy.
@@ -1288,7 +1286,7 @@ test "whichever sealed files are lost, only the readings that were in them are r
 
     sent.sort_by(((_, at)) => at.time)
     for run in sent.chunks(per_file) {
-      _ = sparse_output(
+      _ = output_with_lone_warnings(
         "ingest --seal-lines 1",
         run.map(((name, at)) => reading_line(name, at)).join(""),
       )
@@ -1367,8 +1365,7 @@ fn kill_with_batches() -> List<(Size, Text)> {
   process = start_command("farm ingest --ack")
   var stages = List<(Size, Text)>()
   for at, batch in ["\n\n"] + batches()[6..] {
-    process.type_text(batch)
-    expect becomes_true(1s, () => process.stdout().ends_with("line {2 * at + 2}\n"))
+    send(process, batch, saved_through: 2 * at + 2)
     stages.push((contents_of("farm/readings.log").size, output("signals")))
   }
 
@@ -1773,7 +1770,7 @@ test "every row of a report is what energy, value and points say of its period" 
     for (name, walk) in [("c", c), ("d", d)] {
       define_slow(name, walk)
       for part in slow_lines(name, walk).chunks(per_run + 5) {
-        _ = sparse_output("ingest --seal-lines 3", part.join(""))
+        _ = output_with_lone_warnings("ingest --seal-lines 3", part.join(""))
       }
     }
 
@@ -1822,8 +1819,7 @@ test "a row stays open until the next turning point, and recover can reopen it" 
     expect rows(request) == ["{row},no"]
 
     size = contents_of("farm/readings.log").size
-    process.type_text("a,303,50\n")
-    expect becomes_true(1s, () => process.stdout().ends_with("saved through line 4\n"))
+    send(process, "a,303,50\n", saved_through: 4)
     expect rows(request) == ["{row},yes"]
 
     process.signal(:kill)
@@ -2078,8 +2074,7 @@ test "each run warns of a signal once, just as it first stores a reading that le
       process = start_command("farm ingest --ack --log-bytes 99 --seal-lines 1")
       var warnings = List<Text>()
       for at in start..end {
-        process.type_text(sent[at].1)
-        expect becomes_true(1s, () => process.stdout().ends_with("line {at - start + 1}\n"))
+        send(process, sent[at].1, saved_through: at - start + 1)
         if at >= saved { warnings.push_unique(sent[at].2) }
         expect process.stderr() == warnings.join("")
       }
