@@ -136,7 +136,7 @@ fn report(problem: Problem) -> u8 {
   }
 }
 
-fn main() -> u8 {
+pub fn main() -> u8 {
   arguments = cli.read<Arguments>("historian") catch e { return cli.report(e) }
   run(arguments.archive.path(), arguments.command) catch e {
     match e {

@@ -1,71 +1,30 @@
 // These tests run the real main on a simulated machine.
 import io
 import random
-import server/scenarios {
-  CommandResult, HostProcess, check_all_or_nothing, check_concurrent, read_file_bytes, run_command,
-  start_command, becomes_true, power_loss, wait, write_file, remove_file, main_host, checkpoint,
-}
 import sim
+import server/scenarios {
+  CommandResult, check_all_or_nothing, check_concurrent, checkpoint, main_host, power_loss,
+  read_file_bytes, remove_file, run_command, start_command, wait, write_file,
+}
 import ./door { Settings }
 import ./energy { Energy, Meter }
-import ./lines { Line, Point }
+import ./lines { Point }
 import ./log
 import ./model { Early, ShortWalk, Small, Walk, model_lines }
 import ./sealed
 import ./state { Reading }
 import ./stretches { Stretches }
-import ./units { Period, all_time, parse_time, parse_value, seconds_text, time_text, value_text }
-
-// What a command on the archive "farm" prints. It has to succeed.
-fn output(arguments: Str, input: Str = "") -> Text {
-  outcome = run_command("farm {arguments}", input: input)
-  expect (outcome.exit_code, outcome.stderr) == (0, "")
-  outcome.stdout
+import ./units { Period, parse_time, parse_value, seconds_text, time_text, value_text }
+import ./scenes/helpers/farm {
+  batches, contents_of, cut_log, failure, files_in_farm, idle_recover, lines_by_file, output, peak,
+  peak_points, recovered, rows, seal_zigzag, with_empty_disk, with_farm, with_peak,
 }
-
-// The same, as the rows below the header.
-fn rows(arguments: Str) -> List<Text> { output(arguments).lines()[1..].map(row => "{row}") }
-
-fn lone_warning(name: Str, max_gap: Str) -> Text {
-  "historian: warning: {name} has a reading with no other within its max-gap of {max_gap}, so it adds no energy; a slower feed needs a new signal with a longer --max-gap\n"
+import ./scenes/helpers/generated {
+  RunLength, Runs, reading_line, send_in_runs, unit, whole_readings,
 }
-
-// Each signal's warning, and how many of its readings have been left alone.
-fn lone_counts() -> List<(Text, Int)> {
-  main_host().run_function(() => {
-    archive = Archive.open("farm")
-    List.filled_by(archive.state.signals.size, id => {
-      signal = archive.state.signals[id]
-      var count = 0
-      archive.each_line(id, all_time, line => {
-        if line.from == line.to and signal.track.latest() != line.to { count += 1 }
-      })
-
-      (lone_warning(signal.name, "{Duration.from_ms(signal.track.settings.max_gap)}"), count)
-    })
-  })
-}
-
-// Like `output`, for an ingest that may leave readings alone. It has to warn of just their signals.
-fn output_with_lone_warnings(arguments: Str, input: Str) -> Text {
-  before = lone_counts()
-  outcome = run_command("farm {arguments}", input: input)
-  due = lone_counts().filter(now => not before.has(now)).map(((warning, _)) => warning)
-  expect outcome.exit_code == 0
-  expect outcome.stderr.lines().map(line => "{line}\n").sorted() == due.sorted()
-  outcome.stdout
-}
-
-fn failure(exit_code: Int, message: Str) -> CommandResult {
-  CommandResult { exit_code, stderr: "historian: {message}\n" }
-}
-
-// Runs a test's commands on an archive that has the signals a and b.
-fn with_farm(scene: fn()) {
-  scenarios.run(main, autostart: false, () => {
-    _ = output("define a b --tolerance 1")
-    scene()
-  })
+import ./scenes/helpers/sending { acknowledged, send, stream }
+import ./scenes/helpers/warnings {
+  lone_warning, output_after_faults, output_with_lone_warnings, unnamed_warning,
 }
 
 test "signals are listed in the order that they were defined" with scenarios {
@@ -180,20 +139,6 @@ test "a refused line is named before the acknowledgement that covers it" with sc
   })
 }
 
-// The signal a rises to 30 and falls to 10, is out for 10 seconds, and then holds steady.
-const peak = "a,0,0\na,1,10.5\na,2,20\na,3,30\na,4,20\na,5,10\na,15,4\na,16,4.5\na,17,4\n"
-
-const peak_points = """
-  time,value,note
-  1970-01-01T00:00:00Z,0,
-  1970-01-01T00:00:03Z,30,
-  1970-01-01T00:00:05Z,10,
-  ,,gap
-  1970-01-01T00:00:15Z,4,
-  1970-01-01T00:00:17Z,4,latest
-
-  """
-
 test "only the turning points are kept, and sealing doesn't change them" with scenarios {
   with_farm(() => {
     _ = output("ingest", peak)
@@ -267,8 +212,6 @@ test "damage to a sealed file is reported, or changes no answer" with scenarios 
   })
 }
 
-fn contents_of(path: Str) -> List<u8> { read_file_bytes(path) else panic("the file is there") }
-
 test "sealed files that have changed places are reported" with scenarios {
   with_farm(() => {
     for part in peak.lines().chunks(5) {
@@ -314,25 +257,6 @@ test "sealed files that have lost their log aren't written over" with scenarios 
     expect run_command("farm define a --tolerance 1")
       == failure(3, "the archive has sealed files, but no log")
   })
-}
-
-// Seals one more file, whose lines start at ten times `round` seconds.
-fn seal_zigzag(round: Int) {
-  _ = output("ingest --seal-lines 1", "a,{round}0,0\na,{round}1,100\na,{round}2,0\n")
-}
-
-fn unnamed_warning(file: Str) -> Text {
-  "historian: warning: the log doesn't name {file}; the log may be an old one, so readings may need sending again\n"
-}
-
-// Like `output`, after a seal may have been cut short. It has to warn just if that left its file.
-fn output_after_faults(arguments: Str, input: Str = "") -> Text {
-  next =
-    sealed.file_name(main_host().run_function(() => Archive.open("farm").state.sealed.size) + 1)
-  warning = if read_file_bytes("farm/{next}") is none { "" } else { unnamed_warning(next) }
-  outcome = run_command("farm {arguments}", input: input)
-  expect (outcome.exit_code, outcome.stderr) == (0, warning)
-  outcome.stdout
 }
 
 test "a log from a backup is reported, and the files that were sealed since stay as they are"
@@ -404,10 +328,6 @@ test "nor is it if the first is killed as it saves the log, and the power fails 
   seal_twice_with_faults(
     "random_fault(step, 1), random_fault(step, 3), order(4010436000), dice(1002609)"
   )
-}
-
-fn files_in_farm() -> List<List<u8>> {
-  main_host().run_function(() => io.list_names("farm")).map(name => contents_of("farm/{name}"))
 }
 
 test "whichever earlier log is put back, no sealed file is lost, and two past its last are reported"
@@ -513,19 +433,6 @@ test "whatever fails during a seal, the points stay the same" with scenarios {
   })
 }
 
-// Runs a test on the peak, with its lines unsealed, in one sealed file, and in a file each.
-fn with_peak(scene: fn()) {
-  with_farm(() => {
-    match each(0..3) {
-      0 => _ = output("ingest", peak)
-      1 => _ = output("ingest --seal-lines 1", peak)
-      else => for line in peak.lines() { _ = output("ingest --seal-lines 1", "{line}\n") }
-    }
-
-    scene()
-  })
-}
-
 test "there's a value at any time but in a gap" with scenarios {
   with_peak(() => {
     values = rows("value a 4.999 1.5 3 5 5.001 14.999 15 17 17.001 0 4")
@@ -553,7 +460,7 @@ test "energy comes with its bound, and with the time that it leaves out" with sc
 }
 
 test "the energy of a whole archive has a total, even if there's only one signal" with scenarios {
-  scenarios.run(main, autostart: false, () => {
+  with_empty_disk(() => {
     _ = output("define a --tolerance 1")
     _ = output("ingest", peak)
     expect rows("energy") == ["a,0.025833,0.001945,7,10", "(total),0.025833,0.001945,7,10"]
@@ -563,7 +470,7 @@ test "the energy of a whole archive has a total, even if there's only one signal
 test "however many signals there are, energy lists each one's own row and then their sum"
     with scenarios {
   names = ["a", "b", "c"][..each(1..=3)].map(name => "{name}")
-  scenarios.run(main, autostart: false, () => {
+  with_empty_disk(() => {
     _ = output("define {names.join(" ")} --tolerance 0")
     for name in names { _ = output("ingest", "{name},0,3600\n{name},1,3600\n") }
     expect rows("energy")
@@ -759,27 +666,6 @@ test "verify passes the original readings, and nothing a millionth too far" with
   })
 }
 
-// Each batch has a line for a and one for b.
-fn batches() -> List<Text> {
-  List.filled_by(9, at => "{peak.lines()[at]}\nb,{at},{at * at % 7}\n")
-}
-
-// Sends the pieces one at a time, with limits that make the run add to its log, replace it and
-// seal. It doesn't wait for acknowledgements, so the run may fail. Returns the lines that were
-// printed.
-fn stream(pieces: [Text], unfinished: Str = "") -> List<Text> {
-  process = start_command("farm ingest --ack --log-bytes 60 --seal-lines 2")
-  for piece in pieces {
-    process.type_text(piece)
-    wait(100ms)
-  }
-
-  process.type_text(unfinished)
-  process.close_input()
-  _ = process.wait_for_exit(1m)
-  process.stdout().lines().map(line => "{line}")
-}
-
 fn last_acknowledged(printed: [Text]) -> Int {
   printed.filter_map(line => line.strip_prefix("saved through line ")?.to_int()).last() else 0
 }
@@ -912,20 +798,6 @@ test "whatever fails during an ingest or its recovery, running it again finishes
       "farm points a", "farm points b",
     ])
   })
-}
-
-// Sends text to a running `ingest --ack`, and waits for it to acknowledge the line with this
-// number.
-fn send(process: HostProcess, text: Str, saved_through: Int) {
-  process.type_text(text)
-  expect becomes_true(1s, () => process.stdout().ends_with("saved through line {saved_through}\n"))
-}
-
-// Starts an ingest that's left running, and waits for each of these lines to be acknowledged.
-fn acknowledged(lines: [Text], arguments: Str = "farm ingest") -> HostProcess {
-  process = start_command("{arguments} --ack")
-  for at, line in lines { send(process, "{line}\n", saved_through: at + 1) }
-  process
 }
 
 fn rename(from: Path, to: Path) { main_host().run_function(() => io.rename(from, to)) }
@@ -1138,48 +1010,6 @@ test "a question that's asked while batches are being added never finds damage" 
   })
 }
 
-const unit = 1_000_000
-
-// How a run ends, and what follows it.
-type Ending = finish | finish_and_seal | kill | kill_and_seal | power_failure
-type RunLength = Int where 1 <= it <= 12
-data Run { lines: RunLength, resent: Early, ending: Ending }
-type Runs = List<Run> where it.size <= 6
-
-fn Ending.befall(self, process: HostProcess) {
-  match self {
-    :finish | :finish_and_seal => {
-      process.close_input()
-      expect process.wait_for_exit(1s) == 0
-    }
-    :kill | :kill_and_seal => process.signal(:kill)
-    :power_failure => power_loss()
-  }
-
-  if self is :finish_and_seal | :kill_and_seal { _ = output("seal") }
-}
-
-// Sends these lines in runs that each start with some that were already acknowledged.
-fn send_in_runs(lines: [Text], runs: Runs) {
-  var saved = 0
-  for run in runs {
-    end = min(saved + run.lines, lines.size)
-    process = acknowledged(
-      lines[max(saved - run.resent, 0)..end],
-      "farm ingest --log-bytes 99 --seal-lines 3",
-    )
-    run.ending.befall(process)
-    saved = end
-  }
-
-  _ = output_with_lone_warnings("ingest", lines[saved..].map(line => "{line}\n").join(""))
-}
-
-// A walk's readings in whole units, which are large enough to have some energy.
-fn whole_readings(walk: Walk) -> List<Point> {
-  walk.readings().map(at => Point { time: at.time, value: at.value * unit })
-}
-
 // Asks each question of the signal, and expects the answer from the model's lines.
 fn check_answers(name: Str, walk: Walk, period: Period, limit: Int) {
   settings = Settings { tolerance: walk.tolerance * unit, max_gap: walk.max_gap }
@@ -1254,21 +1084,6 @@ fn Fate.spares(self, name: Str) -> Bool {
   self == :intact or (self == :last_byte_wrong and name != "d")
 }
 
-// The signal's lines that are in the log, and then those that are in each sealed file.
-fn lines_by_file(name: Str) -> (List<Line>, List<List<Line>>) {
-  main_host().run_function(() => {
-    archive = Archive.open("farm")
-    id = archive.id_of(name)
-    sealed_lines =
-      List.filled_by(archive.state.sealed.size, index => archive.sealed_lines(index, id))
-    (archive.state.signals[id].track.lines(), sealed_lines)
-  })
-}
-
-fn reading_line(name: Str, at: Point) -> Text {
-  "{name},{seconds_text(at.time)},{value_text(at.value)}\n"
-}
-
 test "whichever sealed files are lost, only the readings that were in them are refused" (
   c: ShortWalk,
   d: ShortWalk,
@@ -1334,7 +1149,7 @@ const format_1 = embed "samples/format_1/"
 const format_2 = embed "samples/format_2/"
 
 test "an archive that was saved earlier can be read and added to" with scenarios {
-  scenarios.run(main, autostart: false, () => {
+  with_empty_disk(() => {
     for (name, contents) in each(format_1, format_2) { write_file("farm/{name}", contents) }
 
     expect output("points a") == peak_points
@@ -1356,8 +1171,6 @@ test "a torn batch is reported by whichever command drops it" with scenarios {
   })
 }
 
-const recovered = "recovered; readings after these were given up, so send them again:\n"
-
 // Leaves a sealed file, and a killed run's log that has the rest of `batches()`. Returns where its
 // snapshot and each batch end, with what `signals` printed then.
 fn kill_with_batches() -> List<(Size, Text)> {
@@ -1371,20 +1184,6 @@ fn kill_with_batches() -> List<(Size, Text)> {
 
   process.signal(:kill)
   stages
-}
-
-// The cut is synced, so that a power failure can't undo it.
-fn cut_log(to: Size) {
-  write_file("farm/readings.log", contents_of("farm/readings.log")[..to])
-  main_host().run_function(() => io.sync("farm/readings.log"))
-}
-
-// Runs recover, which has to leave every file as it is.
-fn idle_recover() -> CommandResult {
-  before = files_in_farm()
-  outcome = run_command("farm recover")
-  expect files_in_farm() == before
-  outcome
 }
 
 const lost_snapshot = "the snapshot in readings.log is damaged, so the archive needs a backup"
@@ -1521,7 +1320,7 @@ test "recover and another command at once act as if one ran after the other" wit
 }
 
 test "a log that was saved earlier can be recovered" with scenarios {
-  scenarios.run(main, autostart: false, () => {
+  with_empty_disk(() => {
     for (name, contents) in each(format_1, format_2) { write_file("farm/{name}", contents) }
 
     // This is in the last batch but one.
@@ -1575,7 +1374,7 @@ const autumn = """
   """
 
 fn with_autumn(scene: fn()) {
-  scenarios.run(main, autostart: false, () => {
+  with_empty_disk(() => {
     _ = output("define east/2 east/1 west/1 --tolerance 2 --max-gap 24h")
     expect output("ingest", autumn) == "15 stored, 0 already held, 0 refused\n"
     if each(false, true) { _ = output("seal") }
@@ -1677,7 +1476,7 @@ test "signals are reported in the order that they're chosen, and else as defined
 }
 
 test "a report of a whole archive has a total, even if there's only one signal" with scenarios {
-  scenarios.run(main, autostart: false, () => {
+  with_empty_disk(() => {
     _ = output("define a --tolerance 1")
     expect reported("") == ["a", "(total)"] and reported("*") == ["a"]
   })
@@ -2096,7 +1895,7 @@ test "a reading that's refused leaves none alone" with scenarios {
 }
 
 test "neither warning changes a command's output or its exit code" with scenarios {
-  scenarios.run(main, autostart: false, () => {
+  with_empty_disk(() => {
     (lone, unnamed) = (lone_warning("west", "5s"), unnamed_warning("000002.lines"))
     expect output("define east west --tolerance 1") == ""
     expect run_command("farm ingest", input: "west,0,1000\neast,0,0\neast,5,3600\nwest,60,1000\n")
@@ -2131,7 +1930,7 @@ test "neither warning changes a command's output or its exit code" with scenario
 }
 
 test "a session with every kind of exit gives exactly these answers" with scenarios {
-  scenarios.run(main, autostart: false, () => {
+  with_empty_disk(() => {
     expect output("define a b --tolerance 0 --max-gap 10s") == ""
     expect run_command("farm define c a --tolerance 0 --max-gap 11s")
       == failure(2, "a already has other settings")
