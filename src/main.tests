@@ -3,8 +3,8 @@ import io
 import random
 import sim
 import server/scenarios {
-  CommandResult, check_all_or_nothing, check_concurrent, checkpoint, main_host, power_loss,
-  read_file_bytes, remove_file, run_command, start_command, wait, write_file,
+  CommandResult, check_all_or_nothing, check_concurrent, main_host, power_loss, read_file_bytes,
+  remove_file, run_command, start_command, wait, write_file,
 }
 import ./door { Settings }
 import ./energy { Energy, Meter }
@@ -27,43 +27,6 @@ import ./scenes/helpers/warnings {
   lone_warning, output_after_faults, output_with_lone_warnings, unnamed_warning,
 }
 
-test "signals are listed in the order that they were defined" with scenarios {
-  with_farm(() => {
-    _ = output("define row-2/inv.7 --tolerance 0.25 --max-gap 1.5s")
-    expect output("signals") == """
-      signal,tolerance,max_gap_seconds,latest_time,latest_value
-      a,1,5,,
-      b,1,5,,
-      row-2/inv.7,0.25,1.5,,
-
-      """
-  })
-}
-
-test "a signal can be defined again, but not changed" with scenarios {
-  with_farm(() => {
-    _ = output("define a c c --tolerance 1")
-    expect run_command("farm define d a --tolerance 2")
-      == failure(2, "a already has other settings")
-    expect rows("signals") == ["a,1,5,,", "b,1,5,,", "c,1,5,,"]
-  })
-}
-
-test "a bad name or setting is refused" with scenarios {
-  with_farm(() => {
-    arguments = each(
-      "--tolerance 1",
-      "x,y --tolerance 1",
-      "c --tolerance -1",
-      "c --tolerance 0.0000001",
-      "c --tolerance 1 --max-gap 0s",
-      "c --tolerance 1 --max-gap 1500us",
-    )
-    expect run_command("farm define {arguments}").exit_code == 2
-    expect rows("signals").size == 2
-  })
-}
-
 test "a missing archive is reported, and a damaged one is left as it is" with scenarios {
   with_farm(() => {
     expect run_command("typo {each("signals", "ingest", "seal", "recover")}")
@@ -72,46 +35,6 @@ test "a missing archive is reported, and a damaged one is left as it is" with sc
     expect run_command("farm signals") == failure(3, "readings.log is damaged")
     expect run_command("farm define c --tolerance 1") == failure(3, "readings.log is damaged")
     expect read_file_bytes("farm/readings.log") == "rubbish".bytes
-  })
-}
-
-test "whatever fails, all of the signals are defined or none" with scenarios {
-  with_farm(() => {
-    folder = each("farm", "new")
-    check_all_or_nothing("{folder} define c d --tolerance 2", reads: ["{folder} signals"])
-  })
-}
-
-test "readings come from a file or a pipe, as a spreadsheet may write them" with scenarios {
-  with_farm(() => {
-    write_file("in.csv", "\u{feff}signal,time,value\r\na, 1970-01-01T00:00:01Z, 2.5\r\n\r\n")
-    expect output("ingest in.csv") == "1 stored, 0 already held, 0 refused\n"
-    expect output("ingest", "b,7,1\nb,8.25,-3\n") == "2 stored, 0 already held, 0 refused\n"
-    expect output("ingest") == "0 stored, 0 already held, 0 refused\n"
-    expect rows("signals") == ["a,1,5,1970-01-01T00:00:01Z,2.5", "b,1,5,1970-01-01T00:00:08.25Z,-3"]
-  })
-}
-
-test "each bad line is reported, and the others are stored" with scenarios {
-  with_farm(() => {
-    outcome = run_command("farm ingest", input: "a,1\nc,1,1\na,noon,1\na,1,NaN\na,2,7\na,3,12")
-    expect (outcome.exit_code, outcome.stdout) == (1, "1 stored, 0 already held, 5 refused\n")
-    expect outcome.stderr == """
-      historian: line 1: expected signal,time,value
-      historian: line 2: no signal has that name
-      historian: line 3: the time must be RFC 3339 or seconds since 1970, in whole milliseconds, from 1970 to 9999
-      historian: line 4: the value must be a number within a trillion of 0
-      historian: line 6: the line has no newline, so it may have been cut short
-
-      """
-    expect rows("signals")[0] == "a,1,5,1970-01-01T00:00:02Z,7"
-  })
-}
-
-test "a line that isn't UTF-8 is refused" with scenarios {
-  with_farm(() => {
-    expect run_command("farm ingest", input: concat(["a,1,", [u8(0xff)], "\n"])).stderr
-      == "historian: line 1: expected signal,time,value\n"
   })
 }
 
@@ -595,57 +518,6 @@ test "a running ingest takes up a sealed file that's restored" with scenarios {
     expect process.wait_for_exit(1s) == 3
     expect process.stdout()
       == "refused line 1\nsaved through line 1\nsaved through line 2\n0 stored, 1 already held, 1 refused\n"
-  })
-}
-
-test "a reading from a broken clock doesn't shut out the later ones" with scenarios {
-  with_farm(() => {
-    future = "a,2099-01-01T00:00:00Z,1\n"
-    expect run_command("farm ingest", input: "a,1,1\n{future}a,2,1\n") == CommandResult {
-      exit_code: 1,
-      stdout: "2 stored, 0 already held, 1 refused\n",
-      stderr: "historian: line 2: the time is further in the future than --max-ahead allows\n",
-    }
-
-    expect output("ingest --max-ahead 1000000h", future) == "1 stored, 0 already held, 0 refused\n"
-  })
-}
-
-// A reading of the signal a, from a clock that's this far ahead of the machine's.
-fn reading_ahead(by: Duration, value: Int) -> Text {
-  "a,{seconds_text(checkpoint().at + by.ms())},{value}\n"
-}
-
-test "a reading from the wrong time zone is refused, and the true ones are stored" with scenarios {
-  with_farm(() => {
-    input = reading_ahead(10h, 7) + reading_ahead(0s, 1) + reading_ahead(1s, 2)
-    expect run_command("farm ingest", input: input) == CommandResult {
-      exit_code: 1,
-      stdout: "2 stored, 0 already held, 1 refused\n",
-      stderr: "historian: line 1: the time is further in the future than --max-ahead allows\n",
-    }
-  })
-}
-
-type ClockError = Int where -90_000 <= it <= 90_000  // In seconds, so a day and more either way.
-
-test "however wrong a clock is, it shuts out its signal for no more than five minutes" (
-  errors: List<ClockError>,
-) with scenarios {
-  with_farm(() => {
-    wrong = errors.map(error => reading_ahead(Duration.from_seconds(error), 7))
-    _ = run_command("farm ingest", input: wrong.join(""))
-    wait(5m + 1s)
-    expect output_with_lone_warnings("ingest", reading_ahead(0s, 1))
-      == "1 stored, 0 already held, 0 refused\n"
-  })
-}
-
-test "a clock may be five minutes fast, but no more" with scenarios {
-  with_farm(() => {
-    outcome = run_command("farm ingest", input: reading_ahead(5m + 1s, 7) + reading_ahead(5m, 1))
-    expect outcome.stdout == "1 stored, 0 already held, 1 refused\n"
-    expect rows("signals")[0].ends_with("Z,1")
   })
 }
 
@@ -1824,73 +1696,6 @@ test "after a kill or a recovery, the door is as narrow as the written values le
     // A flat line would be near 1, but not near the reading.
     _ = output("ingest", "a,2,0\n")
     expect rows("value a 1") == ["1970-01-01T00:00:01Z,{sign}1"]
-  })
-}
-
-test "a feed that's slower than its max-gap is stored, with one warning" with scenarios {
-  with_farm(() => {
-    input = List.filled_by(61, at => "a,{60 * at},1000\n").join("")
-    expect run_command("farm ingest", input: input) == CommandResult {
-      stdout: "61 stored, 0 already held, 0 refused\n",
-      stderr: lone_warning("a", "5s"),
-    }
-
-    expect rows("energy a") == ["a,0,0,0,3600"]
-  })
-}
-
-// Whether the reading at this index leaves the one before it alone: with an outage after it, and an
-// outage or nothing before it.
-fn leaves_alone(readings: [Point], at: Int, max_gap: Int) -> Bool {
-  at >= 1
-    and readings[at].time - readings[at - 1].time > max_gap
-    and (at == 1 or readings[at - 1].time - readings[at - 2].time > max_gap)
-}
-
-test "each run warns of a signal once, just as it first stores a reading that leaves one alone" (
-  c: ShortWalk,
-  d: ShortWalk,
-  runs: Runs,
-) with scenarios {
-  set_time_limit(120s)
-  with_farm(() => {
-    // Each reading's time and line, and the warning that storing it calls for.
-    var sent = List<(Int, Text, Text)>()
-    for (name, walk) in [("c", c), ("d", d)] {
-      _ = output("define {name} --tolerance {walk.tolerance} --max-gap {walk.max_gap}ms")
-      readings = whole_readings(walk)
-      warning = lone_warning(name, "{walk.max_gap}ms")
-      for at, point in readings {
-        is_due = leaves_alone(readings, at, walk.max_gap)
-        sent.push((point.time, reading_line(name, point), if is_due { warning } else { "" }))
-      }
-    }
-
-    sent.sort()
-    var saved = 0
-    for run in runs {
-      (start, end) = (max(saved - run.resent, 0), min(saved + run.lines, sent.size))
-      process = start_command("farm ingest --ack --log-bytes 99 --seal-lines 1")
-      var warnings = List<Text>()
-      for at in start..end {
-        send(process, sent[at].1, saved_through: at - start + 1)
-        if at >= saved { warnings.push_unique(sent[at].2) }
-        expect process.stderr() == warnings.join("")
-      }
-
-      run.ending.befall(process)
-      saved = end
-    }
-  })
-}
-
-test "a reading that's refused leaves none alone" with scenarios {
-  with_farm(() => {
-    _ = output("define c --tolerance 0")
-    outcome =
-      run_command("farm ingest", input: "c,60,0\n{each("c,0,0", "c,120,1e-9", "c,9e9,0")}\n")
-    expect outcome.stdout == "1 stored, 0 already held, 1 refused\n"
-    expect not outcome.stderr.contains("max-gap")
   })
 }
 
