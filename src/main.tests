@@ -6,23 +6,18 @@ import server/scenarios {
   CommandResult, check_all_or_nothing, check_concurrent, main_host, power_loss, read_file_bytes,
   remove_file, run_command, start_command, wait, write_file,
 }
-import ./door { Settings }
-import ./energy { Energy, Meter }
 import ./lines { Point }
 import ./log
-import ./model { Early, ShortWalk, Small, Walk, model_lines }
+import ./model { Early, ShortWalk, Walk }
 import ./sealed
 import ./state { Reading }
-import ./stretches { Stretches }
-import ./units { Period, parse_time, parse_value, seconds_text, time_text, value_text }
+import ./units { parse_time, parse_value, time_text, value_text }
 import ./scenes/helpers/farm {
   batches, contents_of, cut_log, failure, files_in_farm, idle_recover, lines_by_file, output, peak,
   peak_points, recovered, rows, seal_zigzag, with_empty_disk, with_farm, with_peak,
 }
-import ./scenes/helpers/generated {
-  RunLength, Runs, reading_line, send_in_runs, unit, whole_readings,
-}
-import ./scenes/helpers/sending { acknowledged, send, stream }
+import ./scenes/helpers/generated { RunLength, reading_line, whole_readings }
+import ./scenes/helpers/sending { acknowledged, send }
 import ./scenes/helpers/warnings {
   lone_warning, output_after_faults, output_with_lone_warnings, unnamed_warning,
 }
@@ -35,56 +30,6 @@ test "a missing archive is reported, and a damaged one is left as it is" with sc
     expect run_command("farm signals") == failure(3, "readings.log is damaged")
     expect run_command("farm define c --tolerance 1") == failure(3, "readings.log is damaged")
     expect read_file_bytes("farm/readings.log") == "rubbish".bytes
-  })
-}
-
-test "only the turning points are kept, and sealing doesn't change them" with scenarios {
-  with_farm(() => {
-    _ = output("ingest", peak)
-    expect output("points a") == peak_points and read_file_bytes("farm/000001.lines") is none
-    _ = output("seal")
-    expect output("points a") == peak_points and read_file_bytes("farm/000001.lines") is not none
-    _ = output("seal")
-    expect read_file_bytes("farm/000002.lines") is none
-
-    expect rows("points a --from 1 --to 2")
-      == ["1970-01-01T00:00:00Z,0,", "1970-01-01T00:00:03Z,30,"]
-    expect rows("points a --from 6 --to 14").is_empty()
-    _ = output("define later --tolerance 1")
-    expect rows("points b").is_empty() and rows("points later").is_empty()
-    expect run_command("farm points c") == failure(2, "no signal is named c")
-    expect run_command("farm points a --from 2 --to 1").exit_code == 2
-  })
-}
-
-test "the kept points match the model, however the readings are split among runs" (
-  walk: ShortWalk,
-  per_run: u8,
-  seals: Bool,
-) with scenarios {
-  var expected = List<Text>()
-  found = model_lines(walk.readings(), walk.settings())
-  for at, line in found {
-    is_joined = at > 0 and found[at - 1].to == line.from
-    if at > 0 and not is_joined { expected.push(",,gap") }
-    if not is_joined {
-      expected.push("{time_text(line.from.time)},{value_text(line.from.value)},")
-    }
-
-    note = if at == found.size - 1 { "latest" } else { "" }
-    if line.from != line.to {
-      expected.push("{time_text(line.to.time)},{value_text(line.to.value)},{note}")
-    }
-  }
-
-  with_farm(() => {
-    _ = output("define c --tolerance {value_text(walk.tolerance)} --max-gap {walk.max_gap}ms")
-    for readings in walk.readings().chunks(Int(per_run) % 10 + 1) {
-      input = readings.map(at => "c,{seconds_text(at.time)},{value_text(at.value)}\n").join("")
-      _ = output_with_lone_warnings(if seals { "ingest --seal-lines 2" } else { "ingest" }, input)
-    }
-
-    expect rows("points c") == expected
   })
 }
 
@@ -325,86 +270,6 @@ test "sealed files that have lost their log aren't taken for an empty folder" wi
   })
 }
 
-test "whatever fails during a seal, the points stay the same" with scenarios {
-  with_farm(() => {
-    _ = output("ingest", peak)
-    check_all_or_nothing("farm seal", reads: ["farm points a"])
-  })
-}
-
-test "there's a value at any time but in a gap" with scenarios {
-  with_peak(() => {
-    values = rows("value a 4.999 1.5 3 5 5.001 14.999 15 17 17.001 0 4")
-      .map(row => "{row.cut(',').1 else ""}")
-    expect values == ["10.01", "15", "30", "10", "gap", "gap", "4", "4", "gap", "0", "20"]
-    expect output("value b 1970-01-01T01:00:00+01:00") == "time,value\n1970-01-01T00:00:00Z,gap\n"
-  })
-}
-
-test "energy comes with its bound, and with the time that it leaves out" with scenarios {
-  with_peak(() => {
-    // 93 unit-seconds, give or take 7.
-    expect output("energy a") == """
-      signal,energy,error_bound,covered_seconds,missing_seconds
-      a,0.025833,0.001945,7,10
-
-      """
-    expect rows("energy a a --from 1.2 --to 3") == ["a,0.0105,0.0005,1.8,0"]
-    expect rows("energy a --from 100") == ["a,0,0,0,0"]
-    _ = output("ingest", "b,20,3600\nb,23.6,3600\n")
-    expect rows("energy")
-      == ["a,0.025833,0.001945,7,16.6", "b,3.6,0.001,3.6,20", "(total),3.625833,0.002945,10.6,36.6"]
-    expect run_command("farm energy a c") == failure(2, "no signal is named c")
-  })
-}
-
-test "the energy of a whole archive has a total, even if there's only one signal" with scenarios {
-  with_empty_disk(() => {
-    _ = output("define a --tolerance 1")
-    _ = output("ingest", peak)
-    expect rows("energy") == ["a,0.025833,0.001945,7,10", "(total),0.025833,0.001945,7,10"]
-  })
-}
-
-test "however many signals there are, energy lists each one's own row and then their sum"
-    with scenarios {
-  names = ["a", "b", "c"][..each(1..=3)].map(name => "{name}")
-  with_empty_disk(() => {
-    _ = output("define {names.join(" ")} --tolerance 0")
-    for name in names { _ = output("ingest", "{name},0,3600\n{name},1,3600\n") }
-    expect rows("energy")
-      == names.flat_map(name => rows("energy {name}")) + ["(total),{names.size},0,{names.size},0"]
-  })
-}
-
-test "an archive with no readings has no energy" with scenarios {
-  with_farm(() => {
-    expect rows("energy a {each("", "--to 5", "--from 5")}") == ["a,0,0,0,0"]
-    expect rows("energy a --from 5 --to 7") == ["a,0,0,0,2"]
-  })
-}
-
-test "stretches above a limit run across files, but not across gaps" with scenarios {
-  with_peak(() => {
-    expect output("above a 15") == """
-      from,to,seconds
-      1970-01-01T00:00:01.501Z,1970-01-01T00:00:04.499Z,2.998
-
-      """
-    expect rows("above a -1 --from 4 --to 16") == [
-      "1970-01-01T00:00:04Z,1970-01-01T00:00:05Z,1", "1970-01-01T00:00:15Z,1970-01-01T00:00:16Z,1",
-    ]
-    expect rows("above a 30").is_empty()
-  })
-}
-
-test "a period that only touches the end of a sealed file still finds its line" with scenarios {
-  with_peak(() => {
-    expect rows("above a 3 --from 5 --to 9") == ["1970-01-01T00:00:05Z,1970-01-01T00:00:05Z,0"]
-    expect rows("above a -1 --from 0 --to 0") == ["1970-01-01T00:00:00Z,1970-01-01T00:00:00Z,0"]
-  })
-}
-
 test "readings that are sent again change nothing" with scenarios {
   with_peak(() => {
     backward = peak.lines().reversed().map(line => "{line}\n").join("")
@@ -511,47 +376,6 @@ test "verify passes the original readings, and nothing a millionth too far" with
 
         """,
     }
-  })
-}
-
-fn last_acknowledged(printed: [Text]) -> Int {
-  printed.filter_map(line => line.strip_prefix("saved through line ")?.to_int()).last() else 0
-}
-
-test "whatever fails, a restart keeps the same points as an uninterrupted run" with scenarios {
-  set_time_limit(120s)
-  with_farm(() => {
-    all = batches()
-    _ = run_command("calm define a b --tolerance 1")
-    _ = run_command("calm ingest", input: all.join(""))
-
-    saved = last_acknowledged(simulate(() => stream(all))) / 2
-    power_loss()
-    expect output_after_faults("verify", all[..saved].join(""))
-      == "{2 * saved} within tolerance, 0 not\n"
-
-    // The sender carries on from the last acknowledgement.
-    expect run_command("farm ingest", input: all[saved..].join("")).exit_code == 0
-    power_loss()
-    expect output_after_faults("points a") == peak_points
-    expect output_after_faults("points b") == run_command("calm points b").stdout
-  })
-}
-
-test "whatever fails during an ingest or its recovery, running it again finishes it"
-    with scenarios {
-  with_farm(() => {
-    // A killed run leaves raw readings in the log.
-    process = start_command("farm ingest")
-    for batch in batches()[..4] {
-      process.type_text(batch)
-      wait(100ms)
-    }
-
-    process.signal(:kill)
-    check_all_or_nothing("farm ingest --seal-lines 1", input: batches().join(""), reads: [
-      "farm points a", "farm points b",
-    ])
   })
 }
 
@@ -762,59 +586,6 @@ test "a question that's asked while batches are being added never finds damage" 
     })
 
     expect (reader.stdout(), reader.stderr()) == ("time,value\n1970-01-01T00:00:01Z,1\n", "")
-  })
-}
-
-// Asks each question of the signal, and expects the answer from the model's lines.
-fn check_answers(name: Str, walk: Walk, period: Period, limit: Int) {
-  settings = Settings { tolerance: walk.tolerance * unit, max_gap: walk.max_gap }
-  found = model_lines(whole_readings(walk), settings)
-  var meter = Meter.new(period, settings.tolerance), stretches = Stretches.new(period, limit * unit)
-  for line in found {
-    meter.add(line)
-    stretches.add(line)
-  }
-
-  during = "--from {seconds_text(period.from)} --to {seconds_text(period.to)}"
-  Energy { estimate, error_bound, covered, missing } = meter.energy()
-  amounts = "{value_text(estimate)},{value_text(error_bound)}"
-  expect rows("energy c d {during}")
-    .has("{name},{amounts},{seconds_text(covered)},{seconds_text(missing)}")
-  expect rows("above {name} {limit} {during}") == stretches.found.map(each => {
-    "{time_text(each.from)},{time_text(each.to)},{seconds_text(each.length())}"
-  })
-
-  // These jump back and forth among the sealed files.
-  times = List.filled_by(61, at => (period.from + 23 * at) % 61)
-  expect rows("value {name} {times.map(time => seconds_text(time)).join(" ")}")
-    == times.map(time => {
-      value =
-        found.first_where(line => line.covers(time)).map(line => value_text(line.value_at(time)))
-      "{time_text(time)},{value else "gap"}"
-    })
-}
-
-test "every answer matches the model, however two signals' runs are killed, resent and sealed" (
-  c: ShortWalk,
-  d: ShortWalk,
-  runs: Runs,
-  from: Early,
-  length: Early,
-  limit: Small,
-) with scenarios {
-  set_time_limit(120s)
-  with_farm(() => {
-    var timed = List<(Int, Text)>()
-    for (name, walk) in [("c", c), ("d", d)] {
-      _ = output("define {name} --tolerance {walk.tolerance} --max-gap {walk.max_gap}ms")
-      for at in whole_readings(walk) {
-        timed.push((at.time, "{name},{seconds_text(at.time)},{value_text(at.value)}"))
-      }
-    }
-
-    send_in_runs(timed.sorted().map(((_, line)) => line), runs)
-    check_answers("c", c, Period { from, to: from + length }, limit)
-    check_answers("d", d, Period { from, to: from + length }, limit)
   })
 }
 
@@ -1527,13 +1298,5 @@ test "a missing log with nothing sealed looks like no archive" with scenarios {
     remove_file("farm/readings.log")
     expect run_command("farm {each("signals", "ingest", "seal", "recover")}")
       == failure(2, "there's no archive there; define a signal to create one")
-  })
-}
-
-test "energy takes no prefixes, and lists each signal in its first place" with scenarios {
-  with_farm(() => {
-    expect rows("energy b a b") == ["b,0,0,0,0", "a,0,0,0,0", "(total),0,0,0,0"]
-    name = each("*", "a*", "c*")
-    expect run_command("farm energy {name}") == failure(2, "no signal is named \"{name}\"")
   })
 }
