@@ -1,5 +1,6 @@
 // Sending lines to an ingest that's running.
 import server/scenarios { HostProcess, becomes_true, start_command, wait }
+import ./farm { batches, contents_of, output }
 
 // Sends text to a running `ingest --ack`, and waits for it to acknowledge the line with this
 // number.
@@ -29,4 +30,19 @@ pub fn stream(pieces: [Text], unfinished: Str = "") -> List<Text> {
   process.close_input()
   _ = process.wait_for_exit(1m)
   process.stdout().lines().map(line => "{line}")
+}
+
+// Leaves a sealed file, and a killed run's log that has the rest of `batches()`. Returns where its
+// snapshot and each batch end, with what `signals` printed then.
+pub fn kill_with_batches() -> List<(Size, Text)> {
+  _ = output("ingest --seal-lines 1", batches()[..6].join(""))
+  process = start_command("farm ingest --ack")
+  var stages = List<(Size, Text)>()
+  for at, batch in ["\n\n"] + batches()[6..] {
+    send(process, batch, saved_through: 2 * at + 2)
+    stages.push((contents_of("farm/readings.log").size, output("signals")))
+  }
+
+  process.signal(:kill)
+  stages
 }
