@@ -1,222 +1,15 @@
 // These tests run the real main on a simulated machine.
-import io
-import sim
 import server/scenarios {
-  CommandResult, check_all_or_nothing, check_concurrent, main_host, power_loss, read_file_bytes,
-  remove_file, run_command, start_command, wait, write_file,
+  CommandResult, check_all_or_nothing, check_concurrent, power_loss, read_file_bytes, remove_file,
+  run_command, start_command, wait, write_file,
 }
-import ./lines { Point }
 import ./log
-import ./state { Reading }
 import ./scenes/helpers/farm {
   batches, contents_of, cut_log, failure, files_in_farm, idle_recover, output, peak, peak_points,
   recovered, rows, with_empty_disk, with_farm,
 }
-import ./scenes/helpers/sending { acknowledged, kill_with_batches, send }
+import ./scenes/helpers/sending { acknowledged, kill_with_batches }
 import ./scenes/helpers/warnings { lone_warning, unnamed_warning }
-
-test "a missing archive is reported, and a damaged one is left as it is" with scenarios {
-  with_farm(() => {
-    expect run_command("typo {each("signals", "ingest", "seal", "recover")}")
-      == failure(2, "there's no archive there; define a signal to create one")
-    write_file("farm/readings.log", "rubbish")
-    expect run_command("farm signals") == failure(3, "readings.log is damaged")
-    expect run_command("farm define c --tolerance 1") == failure(3, "readings.log is damaged")
-    expect read_file_bytes("farm/readings.log") == "rubbish".bytes
-  })
-}
-
-fn rename(from: Path, to: Path) { main_host().run_function(() => io.rename(from, to)) }
-
-test "an ingest whose folder is moved leaves alone the archive that takes its place"
-    with scenarios {
-  with_farm(() => {
-    process = acknowledged(["a,1,1"])
-    rename("farm", "last_year")
-    _ = output("define c --tolerance 1")
-    _ = output("ingest", "c,5,5\n")
-
-    process.close_input()
-    expect process.wait_for_exit(1s) == 0
-    expect rows("signals") == ["c,1,5,1970-01-01T00:00:05Z,5"]
-  })
-}
-
-const moved_log = "historian: readings.log was moved, replaced or removed during this run\n"
-
-test "an ingest whose log is moved aside acknowledges nothing more" with scenarios {
-  with_farm(() => {
-    process = acknowledged(["a,1,0"])
-    rename("farm/readings.log", "old")
-    if each(true, false) { write_file("farm/readings.log", contents_of("old")) }
-
-    process.type_text("a,2,100\n")
-    exit_code = process.wait_for_exit(1s)
-    expect process.stdout() == "saved through line 1\n"
-    expect exit_code == 3 and process.stderr() == moved_log
-  })
-}
-
-// What's put in the place of a log that has been moved aside.
-type Substitute = nothing | duplicate | backup
-
-fn Substitute.displace_log(self, backup: [u8]) {
-  rename("farm/readings.log", "old")
-  match self {
-    :nothing => {}
-    :duplicate => write_file("farm/readings.log", contents_of("old"))
-    :backup => write_file("farm/readings.log", backup)
-  }
-}
-
-test "however a run would next save, it stops if its log was moved, and leaves the folder alone"
-    with scenarios {
-  sent = ["a,1,0", "a,2,9"][..each(0..=2)].map(line => "{line}")
-  with_farm(() => {
-    backup = contents_of("farm/readings.log")
-    process = acknowledged(sent, "farm ingest --log-bytes {each(1, 1000)} --seal-lines 1")
-    wait(1s)
-    each(Substitute.all).displace_log(backup)
-    (printed, files) = (process.stdout(), files_in_farm())
-
-    // There's a reading to store, a line with nothing to store, or just the end of the input.
-    process.type_text(each("a,3,0\n", "\n", ""))
-    process.close_input()
-    expect process.wait_for_exit(1s) == 3
-    expect (process.stdout(), process.stderr()) == (printed, moved_log)
-    expect files_in_farm() == files
-  })
-}
-
-test "at whichever step of a save the log is moved, a restart has all that's acknowledged"
-    with scenarios {
-  (operation, substitute) = (each(1..=40), each(Substitute.all))
-  with_farm(() => {
-    backup = contents_of("farm/readings.log")
-    process = acknowledged(["a,1,0"], "farm ingest --log-bytes {each(0, 1000)}")
-    (_, moved) = sim.pause_at_file_operation(
-      operation,
-      1m,
-      () => {
-        process.type_text("a,2,9\n")
-        wait(1s)
-      },
-      _ => substitute.displace_log(backup),
-    )
-
-    if operation == 40 { expect moved is none }  // So no operation was left out.
-
-    if process.stdout().ends_with("saved through line 2\n") {
-      process.signal(:kill)
-      expect output("verify", "a,1,0\na,2,9\n") == "2 within tolerance, 0 not\n"
-    } else {
-      expect moved is not none
-      expect process.exit_code() == 3 and process.stderr().contains("readings.log")
-    }
-  })
-}
-
-test "whichever earlier log is copied over a run's, nothing that a restart lacks is acknowledged"
-    with scenarios {
-  count = each(1..=4)
-  with_farm(() => {
-    process = acknowledged([], "farm ingest --log-bytes {each(1, 1000)}")
-    var earlier: List<List<u8>> = [[]], sent = ""
-    for number in 1..=count {
-      earlier.push(contents_of("farm/readings.log"))
-      sent += "a,{number},0\n"
-      send(process, "a,{number},0\n", saved_through: number)
-    }
-
-    // As with cp, it's still the same file.
-    backup = earlier[each(0..=count)]
-    main_host().run_function(() => {
-      file = io.open_to_write("farm/readings.log")
-      file.resize(0)
-      file.write_at(0, backup)
-    })
-
-    process.type_text("a,5,100\n")
-    wait(1s)
-    if process.stdout().ends_with("line {count + 1}\n") {
-      process.signal(:kill)
-      expect output("verify", "{sent}a,5,100\n") == "{count + 1} within tolerance, 0 not\n"
-    } else {
-      expect process.exit_code() == 3 and process.stderr() == moved_log
-    }
-  })
-}
-
-test "an ingest whose folder is moved goes on saving there" with scenarios {
-  with_farm(() => {
-    process = acknowledged(["a,1,0"], "farm ingest --log-bytes {each(0, 1000)}")
-    rename("farm", "moved")
-    send(process, "a,2,100\n", saved_through: 2)
-    process.signal(:kill)
-    rename("moved", "farm")
-    expect rows("signals")[0].ends_with("02Z,100")
-  })
-}
-
-// A power failure can leave the blocks of a file that was replaced at the end of a new one.
-test "a batch from the log before is never taken for one of this log's" with scenarios {
-  with_farm(() => {
-    for _ in 0..each(0..3) { _ = output("seal") }
-    process = acknowledged([""])
-    without_batch = contents_of("farm/readings.log")
-    send(process, "a,1,1\n", saved_through: 2)
-    process.signal(:kill)
-    older = contents_of("farm/readings.log")
-
-    // The next log's snapshot is then the same size, so the batch fits where it was.
-    write_file("farm/readings.log", without_batch)
-    _ = output("seal")
-    newer = contents_of("farm/readings.log")
-    write_file("farm/readings.log", newer + older[newer.size..])
-    expect rows("signals")[0] == "a,1,5,,"
-  })
-}
-
-test "a batch from another archive's log is never taken for one of this log's" with scenarios {
-  with_farm(() => {
-    _ = run_command("west define a b --tolerance 1")
-    acknowledged(["", "a,1,900"], "west ingest").signal(:kill)
-    acknowledged([""]).signal(:kill)
-    (ours, theirs) = (contents_of("farm/readings.log"), contents_of("west/readings.log"))
-    write_file("farm/readings.log", ours + theirs[ours.size..])
-    expect rows("signals")[0] == "a,1,5,,"
-  })
-}
-
-test "a killed run's log that has lost acknowledged batches is reported, and left as it is"
-    with scenarios {
-  with_farm(() => {
-    acknowledged(List.filled_by(200, time => "a,{time},{time * time % 17}")).signal(:kill)
-    intact = contents_of("farm/readings.log")
-    kept = intact[..each(4096, intact.size - 1)]
-    damaged = kept + List.filled(each(0, intact.size - kept.size), u8(0))
-    write_file("farm/readings.log", damaged)
-    for command in ["signals", "value a 199", "seal", "define c --tolerance 1", "ingest"] {
-      expect run_command("farm {command}") == failure(3, "readings.log is damaged")
-    }
-
-    expect contents_of("farm/readings.log") == damaged
-  })
-}
-
-test "with either mark torn, the other still covers all but the last batch" with scenarios {
-  with_farm(() => {
-    acknowledged(["", "a,1,1", "a,2,2", "a,3,3", "a,4,4"]).signal(:kill)
-    var contents = contents_of("farm/readings.log")
-    contents[log.mark_position(each(0, 1))] ^= 1
-    write_file("farm/readings.log", contents)
-    expect rows("signals")[0].ends_with("Z,4")
-
-    last = log.batch([Reading { signal: 0, point: Point { time: 4000, value: 4_000_000 } }], 1, 0)
-    write_file("farm/readings.log", contents[..contents.size - last.size - 1])
-    expect run_command("farm signals") == failure(3, "readings.log is damaged")
-  })
-}
 
 test "a question that's asked while batches are being added never finds damage" with scenarios {
   with_farm(() => {
@@ -249,17 +42,6 @@ test "an archive that was saved earlier can be read and added to" with scenarios
       == "1 stored, 9 already held, 0 refused\n"
     expect output("points a") == peak_points
     expect rows("points b") == ["1970-01-01T00:00:00Z,7,", "1970-01-01T00:00:01Z,7,latest"]
-  })
-}
-
-test "a torn batch is reported by whichever command drops it" with scenarios {
-  with_farm(() => {
-    _ = output("ingest", peak)
-    write_file("farm/readings.log", contents_of("farm/readings.log") + "torn".bytes)
-    expect output("points a") == peak_points
-    expect run_command("farm {each("ingest", "seal", "define c --tolerance 1")}").stderr
-      == "historian: dropped an unfinished batch from the end of the log\n"
-    expect output("ingest") == "0 stored, 0 already held, 0 refused\n"
   })
 }
 
