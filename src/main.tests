@@ -1,240 +1,13 @@
-// These tests run the real main on a simulated machine.
+// Tests that span the commands. Those of one subject are in scenes/, and all of them run the real
+// main on a simulated machine.
 import server/scenarios {
-  CommandResult, check_all_or_nothing, check_concurrent, power_loss, read_file_bytes, remove_file,
-  run_command, start_command, wait, write_file,
+  CommandResult, check_concurrent, remove_file, run_command, start_command, wait, write_file,
 }
-import ./log
 import ./scenes/helpers/farm {
-  batches, contents_of, cut_log, failure, files_in_farm, idle_recover, output, peak, peak_points,
-  recovered, rows, with_empty_disk, with_farm,
+  batches, failure, idle_recover, output, peak, rows, with_empty_disk, with_farm,
 }
-import ./scenes/helpers/sending { acknowledged, kill_with_batches }
+import ./scenes/helpers/sending { acknowledged }
 import ./scenes/helpers/warnings { lone_warning, unnamed_warning }
-
-test "a question that's asked while batches are being added never finds damage" with scenarios {
-  with_farm(() => {
-    writer = acknowledged(["a,1,1"])
-    reader = simulate(only: [], () => {
-      process = start_command("farm value a 1")
-      for time in 2..6 {
-        writer.type_text("a,{time},1\n")
-        wait(100ms)
-      }
-
-      _ = process.wait_for_exit(1m)
-      process
-    })
-
-    expect (reader.stdout(), reader.stderr()) == ("time,value\n1970-01-01T00:00:01Z,1\n", "")
-  })
-}
-
-// Each of these is the peak, from a run that was killed after it had sealed a file.
-const format_1 = embed "samples/format_1/"
-const format_2 = embed "samples/format_2/"
-
-test "an archive that was saved earlier can be read and added to" with scenarios {
-  with_empty_disk(() => {
-    for (name, contents) in each(format_1, format_2) { write_file("farm/{name}", contents) }
-
-    expect output("points a") == peak_points
-    expect output("ingest --seal-lines 1", peak + "b,1,7\n")
-      == "1 stored, 9 already held, 0 refused\n"
-    expect output("points a") == peak_points
-    expect rows("points b") == ["1970-01-01T00:00:00Z,7,", "1970-01-01T00:00:01Z,7,latest"]
-  })
-}
-
-const lost_snapshot = "the snapshot in readings.log is damaged, so the archive needs a backup"
-
-test "wherever a log is cut or changed, recover keeps all that's before, and a resend mends the rest"
-    with scenarios {
-  set_time_limit(120s)
-  is_cut = each(true, false)
-  with_farm(() => {
-    stages = kill_with_batches()
-    (intact, sealed_file) = (contents_of("farm/readings.log"), contents_of("farm/000001.lines"))
-    points = [output("points a"), output("points b")]
-    for at in 0..intact.size {
-      var damaged = copy intact
-      if is_cut { damaged.truncate(at) } else { damaged[at] ^= u8(1 << (at % 8)) }
-      write_file("farm/readings.log", damaged)
-
-      // Either mark can do without the other, and the head has no readings.
-      if not is_cut and log.mark_position(0) <= at < log.head_size {
-        expect idle_recover() == CommandResult { stdout: "nothing to recover\n" }
-        continue
-      }
-
-      whole_to = if not is_cut and at < log.head_size { intact.size } else { at }
-      (_, signals) = stages.last_where(((end, _)) => end <= whole_to) else {
-        expect idle_recover() == failure(3, lost_snapshot)
-        continue
-      }
-
-      expect run_command("farm ingest") == failure(3, "readings.log is damaged")
-      expect output("recover") == recovered + signals
-      expect output("signals") == signals
-      expect files_in_farm() == [sealed_file, contents_of("farm/readings.log"), damaged]
-      expect contents_of("farm/readings.log.damaged-1") == damaged
-      remove_file("farm/readings.log.damaged-1")
-
-      _ = output("ingest", batches().join(""))
-      expect [output("points a"), output("points b")] == points
-    }
-  })
-}
-
-test "recover keeps each damaged log under the next free number" with scenarios {
-  with_farm(() => {
-    stages = kill_with_batches()
-    intact = contents_of("farm/readings.log")
-    for number in 1..=3 {
-      write_file("farm/readings.log", intact[..stages[0].0 + number])
-      expect output("recover") == recovered + stages[0].1
-      expect idle_recover() == CommandResult { stdout: "nothing to recover\n" }
-    }
-
-    for number in 1..=3 {
-      expect contents_of("farm/readings.log.damaged-{number}") == intact[..stages[0].0 + number]
-    }
-  })
-}
-
-test "a log that the other commands accept is nothing to recover" with scenarios {
-  with_farm(() => {
-    _ = kill_with_batches()
-    if each(true, false) {
-      write_file("farm/readings.log", contents_of("farm/readings.log") + "torn".bytes)
-    }
-
-    has_next = each(true, false)
-    if has_next { write_file("farm/000002.lines", "left by a crash") }
-    if each(true, false) { remove_file("farm/000001.lines") }
-    stderr = if has_next { unnamed_warning("000002.lines") } else { "" }
-    expect idle_recover() == CommandResult { stdout: "nothing to recover\n", stderr }
-  })
-}
-
-test "recover changes nothing if the log is missing or too old, or the archive is busy"
-    with scenarios {
-  with_farm(() => {
-    _ = kill_with_batches()
-    process = acknowledged(["", "a,20,1"])
-    if each(true, false) { cut_log(contents_of("farm/readings.log").size - 1) }
-    expect idle_recover() == failure(3, "the archive is busy with another writer")
-    process.signal(:kill)
-
-    write_file("farm/000003.lines", "sealed since")
-    expect idle_recover() == failure(
-      3,
-      "the log is older than the sealed files; restore a newer one, or move away 000002.lines and those after it",
-    )
-
-    remove_file("farm/readings.log")
-    expect idle_recover() == failure(3, "the archive has sealed files, but no log")
-  })
-}
-
-test "whatever fails during a recover, running it again finishes it" with scenarios {
-  with_farm(() => {
-    cut_log(kill_with_batches()[2].0 + 1)
-    check_all_or_nothing("farm recover", reads: ["farm signals", "farm points a"])
-  })
-}
-
-test "whatever fails during a recover, the damaged log is kept whole" with scenarios {
-  with_farm(() => {
-    stages = kill_with_batches()
-    cut_log(stages[2].0 + 1)
-    damaged = contents_of("farm/readings.log")
-
-    _ = simulate(() => run_command("farm recover"))
-    expect [recovered + stages[2].1, "nothing to recover\n"].has(output("recover"))
-    power_loss()
-    expect output("signals") == stages[2].1
-    expect contents_of("farm/readings.log.damaged-1") == damaged
-    expect (read_file_bytes("farm/readings.log.damaged-2") else damaged) == damaged
-  })
-}
-
-test "recover and another command at once act as if one ran after the other" with scenarios {
-  other = each("recover", "ingest more.csv", "signals")
-  with_farm(() => {
-    cut_log(kill_with_batches()[2].0 + 1)
-    write_file("more.csv", batches().join(""))
-    check_concurrent("farm recover", "farm {other}", reads: ["farm signals"], busy: ["busy"])
-  })
-}
-
-test "a log that was saved earlier can be recovered" with scenarios {
-  with_empty_disk(() => {
-    for (name, contents) in each(format_1, format_2) { write_file("farm/{name}", contents) }
-
-    // This is in the last batch but one.
-    var damaged = contents_of("farm/readings.log")
-    damaged[damaged.size - 50] ^= 1
-    write_file("farm/readings.log", damaged)
-
-    expect output("recover").contains("\na,1,5,1970-01-01T00:00:15Z,4\n")
-    expect output("ingest", peak) == "2 stored, 7 already held, 0 refused\n"
-    expect output("points a") == peak_points
-  })
-}
-
-table Concurrent | arguments: Str {
-  define_c       | "farm define c --tolerance 2"
-  define_d       | "farm define c d --tolerance 3"
-  ingest         | "farm ingest more.csv --seal-lines 1"
-  seal           | "farm seal"
-  energy         | "farm energy"
-}
-
-test "two commands at once act as if one ran after the other" with scenarios {
-  set_time_limit(120s)
-  (first, second) = (each(Concurrent.all), each(Concurrent.all))
-  with_farm(() => {
-    _ = output("ingest", batches()[..6].join(""))
-    write_file("more.csv", batches()[6..].join(""))
-    reads: List<Text> = ["farm signals", "farm points a"]
-    check_concurrent(first.arguments, second.arguments, reads: reads, busy: ["busy"])
-  })
-}
-
-test "neither warning changes a command's output or its exit code" with scenarios {
-  with_empty_disk(() => {
-    (lone, unnamed) = (lone_warning("west", "5s"), unnamed_warning("000002.lines"))
-    expect output("define east west --tolerance 1") == ""
-    expect run_command("farm ingest", input: "west,0,1000\neast,0,0\neast,5,3600\nwest,60,1000\n")
-      == CommandResult { stdout: "4 stored, 0 already held, 0 refused\n", stderr: lone }
-
-    write_file("next.csv", "west,120,1000\n")
-    expect run_command("farm ingest --ack next.csv") == CommandResult {
-      stdout: "saved through line 1\n1 stored, 0 already held, 0 refused\n",
-      stderr: lone,
-    }
-
-    expect output("seal") == ""
-    input = "west,120,1000\nwest,60,1001\nwest,30,1000\neast,5,3600\nwest,0,1000\neast,0,0\n"
-    expect run_command("farm verify", input: input) == CommandResult {
-      ..failure(1, "line 3: no line is stored at that time"),
-      stdout: "5 within tolerance, 1 not\n",
-    }
-
-    write_file("farm/000002.lines", "left over\n")
-    energy = """
-      signal,energy,error_bound,covered_seconds,missing_seconds
-      east,2.5,0.001389,5,115
-      west,0,0,0,120
-      (total),2.5,0.001389,5,235
-
-      """
-    expect run_command("farm energy") == CommandResult { stdout: energy, stderr: unnamed }
-    expect idle_recover() == CommandResult { stdout: "nothing to recover\n", stderr: unnamed }
-    expect run_command("farm ingest", input: "west,0,1000\neast,10,3600\n")
-      == CommandResult { stdout: "1 stored, 1 already held, 0 refused\n", stderr: unnamed }
-  })
-}
 
 test "a session with every kind of exit gives exactly these answers" with scenarios {
   with_empty_disk(() => {
@@ -297,5 +70,77 @@ test "a missing log with nothing sealed looks like no archive" with scenarios {
     remove_file("farm/readings.log")
     expect run_command("farm {each("signals", "ingest", "seal", "recover")}")
       == failure(2, "there's no archive there; define a signal to create one")
+  })
+}
+
+test "neither warning changes a command's output or its exit code" with scenarios {
+  with_empty_disk(() => {
+    (lone, unnamed) = (lone_warning("west", "5s"), unnamed_warning("000002.lines"))
+    expect output("define east west --tolerance 1") == ""
+    expect run_command("farm ingest", input: "west,0,1000\neast,0,0\neast,5,3600\nwest,60,1000\n")
+      == CommandResult { stdout: "4 stored, 0 already held, 0 refused\n", stderr: lone }
+
+    write_file("next.csv", "west,120,1000\n")
+    expect run_command("farm ingest --ack next.csv") == CommandResult {
+      stdout: "saved through line 1\n1 stored, 0 already held, 0 refused\n",
+      stderr: lone,
+    }
+
+    expect output("seal") == ""
+    input = "west,120,1000\nwest,60,1001\nwest,30,1000\neast,5,3600\nwest,0,1000\neast,0,0\n"
+    expect run_command("farm verify", input: input) == CommandResult {
+      ..failure(1, "line 3: no line is stored at that time"),
+      stdout: "5 within tolerance, 1 not\n",
+    }
+
+    write_file("farm/000002.lines", "left over\n")
+    energy = """
+      signal,energy,error_bound,covered_seconds,missing_seconds
+      east,2.5,0.001389,5,115
+      west,0,0,0,120
+      (total),2.5,0.001389,5,235
+
+      """
+    expect run_command("farm energy") == CommandResult { stdout: energy, stderr: unnamed }
+    expect idle_recover() == CommandResult { stdout: "nothing to recover\n", stderr: unnamed }
+    expect run_command("farm ingest", input: "west,0,1000\neast,10,3600\n")
+      == CommandResult { stdout: "1 stored, 1 already held, 0 refused\n", stderr: unnamed }
+  })
+}
+
+table Concurrent | arguments: Str {
+  define_c       | "farm define c --tolerance 2"
+  define_d       | "farm define c d --tolerance 3"
+  ingest         | "farm ingest more.csv --seal-lines 1"
+  seal           | "farm seal"
+  energy         | "farm energy"
+}
+
+test "two commands at once act as if one ran after the other" with scenarios {
+  set_time_limit(120s)
+  (first, second) = (each(Concurrent.all), each(Concurrent.all))
+  with_farm(() => {
+    _ = output("ingest", batches()[..6].join(""))
+    write_file("more.csv", batches()[6..].join(""))
+    reads: List<Text> = ["farm signals", "farm points a"]
+    check_concurrent(first.arguments, second.arguments, reads: reads, busy: ["busy"])
+  })
+}
+
+test "a question that's asked while batches are being added never finds damage" with scenarios {
+  with_farm(() => {
+    writer = acknowledged(["a,1,1"])
+    reader = simulate(only: [], () => {
+      process = start_command("farm value a 1")
+      for time in 2..6 {
+        writer.type_text("a,{time},1\n")
+        wait(100ms)
+      }
+
+      _ = process.wait_for_exit(1m)
+      process
+    })
+
+    expect (reader.stdout(), reader.stderr()) == ("time,value\n1970-01-01T00:00:01Z,1\n", "")
   })
 }
