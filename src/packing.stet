@@ -60,20 +60,8 @@ pub fn unpack(packed: [u8]) -> List<Line>? {
     if packed == bytes_of(original) { result == original }
   }
 
-  var found = List<Line>(), end = origin, at = 0
-  while at < packed.size {
-    invariant every original: List<Line> {
-      if packed == bytes_of(original) {
-        found.is_prefix_of(original) and packed[at..] == bytes_after(original[found.size..], end)
-      }
-    }
-
-    line = try read_line(packed, edit at, end)
-    found.push(line)
-    end = line.to
-  }
-
-  found
+  var cursor = Cursor {}
+  cursor.unpack(packed, Size.largest())
 }
 
 // A position between two packed lines, and where the line before it ended.
