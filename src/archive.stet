@@ -3,8 +3,8 @@
 import io
 import ./lines { Line }
 import ./log
-import ./pages { Excerpt, Page }
-import ./sealed
+import ./pages { PagedBlock, Page }
+import ./sealed { Block }
 import ./state { Reading, Signal, SignalId, State }
 import ./units { Period, Time }
 
@@ -113,7 +113,7 @@ pub fn Archive.id_of(self, name: Str) -> SignalId {
 pub fn Archive.each_line(self, id: SignalId, period: Period, visit: fn(Line)) {
   for index, file in @state.sealed {
     if not file.period.overlaps(period) { continue }
-    for line in @sealed_lines(index, id) {
+    for line in @block_lines(index, id) {
       if line.period().overlaps(period) { visit(line) }
     }
   }
@@ -123,22 +123,26 @@ pub fn Archive.each_line(self, id: SignalId, period: Period, visit: fn(Line)) {
   }
 }
 
-// The signal's lines in the file at this index of `state.sealed`.
-pub fn Archive.sealed_lines(self, index: Size, id: SignalId) -> List<Line> {
-  if id >= @state.sealed[index].signals { return [] }
-  name = sealed.file_name(index + 1)
-  sealed.read(@folder.open(name), @fingerprint(index), id) else fail Problem.damaged(name)
+// The lines of the signal's block, in the file at this index of `state.sealed`.
+pub fn Archive.block_lines(self, index: Size, id: SignalId) -> List<Line> {
+  @read_block(index, id, block => block.lines()) else []
 }
 
-// The same lines in pages, with those of the first page that doesn't end before the time.
-pub fn Archive.sealed_excerpt(self, index: Size, id: SignalId, time: Time) -> Excerpt {
-  if id >= @state.sealed[index].signals { return Excerpt {} }
-  name = sealed.file_name(index + 1)
-  file = @folder.open(name)
-  sealed.read_excerpt(file, @fingerprint(index), id, time) else fail Problem.damaged(name)
+// The same block in pages, with the lines of the first page that doesn't end before the time.
+pub fn Archive.paged_block(self, index: Size, id: SignalId, time: Time) -> PagedBlock {
+  @read_block(index, id, block => block.paged(time)) else PagedBlock {}
 }
 
-pub fn Archive.sealed_page(self, index: Size, page: Page) -> List<Line> {
+// Returns none if the signal has no block, as it was defined after the file was sealed. The file is
+// damaged if `unpack` returns none.
+fn Archive.read_block<T: Owned>(self, index: Size, id: SignalId, unpack: fn(Block) -> T?) -> T? {
+  if id >= @state.sealed[index].signals { return none }
+  name = sealed.file_name(index + 1)
+  block = Block.read(@folder.open(name), @fingerprint(index), id) else fail Problem.damaged(name)
+  some(unpack(block) else fail Problem.damaged(name))
+}
+
+pub fn Archive.page_lines(self, index: Size, page: Page) -> List<Line> {
   name = sealed.file_name(index + 1)
   page.read(@folder.open(name)) else fail Problem.damaged(name)
 }

@@ -3,17 +3,17 @@
 import io
 import ./archive { Archive, Problem }
 import ./lines { Line }
-import ./pages { Excerpt, Page }
+import ./pages { PagedBlock, Page }
 import ./sealed
 import ./state { SignalId }
 import ./units { Period, Time, all_time, max_time }
 
 // Every sealed line of a signal that a time in the period needs.
-data Window { period: Period, lines: List<Line> = [], block: Block? = none }
+data Window { period: Period, lines: List<Line> = [], block: KnownBlock? = none }
 
 // A signal's pages in the file at this index. Past its last sealed line, there's a block with no
 // pages, whose index is the number of files.
-data Block {
+data KnownBlock {
   period: Period,  // A time in this needs no other sealed lines.
   index: Size,
   pages: Frozen<List<Page>>,
@@ -45,11 +45,11 @@ spec fn Window.pages(self) -> List<Page> {
 
 // It's empty or unchanged, was read for this signal, or has turned to another of the same pages.
 spec fn Window.was_read(self, signal: SignalId, earlier: Window?) -> Bool {
-  is_new = any Archive.sealed_excerpt(_, _, asked, _) returned found {
+  is_new = any Archive.paged_block(_, _, asked, _) returned found {
     asked == signal and found.pages == @pages() and found.lines == @lines
   }
 
-  is_turned = any Archive.sealed_page(_, _, page) returned found {
+  is_turned = any Archive.page_lines(_, _, page) returned found {
     @pages().has(page) and found == @lines
   }
 
@@ -126,14 +126,14 @@ inline fn Finder.lines_at_hand(self, archive: Archive, id: SignalId, time: Time)
 
 // Reads the first of the signal's sealed blocks that doesn't end before the time. Its period starts
 // just after the earlier blocks, so that it serves for the whole of a gap.
-fn read_window(archive: Archive, id: SignalId, time: Time, known: Block?) -> Window {
+fn read_window(archive: Archive, id: SignalId, time: Time, known: KnownBlock?) -> Window {
   if known is some(block) and block.period.has(time) {
     page = block.pages.get(block.page_at(time)) else return block.gap_before()
-    return block.window(time, archive.sealed_page(block.index, page))
+    return block.window(time, archive.page_lines(block.index, page))
   }
 
   // Going back through a gap takes up the last search, and reads only the files that it skipped.
-  var next = Block { period: all_time, index: archive.state.sealed.size, pages: Frozen.of([]) }
+  var next = KnownBlock { period: all_time, index: archive.state.sealed.size, pages: Frozen.of([]) }
   var after_lines: Time = 0, read_from: Int = max_time + 1
   if known is some(block) and block.searched is some(searched) and searched.has(time) {
     (next, after_lines, read_from) = (block, searched.from, searched.to)
@@ -144,10 +144,10 @@ fn read_window(archive: Archive, id: SignalId, time: Time, known: Block?) -> Win
     if file.period.to < time { after_skipped = max(after_skipped, file.period.to + 1) }
     if not (time <= file.period.to < read_from) { continue }
 
-    excerpt = archive.sealed_excerpt(index, id, time)
-    end = excerpt.pages.last()?.period.to else continue
+    paged = archive.paged_block(index, id, time)
+    end = paged.pages.last()?.period.to else continue
     if time <= end {
-      (next, lines) = (Block.of(index, excerpt.pages), excerpt.lines)
+      (next, lines) = (KnownBlock.of(index, paged.pages), paged.lines)
       break
     }
 
@@ -175,7 +175,7 @@ fn read_narrow_window(archive: Archive, id: SignalId, time: Time) -> Window fail
     if time < file.period.from { to = min(to, file.period.from - 1) }
     if not file.period.has(time) { continue }
 
-    Excerpt { pages, lines } = archive.sealed_excerpt(index, id, time) catch e {
+    PagedBlock { pages, lines } = archive.paged_block(index, id, time) catch e {
       (from, to) = (max(from, file.period.from), min(to, file.period.to))
       fault = match e {
         Problem(_) => "the file {sealed.file_name(index + 1)} is damaged"
@@ -186,7 +186,7 @@ fn read_narrow_window(archive: Archive, id: SignalId, time: Time) -> Window fail
     }
 
     if pages.is_empty() { continue }
-    block = Block.of(index, pages)
+    block = KnownBlock.of(index, pages)
     period = block.period
     if period.has(time) { return block.window(time, lines) }
     if time < period.from {
@@ -202,21 +202,23 @@ fn read_narrow_window(archive: Archive, id: SignalId, time: Time) -> Window fail
   Window { period: Period { from, to } }
 }
 
-fn Block.of(index: Size, take pages: List<Page>) -> Block {
+fn KnownBlock.of(index: Size, take pages: List<Page>) -> KnownBlock {
   period = Period { from: pages[0].period.from, to: pages[pages.size - 1].period.to }
-  Block { period, index, pages: Frozen.of(pages) }
+  KnownBlock { period, index, pages: Frozen.of(pages) }
 }
 
-fn Block.page_at(self, time: Time) -> Size { @pages.partition_point(page => page.period.to < time) }
+fn KnownBlock.page_at(self, time: Time) -> Size {
+  @pages.partition_point(page => page.period.to < time)
+}
 
 // The window for these lines, which are those of the page at the time. It has any gap before them.
-fn Block.window(self, time: Time, take lines: List<Line>) -> Window {
+fn KnownBlock.window(self, time: Time, take lines: List<Line>) -> Window {
   at = @page_at(time)
   from = if at == 0 { @period.from } else { @pages[at - 1].period.to + 1 }
   Window { period: Period { from, to: @pages[at].period.to }, lines, block: self }
 }
 
-fn Block.gap_before(self) -> Window {
+fn KnownBlock.gap_before(self) -> Window {
   to = if @pages.first() is some(first) { first.period.from - 1 } else { max_time }
   Window { period: Period { from: @period.from, to }, block: self }
 }

@@ -67,7 +67,7 @@ test "the times in lost files can be asked for in any order, and no file is open
   var lost = List<Line>(), left = copy archive.state.signals[0].track.lines()
   for index in 0..archive.state.sealed.size {
     edit lines = if is_lost[index % 5] { lost } else { left }
-    lines.extend(archive.sealed_lines(index, 0))
+    lines.extend(archive.block_lines(index, 0))
     if is_lost[index % 5] { io.remove("farm/{sealed.file_name(index + 1)}") }
   }
 

@@ -1,5 +1,5 @@
-// One frame of a sealed file can have a year of its signal's lines, which is too many to keep in
-// memory for every signal. So a frame that has been read and checked is split into pages, and each
+// One block of a sealed file can have a year of its signal's lines, which is too many to keep in
+// memory for every signal. So a block that has been read and checked is split into pages, and each
 // can then be read and checked by itself. Pages aren't stored anywhere.
 import crc
 import io
@@ -7,7 +7,7 @@ import ./lines { Line, Point }
 import ./packing { Cursor }
 import ./units { Period, Time }
 
-const page_lines = 512
+const lines_per_page = 512
 
 pub type Page {
   pub readonly period: Period,  // From the start of its first line to the end of its last.
@@ -17,13 +17,13 @@ pub type Page {
   after: Point,  // What its first line is packed against.
 }
 
-// All of a frame's pages, and the lines of one.
-pub data Excerpt { pages: List<Page> = [], lines: List<Line> = [] }
+// All of a block's pages, and the lines of one.
+pub data PagedBlock { pages: List<Page> = [], lines: List<Line> = [] }
 
 // A file with these contents has these lines on the page.
 pub spec fn Page.has_lines(self, contents: [u8], found: [Line]) -> Bool {
   packed = packing.bytes_after(found, @after)
-  0 < found.size <= page_lines
+  0 < found.size <= lines_per_page
     and @period.from == found[0].from.time
     and @period.to == found[found.size - 1].to.time
     and @position + @size <= contents.size
@@ -32,17 +32,22 @@ pub spec fn Page.has_lines(self, contents: [u8], found: [Line]) -> Bool {
 }
 
 spec fn nth_page(found: [Line], index: Int) -> [Line] {
-  found[(index * page_lines).clamp(0, found.size)..((index + 1) * page_lines).clamp(0, found.size)]
+  found[
+    (index * lines_per_page).clamp(0, found.size)..((index + 1) * lines_per_page).clamp(
+      0,
+      found.size,
+    )
+  ]
 }
 
 // Its pages have all of these lines, in order, in a file with these contents.
-pub spec fn Excerpt.is_of(self, contents: [u8], found: [Line]) -> Bool {
-  found.size <= @pages.size * page_lines
+pub spec fn PagedBlock.is_of(self, contents: [u8], found: [Line]) -> Bool {
+  found.size <= @pages.size * lines_per_page
     and (every i, page in @pages { page.has_lines(contents, nth_page(found, i)) })
     and (@lines.is_empty() or any i in 0..@pages.size { @lines == nth_page(found, i) })
 }
 
-spec fn is_packed_at(contents: [u8], position: Int, packed: [u8], found: [Line]) -> Bool {
+pub spec fn is_packed_at(contents: [u8], position: Int, packed: [u8], found: [Line]) -> Bool {
   packed == packing.bytes_of(found)
     and 0 <= position <= contents.size - packed.size
     and contents[position..position + packed.size] == packed
@@ -50,10 +55,10 @@ spec fn is_packed_at(contents: [u8], position: Int, packed: [u8], found: [Line])
 
 // Splits the packed lines that are at this position of a file. It keeps the lines of the first page
 // that doesn't end before the time.
-pub fn split(packed: [u8], position: Size, time: Time) -> Excerpt? {
+pub fn split(packed: [u8], position: Size, time: Time) -> PagedBlock? {
   claim every contents: List<u8>, all: List<Line> {
     if is_packed_at(contents, position, packed, all) {
-      result is some(excerpt) and excerpt.is_of(contents, all)
+      result is some(paged) and paged.is_of(contents, all)
     }
   }
 
@@ -62,7 +67,7 @@ pub fn split(packed: [u8], position: Size, time: Time) -> Excerpt? {
     invariant every all: List<Line> {
       if packed == packing.bytes_of(all) {
         packed[cursor.at..]
-            == packing.bytes_after(all[min(pages.size * page_lines, all.size)..], cursor.end)
+            == packing.bytes_after(all[min(pages.size * lines_per_page, all.size)..], cursor.end)
           and (kept.is_empty() or any i in 0..pages.size { kept == nth_page(all, i) })
       }
     }
@@ -74,7 +79,7 @@ pub fn split(packed: [u8], position: Size, time: Time) -> Excerpt? {
     }
 
     start = cursor
-    found = try cursor.unpack(packed, page_lines)
+    found = try cursor.unpack(packed, lines_per_page)
     page = Page {
       period: Period { from: found[0].from.time, to: found[found.size - 1].to.time },
       position: position + start.at,
@@ -87,7 +92,7 @@ pub fn split(packed: [u8], position: Size, time: Time) -> Excerpt? {
     if kept.is_empty() and time <= page.period.to { kept = found }
   }
 
-  Excerpt { pages, lines: kept }
+  PagedBlock { pages, lines: kept }
 }
 
 // Returns none if the file no longer has what it had there.
@@ -102,5 +107,5 @@ pub fn Page.read(self, file: io.File) -> List<Line>? {
   packed = try file.read_exact(@position, @size)
   if crc.crc32c(0, packed) != @checksum { return none }
   var cursor = Cursor { end: @after }
-  cursor.unpack(packed, page_lines)
+  cursor.unpack(packed, lines_per_page)
 }

@@ -1,6 +1,7 @@
-// A sealed file holds the finished lines of every signal, and never changes. After its signature
-// comes a table of where each signal's frame starts and where the last one ends, and then those
-// frames, so a question about one signal reads nothing of the others.
+// A sealed file holds the finished lines of every signal, and never changes. One signal's part of
+// it is a block, which is stored in a frame. After the file's signature comes a table of where each
+// block starts and where the last one ends, and then the blocks, so a question about one signal
+// reads nothing of the others.
 //
 // The log has the file's fingerprint, and its frames are only valid with that. So any other file in
 // its place is noticed, even one from a copy of this archive that has since gone its own way.
@@ -9,7 +10,7 @@ import io
 import ./frames { Place }
 import ./lines { Line }
 import ./packing
-import ./pages { Excerpt }
+import ./pages { PagedBlock }
 import ./state { Signal, SignalId }
 import ./units { Time }
 
@@ -31,7 +32,7 @@ fn number_of(name: Str) -> Int? {
 
 pub data Encoded { contents: List<u8>, fingerprint: Int }
 
-// The file's table leads to a frame that has these lines of the signal.
+// The file's table leads to a block that has these lines of the signal.
 pub spec fn has_lines(contents: [u8], fingerprint: Int, id: SignalId, found: [Line]) -> Bool {
   entry = signature.size + id * offset_size
   if entry + 2 * offset_size > contents.size { return false }
@@ -64,7 +65,7 @@ pub fn encode(signals: [Signal]) -> Encoded {
   Encoded { contents: head(starts) + body, fingerprint }
 }
 
-// The signature and the table, for frames that start this far into what follows them.
+// The signature and the table, for blocks that start this far into what follows them.
 fn head(starts: [Size]) -> List<u8> {
   claim result.size == signature.size + starts.size * offset_size
   claim every i, start in starts {
@@ -94,38 +95,52 @@ fn fingerprint_of(payloads: [List<u8>]) -> Int {
   Int.wrap(sum)
 }
 
+// One signal's part of a sealed file, which has been read and has passed its checksums.
+pub type Block { position: Size, frame: List<u8>, packed_size: Size }
+  where frames.header_size + packed_size <= frame.size
+
+fn Block.packed(self) -> [u8] {
+  @frame[frames.header_size..frames.header_size + @packed_size]
+}
+
+// It's from a file with these contents, and has these lines.
+pub spec fn Block.is_of(self, contents: [u8], found: [Line]) -> Bool {
+  pages.is_packed_at(contents, @position + frames.header_size, @packed(), found)
+}
+
 // Returns none if the file is damaged, or is another one. The table needs no checksum of its own,
 // since a wrong offset doesn't lead to a frame that has this place.
-pub fn read(file: io.File, fingerprint: Int, id: SignalId) -> List<Line>? {
+pub fn Block.read(file: io.File, fingerprint: Int, id: SignalId) -> Block? {
   claim never uses files except [files.read]
   claim every contents: List<u8>, found: List<Line> {
     if succeeds and io.holds(file.name, contents) and has_lines(contents, fingerprint, id, found) {
-      result == found
+      result is some(block) and block.is_of(contents, found)
     }
   }
 
-  (_, frame) = try read_frame(file, id)
-  packing.unpack(try frames.unwrap(frame, Place { file: fingerprint, position: id }))
-}
-
-// Checks as much as `read` does, but keeps only one page of the lines.
-pub fn read_excerpt(file: io.File, fingerprint: Int, id: SignalId, time: Time) -> Excerpt? {
-  claim never uses files except [files.read]
-  claim every contents: List<u8>, found: List<Line> {
-    if succeeds and io.holds(file.name, contents) and has_lines(contents, fingerprint, id, found) {
-      result is some(excerpt) and excerpt.is_of(contents, found)
-    }
-  }
-
-  (start, frame) = try read_frame(file, id)
-  packed = try frames.unwrap(frame, Place { file: fingerprint, position: id })
-  pages.split(packed, start + frames.header_size, time)
-}
-
-// Where the table says that the signal's frame starts, and its bytes.
-fn read_frame(file: io.File, id: SignalId) -> (Size, List<u8>)? {
   offsets = try file.read_exact(signature.size + id * offset_size, 2 * offset_size)
   (start, end) = (offsets.load_le64(0), offsets.load_le64(offset_size))
   if not (start <= end <= u64(file.size())) { return none }
-  (Size(start), try file.read_exact(Int(start), Int(end - start)))
+  frame = try file.read_exact(Int(start), Int(end - start))
+  packed_size = (try frames.unwrap(frame, Place { file: fingerprint, position: id })).size
+  Block { position: Size(start), frame, packed_size }
+}
+
+// Returns none if what it holds isn't packed lines.
+pub fn Block.lines(self) -> List<Line>? {
+  claim every contents: List<u8>, found: List<Line> {
+    if @is_of(contents, found) { result == found }
+  }
+
+  packing.unpack(@packed())
+}
+
+// Checks as much as `lines` does, but keeps only the lines of the first page that doesn't end
+// before the time.
+pub fn Block.paged(self, time: Time) -> PagedBlock? {
+  claim every contents: List<u8>, found: List<Line> {
+    if @is_of(contents, found) { result is some(paged) and paged.is_of(contents, found) }
+  }
+
+  pages.split(@packed(), @position + frames.header_size, time)
 }

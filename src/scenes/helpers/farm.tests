@@ -96,7 +96,7 @@ pub fn lines_by_file(name: Str) -> (List<Line>, List<List<Line>>) {
     archive = Archive.open("farm")
     id = archive.id_of(name)
     sealed_lines =
-      List.filled_by(archive.state.sealed.size, index => archive.sealed_lines(index, id))
+      List.filled_by(archive.state.sealed.size, index => archive.block_lines(index, id))
     (archive.state.signals[id].track.lines(), sealed_lines)
   })
 }
