@@ -1,8 +1,11 @@
+import io
 import random
 import system { FakeDisk }
+import ./archive { Problem }
 import ./door { Settings }
 import ./lines { Point }
 import ./model { ShortWalk, model_lines }
+import ./sealed
 import ./state { Reading }
 import ./writer { Writer }
 
