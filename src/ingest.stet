@@ -98,7 +98,7 @@ fn offer(edit writer: Writer, edit finder: Finder, id: SignalId, reading: Origin
   // file.
   claim if result is :stored | :already_held {
     drawing = writer.chart().drawings[id]
-    drawing.holds(reading) or any line in finder.sealed_lines(id) {
+    drawing.holds(reading) or any line in finder.remembered_page(id) {
       line.passes_near(reading, drawing.settings.tolerance)
     }
   }
@@ -121,6 +121,13 @@ fn offer(edit writer: Writer, edit finder: Finder, id: SignalId, reading: Origin
 // Whether the stored line is within the tolerance of this reading, and always will be. That's so of
 // every reading that was stored, so a sender that isn't sure can send them again.
 fn is_held(archive: Archive, edit finder: Finder, id: SignalId, reading: Original) -> Bool {
+  claim if succeeds and result {
+    drawing = archive.state.signals[id].track.drawing()
+    drawing.holds(reading) or any line in finder.remembered_page(id) {
+      line.passes_near(reading, drawing.settings.tolerance)
+    }
+  }
+
   track = archive.state.signals[id].track
   tolerance = track.settings.tolerance
   if track.door is some(door) and door.holds(reading, tolerance) { return true }
