@@ -1,10 +1,52 @@
-// A log that this process began, and adds its batches to.
+// The log that a writer has open: adding to it, and noticing that another program has changed it.
 import io
+import ./archive { Problem, log_name }
 import ./frames
 import ./known_file { KnownFile }
 import ./log { Batch, History }
 import ./state { Reading, State }
 
+// Only a log that the writer began is added to. One that it found may end in a torn batch, or in
+// one that reads back although its sync failed.
+pub type HeldLog =
+  | nothing         // The next save begins a log, whatever is in its place.
+  | found(io.File)  // It's held until the first save, only so as to notice a move.
+  | own(OpenLog)
+
+// What another program may do to a log. Each is looked for only when it could lose a reading.
+pub type Interference =
+  // Its name leads to another file, or to none. An open file goes on taking writes, but a restart
+  // goes by the name. So this matters after each save, and before a new log takes the name.
+  | moved
+  // Another log, or an earlier copy, has been written into the same file, as by cp. This matters
+  // only before a batch is added, since a new log has everything.
+  | overwritten
+
+pub fn HeldLog.fail_if(self, interference: Interference, folder: io.Folder) {
+  is_unchanged = match interference {
+    :moved => {
+      held = @stat() else return
+      folder.stat(log_name) is some(named) and named.is_same_file(held)
+    }
+    :overwritten => {
+      :own(own) = self else return
+      own.file.stat().size == own.size
+        and own.file.read_exact(log.head_size, frames.header_size) == own.snapshot_header
+    }
+  }
+
+  if not is_unchanged { fail Problem.moved_log }
+}
+
+fn HeldLog.stat(self) -> io.Stat? {
+  match self {
+    :nothing => none
+    :found(file) => file.stat()
+    :own(own) => own.file.stat()
+  }
+}
+
+// A log that this process began, and adds its batches to.
 pub type OpenLog {
   file: KnownFile,
   generation: Size,
@@ -40,14 +82,6 @@ pub fn OpenLog.begin(folder: io.Folder, name: Str, state: State) -> OpenLog {
 }
 
 pub fn OpenLog.batch_bytes(self) -> Int { @size - @snapshot_size }
-
-pub fn OpenLog.stat(self) -> io.Stat { @file.stat() }
-
-// Whether another log, or an earlier copy of this one, has been written into its file, as by cp.
-pub fn OpenLog.is_overwritten(self) -> Bool {
-  @file.stat().size != @size
-    or @file.read_exact(log.head_size, frames.header_size) != @snapshot_header
-}
 
 // Adds a batch, durably. A failure drops the log, since it may then end in part of that batch.
 pub fn OpenLog.with_batch(take self, take readings: List<Reading>) -> OpenLog {

@@ -4,7 +4,7 @@ import ./archive { Archive, Problem, Salvaged, log_name }
 import ./door { Settings }
 import ./drawing { Chart }
 import ./log
-import ./open_log { OpenLog }
+import ./open_log { HeldLog, OpenLog }
 import ./sealed
 import ./state { Name, Reading, Signal }
 import ./track { Track }
@@ -20,26 +20,21 @@ pub type Writer {
   lock: io.Lock,
   limits: Limits = Limits {},
   unsaved: List<Reading> = [],
-
-  // Only a log that this writer wrote is added to. Another may end in a torn batch, or in one that
-  // reads back although its sync failed.
-  open_log: OpenLog? = none,
-
-  // The log that it began from, until its first save. It's only held so as to notice a move.
-  found_log: io.File? = none,
+  held_log: HeldLog,
 }
   // The log, and then the unsaved readings, make exactly the state in memory.
-  claim if @open_log is some(open) {
-    open.history.chart().accepts_all(@unsaved)
-      and open.history.chart().after_all(@unsaved) == @archive.state.chart()
+  claim if @held_log is :own(own) {
+    own.history.chart().accepts_all(@unsaved)
+      and own.history.chart().after_all(@unsaved) == @archive.state.chart()
   }
 
+// It holds the log from the start, since an ingest may wait a long time for its first line.
 pub fn Writer.open(path: Path, limits: Limits = Limits {}) -> Writer {
   folder = open_folder(path)
   lock = take_lock(folder)
   archive = resume(folder)
-  found_log = archive.folder.open(log_name)
-  Writer { archive, lock, limits, found_log }
+  held_log = HeldLog.found(archive.folder.open(log_name))
+  Writer { archive, lock, limits, held_log }
 }
 
 // Replaces a damaged log with one that has what came before the damage. Returns none, and changes
@@ -84,7 +79,7 @@ pub fn Writer.recover(path: Path) -> Writer? {
 
   Salvaged { archive, damaged_log } = try Archive.salvage(folder)
   keep_damaged_log(archive.folder, damaged_log)
-  var writer = Writer { archive, lock }
+  var writer = Writer { archive, lock, held_log: :nothing }
   writer.replace_log()
   writer
 }
@@ -102,15 +97,17 @@ pub spec fn Writer.chart(self) -> Chart { @archive.state.chart() }
 
 // The log is synced, and replaying it gives exactly the state in memory.
 pub spec fn Writer.is_saved(self) -> Bool {
-  @open_log is some(open) and open.history.chart() == @chart()
+  @held_log is :own(own) and own.history.chart() == @chart()
 }
 
-// A new archive isn't on the disk until its first checkpoint.
+// A new archive isn't on the disk until its first checkpoint. This is for `define`, which replaces
+// the log at once and acknowledges no readings, so it doesn't hold the old one to watch for a move.
 pub fn Writer.open_or_create(path: Path) -> Writer {
   folder = io.Folder.open_or_create(path)
   lock = take_lock(folder)
   is_new = not folder.exists(log_name) and sealed.last_number(folder.list_names()) == 0
-  Writer { archive: if is_new { Archive.empty(folder) } else { resume(folder) }, lock }
+  archive = if is_new { Archive.empty(folder) } else { resume(folder) }
+  Writer { archive, lock, held_log: :nothing }
 }
 
 // A writer's first save replaces the log, and with it any trace of a torn batch.
@@ -149,9 +146,9 @@ pub fn Writer.define(edit self, names: [Name], settings: Settings) {
     }
   }
 
-  @open_log = none
+  @held_log = :nothing
   for name in names {
-    invariant @open_log is none and (old self).chart().drawings.is_prefix_of(@chart().drawings)
+    invariant @held_log is :nothing and (old self).chart().drawings.is_prefix_of(@chart().drawings)
 
     if @archive.find(name) is none {
       @archive.add_signal(Signal { name, track: Track.new(settings) })
@@ -191,20 +188,16 @@ pub fn Writer.commit(edit self) {
       and named.is_same_file(held)
   }
 
-  if @open_log is some(full) and full.batch_bytes() >= @limits.log_bytes { return @checkpoint() }
-  if @open_log is some(held) and held.is_overwritten() { fail Problem.moved_log }
+  if not (@held_log is :own(own) and own.batch_bytes() < @limits.log_bytes) { return @checkpoint() }
 
-  // A failed write drops the file, so the next commit starts a new log.
-  open = @open_log.take() else return @checkpoint()
-  @open_log = if @unsaved.is_empty() { open } else { open.with_batch(replace(edit @unsaved, [])) }
-  @check_log_in_place()
-}
+  @held_log.fail_if(:overwritten, @archive.folder)
 
-// An open file goes on taking writes after it's moved, but a restart goes by the name.
-fn Writer.check_log_in_place(self) {
-  held = (@open_log?.stat() else @found_log?.stat()) else return
-  named = @archive.folder.stat(log_name) else fail Problem.moved_log
-  if not named.is_same_file(held) { fail Problem.moved_log }
+  // A failed write leaves nothing held, so the next commit starts a new log.
+  if not @unsaved.is_empty() and replace(edit @held_log, :nothing) is :own(own) {
+    @held_log = :own(own.with_batch(replace(edit @unsaved, [])))
+  }
+
+  @held_log.fail_if(:moved, @archive.folder)
 }
 
 // Replaces the log with one that has only a snapshot, which is the end of its raw readings.
@@ -212,7 +205,7 @@ pub fn Writer.checkpoint(edit self) {
   claim @chart().is_saved_from((old self).chart())
   claim if succeeds { @is_saved() }
 
-  @check_log_in_place()
+  @held_log.fail_if(:moved, @archive.folder)
   if @archive.state.unsealed_count() >= @limits.seal_lines { @write_sealed_file() }
   @replace_log()
 }
@@ -222,7 +215,7 @@ pub fn Writer.seal(edit self) {
   claim @chart().is_saved_from((old self).chart())
   claim if succeeds { @is_saved() }
 
-  @check_log_in_place()
+  @held_log.fail_if(:moved, @archive.folder)
   @write_sealed_file()
   @replace_log()
 }
@@ -246,7 +239,7 @@ fn Writer.write_sealed_file(edit self) {
   file = sealed.encode(@archive.state.signals)
   if @archive.folder.exists(name) { set_aside(@archive.folder, name) }
   @archive.folder.save_new(name, file.contents)
-  @open_log = none
+  @held_log = :nothing
   @archive.mark_sealed(file.fingerprint)
 }
 
@@ -270,11 +263,10 @@ fn Writer.replace_log(edit self) {
   claim @chart() == Chart { ..(old self).chart(), generation: (old self).chart().generation + 1 }
   claim if succeeds { @is_saved() }
 
-  @open_log = none
-  @found_log = none
+  @held_log = :nothing
   @archive.next_generation()
-  open = OpenLog.begin(@archive.folder, log_name, @archive.state)
+  own = OpenLog.begin(@archive.folder, log_name, @archive.state)
   @unsaved.clear()
-  @open_log = open
-  @check_log_in_place()
+  @held_log = :own(own)
+  @held_log.fail_if(:moved, @archive.folder)
 }
