@@ -30,7 +30,8 @@ pub type Archive {
   ids: Map<Text, SignalId>,
 }
 
-// Archives on one disk can get each other's freed blocks, so they mustn't share generations.
+// Archives on one disk can get each other's freed blocks, so they mustn't share generations. The
+// first is far below the largest Size, which leaves room to count up.
 pub fn Archive.empty(take folder: io.Folder) -> Archive {
   Archive { folder, state: State { generation: Random.below(1 << 48) }, ids: Map() }
 }
@@ -47,7 +48,7 @@ pub fn Archive.open(path: Path) -> Archive {
 pub fn Archive.read(take folder: io.Folder) -> Archive {
   (contents, last_sealed) = find_log(folder)
   log.Replayed { state, torn_bytes } = log.replay(contents) else fail Problem.damaged(log_name)
-  check_not_outdated(state, last_sealed)
+  refuse_or_warn_if_outdated(state, last_sealed)
   Archive.of(folder, state, torn_bytes)
 }
 
@@ -58,12 +59,12 @@ pub fn Archive.salvage(take folder: io.Folder) -> Salvaged? {
   // A log that ends inside its head has no snapshot.
   (contents, last_sealed) = find_log(folder) catch Problem.damaged(_) { fail Problem.lost_snapshot }
   if log.replay(contents) is some(replayed) {
-    check_not_outdated(replayed.state, last_sealed)
+    refuse_or_warn_if_outdated(replayed.state, last_sealed)
     return none
   }
 
   state = log.salvage(contents) else fail Problem.lost_snapshot
-  check_not_outdated(state, last_sealed)
+  refuse_or_warn_if_outdated(state, last_sealed)
   Salvaged { archive: Archive.of(folder, state), damaged_log: contents }
 }
 
@@ -86,7 +87,7 @@ fn find_log(folder: io.Folder) -> (List<u8>, Int) {
 
 // A file is sealed just before the log names it, so the log can be one behind, but no more. An old
 // log that's just one behind looks the same, so that gets a warning.
-fn check_not_outdated(state: State, last_sealed: Int) {
+fn refuse_or_warn_if_outdated(state: State, last_sealed: Int) {
   next = state.sealed.size + 1
   if last_sealed > next { fail Problem.outdated_log(sealed.file_name(next)) }
   if last_sealed == next {

@@ -48,9 +48,10 @@ pub fn unwrap(bytes: [u8], place: Place) -> [u8]? {
   if bytes.load_le32(8) == crc.crc32c(0, payload) { payload } else { none }
 }
 
+// The frame has to fit in a real list, as every one that was written did.
 pub proof fn cut_short_is_no_frame(bytes: [u8], payload: [u8], place: Place) {
   require bytes.is_prefix_of(wrapped(payload, place))
-  require bytes.size < header_size + payload.size <= 1 << 48
+  require bytes.size < header_size + payload.size <= Size.max_items()
   claim unwrap(bytes, place) is none
 }
 

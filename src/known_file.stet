@@ -42,7 +42,8 @@ pub fn KnownFile.write_at(edit self, at: Size, part: [u8]) {
 }
 
 pub fn KnownFile.sync(edit self) {
-  proved require @contents.size <= 1 << 56
+  // `contents` is a proof's list, which has no limit, but its size has to fit in `synced_size`.
+  proved require @contents.size <= Size.largest()
   claim @contents == old @contents
   claim if succeeds { @synced_size == @contents.size and io.File.sync returned _ }
 

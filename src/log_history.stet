@@ -1,4 +1,8 @@
 // What a log is meant to hold, for proofs. Its writer and its reader each make claims about this.
+//
+// A proof's lists can be of any length, but the code's can't. So bytes that are passed to the code
+// have to be within `Size.max_items()`, the longest that a list can be, and a position has to be
+// within `Size.largest()`. The first is 256 TiB, so neither rules out a real log.
 part of log
 
 // The snapshot and the batches that have been written to a log.
@@ -33,7 +37,7 @@ pub spec fn History.size(self) -> Int { head_size + @body().size }
 
 // The log has this snapshot and these batches, and then no whole batch. Its head may be anything.
 pub spec fn History.is_in(self, log: [u8]) -> Bool {
-  @size() <= log.size <= 1 << 48
+  @size() <= log.size <= Size.max_items()
     and log[head_size..@size()] == @body()
     and batch_at(log, @size(), @snapshot.generation) is none
 }
@@ -49,7 +53,7 @@ pub spec fn History.body(self) -> List<u8> {
 
   last = @batches.last() else return snapshot_bytes(@snapshot)
   earlier = @first(@batches.size - 1).body()
-  earlier + batch_bytes(last, @snapshot.generation, min(head_size + earlier.size, 1 << 56))
+  earlier + batch_bytes(last, @snapshot.generation, min(head_size + earlier.size, Size.largest()))
 }
 
 pub spec fn snapshot_bytes(state: State) -> List<u8> {
@@ -81,11 +85,12 @@ pub proof fn torn_batch_is_no_batch(
   log: List<u8>,
   written: Size,
 ) {
-  require history.size() <= log.size <= 1 << 48
+  require history.size() <= log.size <= Size.max_items()
 
   spec frame = batch_bytes(next, history.snapshot.generation, history.size())
 
-  require written < frame.size <= 1 << 48 and log == history.contents(marks) + frame[..written]
+  require written < frame.size <= Size.max_items()
+    and log == history.contents(marks) + frame[..written]
 
   claim log.starts_with(signature) and history.is_in(log)
 
