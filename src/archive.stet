@@ -19,8 +19,6 @@ pub type Problem =
   | busy
   | damaged(file: Text)
   | unknown_signal(Text)
-  | no_match(prefix: Text)
-  | too_many_periods
   | redefined(Text)
 
 pub type Archive {
@@ -102,6 +100,10 @@ fn refuse_or_warn_if_outdated(state: State, last_sealed: Int) {
 fn read_log(file: io.File) -> List<u8>? {
   head = try file.read_exact(0, log.head_size)
   head + try file.read_exact(head.size, try Size.of(file.size() - head.size))
+}
+
+pub fn Archive.all_ids(self) -> List<SignalId> {
+  List.filled_by(@state.signals.size, id => Size(id))
 }
 
 pub fn Archive.find(self, name: Str) -> SignalId? { @ids.get(name) }

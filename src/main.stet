@@ -10,7 +10,7 @@ import ./log
 import ./queries
 import ./verify
 import ./writer { Writer }
-import ./yields
+import ./yields { RequestError }
 
 // Nothing changes a file in a way that the claims about the log and about sealing don't cover.
 claim never uses files except [
@@ -110,13 +110,12 @@ fn run(path: Path, command: Command) -> u8 {
   0
 }
 
-fn report(problem: Problem) -> u8 {
+// Each of these two prints an error's message, and returns its exit code.
+fn print_problem(problem: Problem) -> u8 {
   match problem {
     :no_archive =>
       io.report(bad_request, "historian: there's no archive there; define a signal to create one")
     :unknown_signal(name) => io.report(bad_request, "historian: no signal is named {name}")
-    :no_match(prefix) => io.report(bad_request, "historian: no signal begins with {prefix}")
-    :too_many_periods => io.report(bad_request, "historian: that's more than a million periods")
     :redefined(name) => io.report(bad_request, "historian: {name} already has other settings")
     :lost_log => io.report(storage_failed, "historian: the archive has sealed files, but no log")
     :moved_log => io.report(
@@ -136,11 +135,19 @@ fn report(problem: Problem) -> u8 {
   }
 }
 
+fn print_request_error(error: RequestError) -> u8 {
+  match error {
+    :no_match(prefix) => io.report(bad_request, "historian: no signal begins with {prefix}")
+    :too_many_periods => io.report(bad_request, "historian: that's more than a million periods")
+  }
+}
+
 pub fn main() -> u8 {
   arguments = cli.read<Arguments>("historian") catch e { return cli.report(e) }
   run(arguments.archive.path(), arguments.command) catch e {
     match e {
-      Problem(problem) => report(problem)
+      Problem(problem) => print_problem(problem)
+      RequestError(error) => print_request_error(error)
       io.Error(failure) => io.report(storage_failed, "historian: {failure}")
     }
   }

@@ -3,6 +3,7 @@ import ./archive { Archive }
 import ./energy { Energy, Meter }
 import ./finder { Finder }
 import ./lines { Point }
+import ./selection { Selection }
 import ./stretches { Stretches }
 import ./units { Period, Time, Value, seconds_text, time_text, value_text }
 
@@ -51,20 +52,19 @@ pub fn print_values(archive: Archive, name: Str, times: [Time]) {
 // Prints a row for each signal, or for all of them if none is named, and then their total.
 pub fn print_energy(archive: Archive, names: [Text], from: Time?, to: Time?) {
   all = archive.state.signals
-  var ids = if names.is_empty() { List.filled_by(all.size, id => Size(id)) } else { [] }
-  for name in names { ids.push_unique(archive.id_of(name)) }
+  selected = Selection.of(archive, names, name => [archive.id_of(name)])
   period = archive.state.period_between(from, to)
 
   Console.print("signal,energy,error_bound,covered_seconds,missing_seconds")
   var total = Energy {}
-  for id in ids {
+  for id in selected.ids {
     var meter = Meter.new(period, all[id].track.settings.tolerance)
     archive.each_line(id, period, line => meter.add(line))
     Console.print("{all[id].name},{energy_columns(meter.energy())}")
     total = total.plus(meter.energy())
   }
 
-  if names.is_empty() or ids.size > 1 { Console.print("(total),{energy_columns(total)}") }
+  if selected.has_total { Console.print("(total),{energy_columns(total)}") }
 }
 
 pub fn energy_columns(energy: Energy) -> Text {

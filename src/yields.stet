@@ -1,9 +1,10 @@
 // The report of each signal's yield, and of their total, by local period.
-import ./archive { Archive, Problem }
+import ./archive { Archive }
 import ./calendar { Calendar, Step }
 import ./energy { Energy }
 import ./ledger { Ledger }
 import ./queries { energy_columns }
+import ./selection { Selection }
 import ./state { SignalId }
 import ./units { Time, value_text }
 
@@ -11,18 +12,21 @@ const max_periods = 1_000_000
 
 pub data Request { calendar: Calendar, step: Step, from: Time?, to: Time?, only_totals: Bool }
 
+// Why a report can't be made as it was asked for.
+pub type RequestError = no_match(prefix: Text) | too_many_periods
+
 data Total { energy: Energy = Energy {}, is_final: Bool = true }
 
 pub fn print_report(archive: Archive, names: [Text], request: Request) {
-  ids = choose(archive, names)
+  selected = Selection.of(archive, names, name => matching(archive, name))
   whole = archive.state.period_between(request.from, request.to)
   calendar = request.calendar
-  periods = calendar.split(whole, request.step, max_periods) else fail Problem.too_many_periods
+  periods = calendar.split(whole, request.step, max_periods) else fail RequestError.too_many_periods
   times = periods.map(period => "{calendar.time_text(period.from)},{calendar.time_text(period.to)}")
 
   Console.print("signal,from,to,energy,error_bound,covered_seconds,missing_seconds,peak,final")
   var totals = List.filled(periods.size, Total {})
-  for id in ids {
+  for id in selected.ids {
     signal = archive.state.signals[id]
     var ledger = Ledger.new(periods, signal.track.settings.tolerance)
     archive.each_line(id, whole, line => ledger.add(line))
@@ -37,33 +41,19 @@ pub fn print_report(archive: Archive, names: [Text], request: Request) {
     }
   }
 
-  if request.only_totals or names.is_empty() or ids.size > 1 {
+  if request.only_totals or selected.has_total {
     for at, total in totals {
       print_row("(total)", times[at], total.energy, none, total.is_final)
     }
   }
 }
 
-// The signals that the names stand for, each in its first place.
-fn choose(archive: Archive, names: [Text]) -> List<SignalId> {
-  if names.is_empty() { return beginning_with(archive, "") }
-  var ids = Set<SignalId>()
-  for name in names {
-    if name.strip_suffix("*") is some(prefix) {
-      found = beginning_with(archive, prefix)
-      if found.is_empty() { fail Problem.no_match(prefix) }
-      ids.extend(found)
-    } else {
-      ids.add(archive.id_of(name))
-    }
-  }
-
-  ids.keys()
-}
-
-fn beginning_with(archive: Archive, prefix: Str) -> List<SignalId> {
-  all = archive.state.signals
-  List.filled_by(all.size, id => Size(id)).filter(id => all[id].name.starts_with(prefix))
+// A name that ends in * stands for every signal that begins with the rest.
+fn matching(archive: Archive, name: Str) -> List<SignalId> {
+  prefix = name.strip_suffix("*") else return [archive.id_of(name)]
+  found = archive.all_ids().filter(id => archive.state.signals[id].name.starts_with(prefix))
+  if found.is_empty() { fail RequestError.no_match(prefix) }
+  found
 }
 
 fn print_row(name: Str, times: Str, energy: Energy, peak: Int?, is_final: Bool) {
