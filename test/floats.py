@@ -1,22 +1,17 @@
 #!/usr/bin/env python3
 # Gives the built program values as loggers print them, and checks it with Python's exact fractions.
-import bisect, math, os, random, subprocess
-from datetime import datetime
+import bisect, math, random
 from fractions import Fraction
 
-PROGRAM = os.environ["PROGRAM"]
+from helpers import output, rows, run, seconds_of
+
 MILLIONTH = Fraction(1, 10**6)
 COUNT, HOUR = 3000, 3600
 rng = random.Random(1)
 
 
-def run(*arguments, readings=()):
-    text = "".join(f"{name},{at},{value}\n" for name, at, value in readings)
-    return subprocess.run([PROGRAM, "farm", *arguments], input=text, capture_output=True, text=True)
-
-
-def rows(*arguments):
-    return [line.split(",") for line in run(*arguments).stdout.splitlines()[1:]]
+def csv_of(readings):
+    return "".join(f"{name},{at},{value}\n" for name, at, value in readings)
 
 
 def nearest(value):
@@ -24,21 +19,18 @@ def nearest(value):
 
 
 def check_signal(name, tolerance_text, floats):
-    run("define", name, "--tolerance", tolerance_text, "--max-gap", "1h")
+    run("farm", "define", name, "--tolerance", tolerance_text, "--max-gap", "1h")
     sent = [(name, index * HOUR, repr(value)) for index, value in enumerate(floats)]
     tolerance, values = Fraction(tolerance_text), [Fraction(text) for _, _, text in sent]
-    assert run("ingest", readings=sent).stdout == f"{COUNT} stored, 0 already held, 0 refused\n"
-    assert run("ingest", readings=sent).stdout == f"0 stored, {COUNT} already held, 0 refused\n"
+    assert output("farm", "ingest", input=csv_of(sent)) == f"{COUNT} stored, 0 already held, 0 refused\n"
+    assert output("farm", "ingest", input=csv_of(sent)) == f"0 stored, {COUNT} already held, 0 refused\n"
 
-    points = [
-        (int(datetime.fromisoformat(at.replace("Z", "+00:00")).timestamp()), Fraction(value))
-        for at, value, _ in rows("points", name)
-    ]
+    points = [(seconds_of(at), Fraction(value)) for at, value, _ in rows("farm", "points", name)]
     assert len(points) < COUNT * 0.8, f"{name} kept {len(points)} points"
     assert all(value == nearest(values[at // HOUR]) for at, value in points), name
 
     probes, too_far = [], []
-    printed = rows("value", name, *(str(at) for _, at, _ in sent))
+    printed = rows("farm", "value", name, *(str(at) for _, at, _ in sent))
     for (_, at, _), value, (_, answer) in zip(sent, values, printed, strict=True):
         index = max(bisect.bisect_left(points, (at,)), 1)
         (t0, v0), (t1, v1) = points[index - 1], points[index]
@@ -50,9 +42,9 @@ def check_signal(name, tolerance_text, floats):
         probes.append((name, at, probe))
         if abs(Fraction(probe) - height) > tolerance:
             too_far.append(f"historian: line {len(probes)}: the stored line is outside the tolerance")
-    assert run("verify", readings=probes).stderr.splitlines() == too_far, name
+    assert run("farm", "verify", input=csv_of(probes), exit_code=1).stderr.splitlines() == too_far, name
 
-    [[_, energy, bound, _, _]] = rows("energy", name)
+    [[_, energy, bound, _, _]] = rows("farm", "energy", name)
     assert abs(Fraction(energy) - sum(a + b for a, b in zip(values, values[1:])) / 2) <= Fraction(bound), name
 
 
@@ -62,9 +54,9 @@ check_signal("night", "0.000001", [rng.uniform(-2, 2) * 10.0 ** -rng.choice([6, 
 
 # Nothing limits how long a value is.
 LONG = 10_000_000
-run("define", "long", "--tolerance", "1")
+run("farm", "define", "long", "--tolerance", "1")
 texts = ["1." + "9" * LONG, "7" + "0" * LONG + f"e-{LONG}", "-0." + "0" * LONG + f"5e{LONG}", "1e-" + "9" * LONG, "9" * LONG]
 sent = [("long", 10 * index, text) for index, text in enumerate(texts)]
-assert run("ingest", readings=sent).stdout == "4 stored, 0 already held, 1 refused\n"
-assert run("verify", readings=sent).stdout == "4 within tolerance, 1 not\n"
-assert [value for _, value in rows("value", "long", "0", "10", "20", "30")] == ["2", "7", "-0.5", "0"]
+assert output("farm", "ingest", input=csv_of(sent), exit_code=1) == "4 stored, 0 already held, 1 refused\n"
+assert output("farm", "verify", input=csv_of(sent), exit_code=1) == "4 within tolerance, 1 not\n"
+assert [value for _, value in rows("farm", "value", "long", "0", "10", "20", "30")] == ["2", "7", "-0.5", "0"]

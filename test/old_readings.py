@@ -2,11 +2,7 @@
 # Checks what it costs to verify old readings and to send them again, in archives of awkward shapes.
 import os, subprocess
 
-PROGRAM = os.environ["PROGRAM"]
-
-
-def run(*arguments, **options):
-    subprocess.run([PROGRAM, *arguments], check=True, stdout=subprocess.DEVNULL, text=True, **options)
+from helpers import PROGRAM, run
 
 
 def cost(archive, command, lines):

@@ -1,29 +1,19 @@
 #!/usr/bin/env python3
 # Reports on a year of a small farm, and checks the periods against Python's time zones and the
 # energy against the readings. It also tries the most periods allowed, and compares speeds.
-import math, os, random, subprocess, time
+import math, os, random, time
 from datetime import datetime
 from fractions import Fraction
 from zoneinfo import ZoneInfo
 
-PROGRAM = os.environ["PROGRAM"]
+from helpers import output, rows, run, seconds_of
+
 NAMES = [f"inv-{n}" for n in range(100)]
 TOLERANCE, MAX_GAP = 40, 3600
 START, END = 1_704_067_200, 1_735_689_600  # 2024, in UTC
 
-
-def run(*arguments, **options):
-    # The machine's own zone has to make no difference.
-    environment = {**os.environ, "TZ": "Asia/Tokyo"}
-    return subprocess.run([PROGRAM, "farm", *arguments], capture_output=True, text=True, env=environment, **options)
-
-
-def rows(*arguments):
-    return [line.split(",") for line in run(*arguments, check=True).stdout.splitlines()[1:]]
-
-
-def seconds_of(text):
-    return int(datetime.fromisoformat(text.replace("Z", "+00:00")).timestamp())
+# The machine's own zone has to make no difference.
+os.environ["TZ"] = "Asia/Tokyo"
 
 
 def make_readings(rng):
@@ -56,7 +46,7 @@ def check_periods(name):
         ("month", [now for before, now in pairs if now.month != before.month]),
     ]:
         ends = [now.isoformat().replace("+00:00", "Z") for now in [clock[0], *starts, clock[-1]]]
-        found = rows("report", NAMES[0], "--by", step, "--zone", name, "--from", str(START), "--to", str(END))
+        found = rows("farm", "report", NAMES[0], "--by", step, "--zone", name, "--from", str(START), "--to", str(END))
         assert [(row[1], row[2]) for row in found] == list(zip(ends, ends[1:])), (name, step)
 
 
@@ -64,7 +54,7 @@ def best_time(*arguments):
     times = []
     for _ in range(3):
         start = time.monotonic()
-        run(*arguments, check=True)
+        run("farm", *arguments)
         times.append(time.monotonic() - start)
     return min(times)
 
@@ -72,25 +62,24 @@ def best_time(*arguments):
 rng = random.Random(1)
 readings = {name: make_readings(rng) for name in NAMES}
 in_order = sorted((at, name, value) for name in NAMES for at, value in readings[name])
-run("define", *NAMES, "--tolerance", str(TOLERANCE), "--max-gap", f"{MAX_GAP}s", check=True)
+run("farm", "define", *NAMES, "--tolerance", str(TOLERANCE), "--max-gap", f"{MAX_GAP}s")
 lines = "".join(f"{name},{at},{value}\n" for at, name, value in in_order)
-run("ingest", "--log-bytes", "1000000", "--seal-lines", "50000", input=lines, check=True)
+run("farm", "ingest", "--log-bytes", "1000000", "--seal-lines", "50000", input=lines)
 assert len(os.listdir("farm")) > 5, "too little was sealed"
 
 for name in ["UTC", "Europe/London", "America/Santiago", "America/Havana", "Australia/Lord_Howe", "Pacific/Chatham"]:
     check_periods(name)
-assert rows("report", "--by", "month") == rows("report", "--by", "month", "--zone", "UTC")
+assert rows("farm", "report", "--by", "month") == rows("farm", "report", "--by", "month", "--zone", "UTC")
 
-days = rows("report", NAMES[7], "--by", "day", "--zone", "Europe/Madrid")
+days = rows("farm", "report", NAMES[7], "--by", "day", "--zone", "Europe/Madrid")
 assert len(days) == 367
 for _, start, end, energy, bound, *_ in days:
     truth = true_energy(readings[NAMES[7]], seconds_of(start), seconds_of(end))
     assert abs(Fraction(energy) - truth) <= Fraction(bound) <= 25 * TOLERANCE, start
 
-most = ["report", NAMES[0], "--by", "5m", "--zone", "Europe/Madrid", "--to", str(END), "--from"]
-assert run(*most, str(END - 300_000_000), check=True).stdout.count("\n") == 1 + 1_000_000
-refused = run(*most, str(END - 300_000_001))
-assert (refused.returncode, refused.stdout) == (2, "")
+most = ["farm", "report", NAMES[0], "--by", "5m", "--zone", "Europe/Madrid", "--to", str(END), "--from"]
+assert output(*most, str(END - 300_000_000)).count("\n") == 1 + 1_000_000
+assert output(*most, str(END - 300_000_001), exit_code=2) == ""
 
 # Reading the lines again for each day would take tens of times as long.
 for period, options in [(["--to", "2024-02-01T00:00:00Z"], []), ([], ["--totals"])]:
