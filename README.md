@@ -1,15 +1,28 @@
 # Solar Farm Line Historian
 
-A sensor archive that keeps only the turning points needed to redraw each signal within its
-tolerance, and answers questions about values, energy and limits from those lines.
+A solar farm's inverters report their output every second, mostly along smooth curves. This program
+stores those readings in little space, by keeping only the turning points that are needed to redraw
+each curve as straight lines. No reading is further from its line than a tolerance that you choose.
+From the lines, it gives the value at any time, the energy over a period with a bound on its error,
+and the stretches spent above a limit.
 
-## Running it
+## Getting started
 
-Build it with `stet build -o historian`. Every command is `historian ARCHIVE COMMAND`, where
-ARCHIVE is a folder, and each has a `--help`.
+Build it with `stet build -o historian`. Every command has the form `historian ARCHIVE COMMAND`,
+where ARCHIVE is the folder that holds the data, and each has a `--help`.
+
+First define your *signals*. A signal is one series of readings, such as an inverter's output in
+watts. This also creates the archive.
 
 ```console
 $ ./historian farm define inv-1 inv-2 --tolerance 5 --max-gap 20m
+```
+
+These signals' lines will pass within 5 watts of every reading. A silence of more than 20 minutes
+counts as an *outage*, and is stored as a gap between lines. Next, store some readings with
+`ingest`. Each has the form `signal,time,value`.
+
+```console
 $ cat > readings.csv <<END
 inv-1,2026-06-21T10:00:00Z,1000
 inv-1,2026-06-21T10:15:00Z,2003.5
@@ -20,7 +33,6 @@ inv-1,2026-06-21T12:15:00Z,800
 END
 $ ./historian farm ingest readings.csv
 6 stored, 0 already held, 0 refused
-$ ./historian farm seal
 $ ./historian farm points inv-1
 time,value,note
 2026-06-21T10:00:00Z,1000,
@@ -29,6 +41,13 @@ time,value,note
 ,,gap
 2026-06-21T12:00:00Z,800,
 2026-06-21T12:15:00Z,800,latest
+```
+
+The reading at 10:15 wasn't kept, since the line passes close enough to it. The last line is still
+*open*: the point marked `latest` isn't kept yet, so answers since the point before it may still
+move within the tolerance. Now ask some questions.
+
+```console
 $ ./historian farm value inv-1 2026-06-21T10:15:00Z 2026-06-21T11:00:00Z
 time,value
 2026-06-21T10:15:00Z,2000
@@ -47,50 +66,56 @@ inv-1,5,1200,2026-06-21T12:15:00Z,800
 inv-2,5,1200,,
 ```
 
-- **Readings** are lines of `signal,time,value`, from a file or standard input. A time is RFC 3339 or
-  seconds since 1970, to the millisecond.
-- **A reading's value** may have any number of places and an exponent, as in `1003.3000000000001` or
-  `4.547473508864641e-13`. As it's written, it has to be within a trillion of 0, and `NaN` and `inf`
-  are refused. A point has the nearest millionth, with an exact half going away from zero, and
-  nothing is printed with more than 6 places. The tolerance, the energy's bound and `verify` still
-  go by the value as it was written. `--tolerance` and the limit for `above` have at most 6 places.
-- **With a tolerance of 0,** a new reading that would have to be rounded is refused, since its point
-  would miss it. Give such a feed a tolerance of at least 0.000001.
-- **A silence longer than `--max-gap`** (5s by default) is an outage. Set the tolerance to at least
-  twice the size of the noise, or most of the points that are kept will be noise.
-- **A feed that's slower than its `--max-gap` has no energy,** since each reading is alone between
-  outages. `ingest` warns as soon as it stores a reading that leaves the one before it alone, once
-  for each signal in a run. If that was a stray reading in a real outage, there's nothing to do.
-  Otherwise, since the setting can't be changed, stop the `ingest` and `define` a signal with a
-  longer `--max-gap`, under a new name or in a new archive. Send the readings so far to that one,
-  and then the live ones.
-- **A reading more than `--max-ahead`** (5m by default) past the machine's clock is refused. One
-  within that limit is stored, and can still shut out its signal for that long, since the true
-  readings before its time are then late.
-- **Energy** is in the signal's unit times hours, so watts give watt-hours. The bound is the
-  tolerance times the hours covered, plus rounding. Nothing is guessed for the missing time. With
-  no signal named, it lists them all and their total.
-- **A stretch** runs from the first to the last millisecond at which the line is above the limit. For
-  where the readings were surely above it, add the tolerance to the limit.
-- **To stream,** pipe into `ingest --ack`. It prints `refused line N` for each line that it refuses,
-  and then `saved through line N` once all the other lines so far are on disk. A sender should keep
-  the lines that were refused, and standard error says why they were. After a crash, send again from
-  the last acknowledgement or from anywhere earlier. Only one process may write at a time, but any
-  number may ask questions meanwhile.
-- **If `readings.log` is moved, replaced or removed** during an `ingest`, that acknowledges nothing
-  more, names the log and exits with 3. Put the log back, and send again from the last
-  acknowledgement. Moving the whole folder does no harm.
-- **Old readings,** for `verify` or sent again, should be in order of time for each signal, either
-  way round. Shuffled ones can take milliseconds each. If one needs a sealed file that's damaged,
-  missing or unreadable, `ingest` refuses just that line, names the file, and exits with 3 at the
-  end. `verify` and the questions stop at such a file.
-- **Exit codes:** 1 if a line was refused or failed to verify, 2 for a bad request, and 3 if a file
-  is damaged or can't be used, or the archive is busy.
+- **`energy`** is in the signal's unit times hours, so this is 1825 watt-hours, give or take 5. The
+  bound is the tolerance times the hours covered, plus rounding. Nothing is guessed for the missing
+  time. With no signal named, it lists them all and their total.
+- **`above`** gives each stretch from the first to the last millisecond at which the line is above
+  the limit. To see where the readings were surely above it, add the tolerance to the limit.
+- **`verify`** checks readings against the stored lines.
 
-On a small machine, `ingest` took 17 s and 44 MB for 72 million readings: 5,000 inverters for four
-hours, on smooth curves with a little noise. Their 1.9 GB of CSV became 7 MB, and the whole farm's
-energy took 0.07 s. With a year of 5-minute readings that was loaded one inverter after another,
-checking the last day of all 5,000 took 4 s and 91 MB.
+## Choosing a signal's settings
+
+A signal has to be defined before its readings come, and its name may have only letters, digits and
+`. _ - / :`. **Its two settings can never be changed,** so choose them with care.
+
+Set `--tolerance` to at least twice the size of the noise, or most of the points that are kept will
+be noise. With a tolerance of 0, a new reading that would have to be rounded to 6 decimal places is
+refused, since its point would miss it. Give such a feed a tolerance of at least 0.000001.
+
+Set `--max-gap`, which is 5s by default, to more than the usual time between readings. A slower feed
+has no energy, since each reading is alone between outages. `ingest` warns as soon as it stores a
+reading that leaves the one before it alone, once for each signal in a run. If that was a stray
+reading in a real outage, there's nothing to do. Otherwise, stop the `ingest` and `define` a signal
+with a longer `--max-gap`, under a new name or in a new archive. Send the readings so far to that
+one, and then the live ones.
+
+## Sending readings
+
+`ingest` reads a file or standard input, and skips blank lines and the header `signal,time,value`.
+When it refuses a line, it says why on standard error, and carries on.
+
+A time is RFC 3339 or seconds since 1970, to the millisecond. A value may have any number of places
+and an exponent, as in `1003.3000000000001` or `4.547473508864641e-13`. As it's written, it has to
+be within a trillion of 0, and `NaN` and `inf` are refused. A point has the nearest millionth, with
+an exact half going away from zero, and nothing is printed with more than 6 places. The tolerance,
+the energy's bound and `verify` still go by the value as it was written. `--tolerance` and the limit
+for `above` have at most 6 places.
+
+**Send each signal's readings in order of time.** One that isn't its signal's newest never changes a
+line. It counts as *already held* if the stored line is sure to stay within its tolerance, and
+otherwise it's refused as *late*. So it's safe to send the same readings again.
+
+A reading more than `--max-ahead` (5m by default) past the machine's clock is refused. One within
+that limit is stored, and can still shut out its signal for that long, since the true readings
+before its time are then late.
+
+**To stream live readings,** pipe them into `ingest --ack`. It prints `refused line N` for each line
+that it refuses, and a sender should keep those. Once all the other lines so far are on disk, it
+*acknowledges* them by printing `saved through line N`. After a crash, send again from the last
+acknowledgement or from anywhere earlier.
+
+Only one process may write at a time, so `define`, for example, fails as busy while an `ingest`
+runs. Any number may ask questions meanwhile.
 
 ## Reporting the yield
 
@@ -110,58 +135,98 @@ inv-1,2026-06-21T00:00:00+02:00,2026-06-22T00:00:00+02:00,1825,5,3600,82800,3000
 - **`--from` and `--to`** take a time, or a local date, which is then included whole. They cut the
   first and last periods short, and there may be up to a million periods. For billing, give both,
   since the defaults are the archive's first and latest readings, which move.
-- **Signals** may be chosen by prefix, as in `'east/*'`, and no name means all. With no name or
-  several signals, a `(total)` row for each period follows. `--totals` prints only those.
+- **Signals** may be chosen by prefix, as in `'east/*'`, which no other command allows. No name
+  means all. With no name or several signals, a `(total)` row for each period follows. `--totals`
+  prints only those.
 - **The figures** are what `energy` prints for that period. `peak` is the greatest `value` in it,
   both ends included, and is empty if it's all a gap.
-- **A row is `final`** once its signal has a kept point at or after its end. Nothing that's ingested
-  or sealed later changes it. A row may stay open until the signal's next turning point, often at
-  sunrise, since a flat night is one line. `seal` doesn't close it. **Giving up saved readings can
-  reopen one,** as `recover` or restoring a backup does. So can a power failure that loses readings
-  which a running `ingest` hadn't yet acknowledged. A `(total)` row can change even if it's final,
-  when a signal that it would include is defined.
+- **A row is `final`** once its signal has a kept point at or after its end, and no later reading
+  changes it. A row may stay open until the signal's next turning point, often at sunrise, since a
+  flat night is one line.
+- **Giving up saved readings can reopen a final row,** as `recover` or restoring a backup does. So
+  can a power failure that loses readings which a running `ingest` hadn't yet acknowledged. A
+  `(total)` row can change even if it's final, when a signal that it would include is defined.
 
-With 14 million readings from 5,000 inverters, a month by day took 0.44 s, and its `energy` 0.40 s.
-With 9 million from 2,000, a year's daily totals took 0.32 s, against 0.24 s. Each signal's period
-costs a little even if it's empty: 100 signals in a million periods took 29 s and 257 MB.
+## Exit codes
 
-## The files
+| Code | Meaning |
+|-|-|
+| 0 | The command succeeded, though it may have printed a warning. |
+| 1 | A line was refused, or failed to verify. |
+| 2 | The request was bad, or there's no archive in that folder. |
+| 3 | A file is damaged or can't be used, or the archive is busy. |
+| 101 | The output couldn't be written, as when it goes to a full disk. |
 
-`readings.log` has a snapshot, with every signal's door and its unsealed lines, and then the raw
-readings since. It's replaced by a new snapshot when those reach 8 MiB, and when a run ends. If
-500,000 lines are finished by then, they're first sealed into `000001.lines`, `000002.lines` and so
-on, which never change. The log also records how much of itself has been synced, and a fingerprint
-of each sealed file. Of a value with more than 6 places, it keeps the nearest millionth, and which
-side of that the value was on. Builds from before such values can't read these batches, so let a
-run end normally, or run `seal`, before you go back to one.
+There are two exceptions to 101. An acknowledgement that can't be written exits with 3, and other
+output to a closed pipe, as with `| head`, exits with 141.
+
+## How readings are stored
+
+Lines are drawn by the swinging door method. A signal's *door* is the range of slopes that its open
+line could have and still pass near all of its readings. Each reading narrows the door. When one
+falls outside it, the line is *finished* at the reading before, and the next line starts there.
+
+Readings first go to the *log*, which is the file `readings.log`. It starts with a *snapshot* of
+every signal's settings, door and recent lines. After that come the raw readings since, in
+*batches*. A batch is the readings that arrived together, and it's *synced*, or forced onto the
+disk, before they're acknowledged. The log is replaced by a new snapshot when its batches reach
+8 MiB, and when a run ends.
+
+If 500,000 lines are finished by then, they're first *sealed*, which moves them out of the log into
+a file that never changes: `000001.lines`, `000002.lines` and so on. The command `seal` does that at
+once, however few they are. It leaves open lines open, so it changes no answer and makes no row
+final.
+
+```console
+$ ./historian farm seal
+$ ls -1 farm
+000001.lines
+readings.log
+```
+
+The log also records how much of itself has been synced, and a checksum of each sealed file. Of a
+value with more than 6 places, it keeps the nearest millionth, and which side of that the value was
+on. Builds from before such values can't read these batches, so let a run end normally, or run
+`seal`, before you go back to one.
+
+## Backing up and restoring
 
 To back up a live archive, copy the log first and then the sealed files. Check that `energy`, with no
 signal or period, exits with 0 on the copy, since that reads every line of every file. A tool that
 settles on the log's size before it reads, as tar does, can miss a batch that has just been
 acknowledged, and that copy counts as damaged. Run `recover` on it, and check it again.
 
-To restore one, use an empty folder. Every command refuses a log that's two or more files behind the
-sealed files beside it, and says which to move away. That can also happen to a slow backup.
+To restore a backup, copy it into an empty folder.
 
-**If the log doesn't name the next sealed file,** every command warns once, names the file, and
-carries on without it. The log may be an old one, and the answers then leave out all that came after
-it. A crash during a seal causes the warning too, though nothing is lost. So can a question that's
-asked during a seal, and then it's gone when you ask again. To end it otherwise, stop any `ingest`,
-and put the newer log back if you have it. If you don't:
+## Speed
 
-1. See in `signals` where each signal ends, and send any later readings again, before any live ones.
-2. Run `seal`. It renames the file, as `000002.lines.unused-1`, and nothing reads that again.
-3. If there were no finished lines to seal, the file is still there, so move it out of the folder.
+These times are from a small machine.
 
-## Recovering a damaged log
+- `ingest` took 17 s and 44 MB for 72 million readings: 5,000 inverters for four hours, on smooth
+  curves with a little noise. Their 1.9 GB of CSV became 7 MB, and the whole farm's energy took
+  0.07 s.
+- With 14 million readings from 5,000 inverters, a report of a month by day took 0.44 s, and its
+  `energy` 0.40 s. With 9 million from 2,000, a year's daily totals took 0.32 s, against 0.24 s.
+  Each signal's period costs a little even if it's empty: 100 signals in a million periods took 29 s
+  and 257 MB.
+- **If history was loaded one inverter after another, a report of one day reads all of that
+  history,** since each sealed file then spans the whole of it. With a year of 5-minute readings
+  from 5,000 inverters, that took 15 s, against 0.1 s when they were loaded in order of time.
+- Old readings, for `verify` or sent again, should be in order of time for each signal, either way
+  round. Shuffled ones can take milliseconds each. In that year that was loaded one inverter after
+  another, checking the last day of all 5,000 took 4 s and 91 MB.
 
-If the other commands say that `readings.log is damaged`, run `historian ARCHIVE recover`. None of
-them ever does so by itself. It helps when the log has lost its end or has a bad batch, as in a copy
-that tar made of a busy archive. It keeps the snapshot and every batch before the first that's
-damaged or missing, and gives up the rest, even though they were acknowledged.
+## When something goes wrong
 
-```console
-$ ./historian farm recover
+### The log is damaged
+
+A log is damaged if it has lost an acknowledged batch, or if part of it has changed. The other
+commands then refuse it, and say that `readings.log is damaged`. Run `recover`, which none of them
+ever does by itself. It keeps the snapshot and every batch before the first that's damaged or
+missing, and gives up the rest, even though they were acknowledged. Had the example's last two
+readings been lost, `./historian farm recover` would print this:
+
+```text
 recovered; readings after these were given up, so send them again:
 signal,tolerance,max_gap_seconds,latest_time,latest_value
 inv-1,5,1200,2026-06-21T10:45:00Z,2000
@@ -169,13 +234,44 @@ inv-2,5,1200,,
 ```
 
 Send those readings again, from there or from anywhere earlier, **before any live ones,** which
-would make them late. The damaged log is kept as `readings.log.damaged-1`, or the next free number,
-and no sealed file is changed. If `recover` is interrupted, run it again. If it then prints `nothing
-to recover`, it had finished, and `signals` prints the same list.
+would make them late. The damaged log is kept as `readings.log.damaged-1`, or the next free number.
+If `recover` is interrupted, run it again. If it then prints `nothing to recover`, it had finished,
+and `signals` prints the same list.
 
-**A damaged snapshot still needs a backup,** and so does a log that's missing or too old for the
-sealed files. `recover` then changes nothing, and exits with 3. A run that ends normally leaves a
-log with only a snapshot. Nor does `recover` check or mend the sealed files.
+**A damaged snapshot still needs a backup.** `recover` then changes nothing, and exits with 3. A run
+that ends normally leaves a log with only a snapshot.
+
+### The log is missing or was moved
+
+If the log is moved, replaced or removed during an `ingest`, that acknowledges nothing more, names
+the log and exits with 3. Put the log back, and send again from the last acknowledgement. Moving the
+whole folder does no harm.
+
+A log that's lost needs a backup. If there are sealed files, every command says that the log is
+missing, and exits with 3. A missing log with nothing sealed looks like no archive, so commands exit
+with 2, even `recover`, and `define` starts a new archive.
+
+### The log is older than the sealed files
+
+Every command, including `recover`, refuses a log that's two or more files behind the sealed files
+beside it, and exits with 3. That can also happen to a slow backup. Restore a newer log, or move
+away the files that the message names.
+
+If the log is just one file behind, every command warns once that the log doesn't name that file,
+and carries on without it. The log may be an old one, and the answers then leave out all that came
+after it. A crash during a seal causes the warning too, though nothing is lost. So can a question
+that's asked during a seal, and then it's gone when you ask again. To end it otherwise, stop any
+`ingest`, and put the newer log back if you have it. If you don't, take these steps:
+
+1. See in `signals` where each signal ends, and send any later readings again, before any live ones.
+2. Run `seal`. It renames the file, as `000002.lines.unused-1`, and nothing reads that again.
+3. If there were no finished lines to seal, the file is still there, so move it out of the folder.
+
+### A sealed file is damaged, missing or unreadable
+
+Restore it from a backup, since `recover` doesn't check, mend or change sealed files. Until then,
+`verify` and the questions stop when they need that file. If an old reading needs it, `ingest`
+refuses just that line, names the file, and exits with 3 at the end.
 
 ## What's proved
 
@@ -249,25 +345,38 @@ and prints the result correctly, including `final`.
 
 ## What's only tested
 
-- That the files survive a real crash. A simulation tries kills, power failures and a failing disk
-  at each file operation, and test/farm.py kills the real program.
-- That commands can run at the same time, and that archives in each saved format can be read.
-- That no point is kept before it has to be, against a plain model. For a value with more than 6
-  places, that asks the line to be near the millionths on both sides of it.
-- That `define` gives a new signal the tolerance and `--max-gap` that were asked for.
-- That a stored reading which is sent again counts as already held. It's proved to change nothing.
-- Reading the input, `--max-ahead`, and the counts and line numbers that `ingest` prints, including
-  that each line which isn't stored or held counts as refused.
-- That `ingest` warns of a reading that's left alone.
-- That a lost sealed file costs only the readings that need it, and that refusing those is quick.
-- The time and the memory that it takes to check old readings.
-- That `recover` goes ahead when it should, what it prints, and that a second run finishes an
+**Storing readings**
+- `define` gives a new signal the tolerance and `--max-gap` that were asked for.
+- `ingest` reads its input correctly, applies `--max-ahead`, and prints the right counts and line
+  numbers. Each line that isn't stored or held counts as refused.
+- No point is kept before it has to be, as compared with a slow, plain model of the method. For a
+  value with more than 6 places, the model asks the line to be near the millionths on both sides.
+- A stored reading that's sent again counts as already held. It's proved to change nothing.
+- `ingest` warns of a reading that's left alone.
+- Checking old readings takes little time and memory.
+
+**Answering questions**
+- A command finds a signal's lines among the files, and prints its answers in the right units.
+  Generated runs with kills, resends and seals compare those with the model's.
+- A report's periods start where they should, as compared with a model that watches the clock, and
+  with Python's time zones. Its dates, its limit on periods, its choice of signals and its `(total)`
+  rows are tested too.
+
+**The files**
+- The files survive a real crash. A simulation tries kills, power failures and a failing disk at
+  each file operation, and test/farm.py kills the real program.
+- Commands can run at the same time, and archives in each saved format can be read.
+- Damage is reported, including a file or a batch from another place or another archive. That rests
+  on 32-bit checksums, which are checked on every read. NOTES.md has the exceptions.
+- A lost sealed file costs only the readings that need it, and refusing those is quick.
+- A log that's missing, moved during a run, or older than the sealed files is reported, and a sealed
+  file that it doesn't name gets a warning.
+- `recover` goes ahead when it should and prints the right list, and a second run finishes an
   interrupted one. It's tried on logs that are cut or changed at each byte.
-- Finding a signal's lines among the files, and printing the answers in the right units. Generated
-  runs with kills, resends and seals compare those with the model's.
-- Where a report's periods start, against a model that watches the clock and against Python's time
-  zones. Also its dates, its limit on periods, its choice of signals and its `(total)` rows.
-- That damage is reported, including a file or a batch from another place or another archive. That
-  rests on 32-bit checksums, which are checked on every read. NOTES.md has the exceptions.
-- That a log which is missing, moved during a run, or older than the sealed files, is reported, and
-  that a sealed file which it doesn't name gets a warning.
+
+## Working on the program
+
+`stet prove --thorough` checks the proofs, and `stet test --thorough --scripts` runs the tests. A
+module's own tests are beside it in src/. Those that run whole commands on a simulated machine are
+in src/scenes/, with a file for each subject, and in src/main.tests. The scripts in test/ try the
+built program. NOTES.md has the rules that must always hold, and the finer points of its behavior.
