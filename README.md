@@ -220,7 +220,7 @@ These times are from a small machine.
 
 ### The log is damaged
 
-A log is damaged if it has lost an acknowledged batch, or if part of it has changed. The other
+A log is damaged if it has lost an acknowledged batch, or has a bad batch or snapshot. The other
 commands then refuse it, and say that `readings.log is damaged`. Run `recover`, which none of them
 ever does by itself. It keeps the snapshot and every batch before the first that's damaged or
 missing, and gives up the rest, even though they were acknowledged. Had the example's last two
