@@ -32,12 +32,8 @@ pub spec fn Page.has_lines(self, contents: [u8], found: [Line]) -> Bool {
 }
 
 spec fn nth_page(found: [Line], index: Int) -> [Line] {
-  found[
-    (index * lines_per_page).clamp(0, found.size)..((index + 1) * lines_per_page).clamp(
-      0,
-      found.size,
-    )
-  ]
+  (start, end) = (index * lines_per_page, (index + 1) * lines_per_page)
+  found[start.clamp(0, found.size)..end.clamp(0, found.size)]
 }
 
 // Its pages have all of these lines, in order, in a file with these contents.

@@ -120,7 +120,7 @@ test "a running ingest takes up a sealed file that's restored" with scenarios {
   })
 }
 
-// What may become of a sealed file. Its last byte is in the frame of the last signal, which is d.
+// What may become of a sealed file. Its last byte is in the block of the last signal, which is d.
 type Fate = intact | missing | rubbish | denied | last_byte_wrong
 
 fn Fate.befall(self, path: Str) {
